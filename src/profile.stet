@@ -13,6 +13,11 @@ pub data Horizon {
   span_place: Place,
 }
 
+pub data Member { label: Text, place: Place }
+
+// A card's declaration that these horizons interfinger across these depths.
+pub data SharedInterval { span: Span, members: List<Member>, place: Place }
+
 pub spec fn runs_down(horizons: [Horizon]) -> Bool {
   every i in 0..horizons.size {
     every j in i..horizons.size { horizons[i].span.top <= horizons[j].span.top }
@@ -38,21 +43,53 @@ pub spec fn has_distinct_labels(horizons: [Horizon]) -> Bool {
   }
 }
 
-pub type Profile { pub readonly horizons: List<Horizon> }
+pub spec fn is_declared(intervals: [SharedInterval], depth: Depth) -> Bool {
+  any interval in intervals { interval.span.covers(depth) }
+}
+
+// Any depth that's in two horizons is in a shared interval.
+pub spec fn overlaps_are_declared(horizons: [Horizon], intervals: [SharedInterval]) -> Bool {
+  every a in horizons {
+    every b in horizons {
+      every depth: Depth {
+        if a.label != b.label and a.span.covers(depth) and b.span.covers(depth) {
+          is_declared(intervals, depth)
+        }
+      }
+    }
+  }
+}
+
+pub spec fn keeps_the_rules(horizons: [Horizon], intervals: [SharedInterval]) -> Bool {
+  has_distinct_labels(horizons)
+    and has_no_gap(horizons)
+    and overlaps_are_declared(horizons, intervals)
+}
+
+pub type Profile {
+  pub readonly horizons: List<Horizon>,
+  pub readonly intervals: List<SharedInterval>,
+}
   claim runs_down(@horizons)
-  claim has_no_gap(@horizons)
-  claim has_distinct_labels(@horizons)
+  claim keeps_the_rules(@horizons, @intervals)
 
 pub data Misfit { problems: List<Problem> }
 
-pub fn Profile.new(written: [Horizon]) -> Profile {
-  claim succeeds == (has_distinct_labels(written) and has_no_gap(written))
-  claim if succeeds { is_permutation(result.horizons, written) }
+pub fn Profile.new(written: [Horizon], declared: [SharedInterval]) -> Profile {
+  claim succeeds == keeps_the_rules(written, declared)
+  claim if succeeds {
+    is_permutation(result.horizons, written) and is_permutation(result.intervals, declared)
+  }
+
+  // The other checks tell horizons apart by their labels.
+  repeats = find_repeated_labels(written)
+  if not repeats.is_empty() { fail Misfit { problems: repeats } }
 
   horizons = written.sorted_by(horizon => horizon.span.top)
-  problems = find_repeated_labels(written) + find_gaps(horizons)
+  intervals = declared.sorted_by(interval => interval.span.top)
+  problems = find_gaps(horizons) + find_overlaps(horizons, intervals)
   if not problems.is_empty() { fail Misfit { problems } }
-  Profile { horizons }
+  Profile { horizons, intervals }
 }
 
 fn find_repeated_labels(horizons: [Horizon]) -> List<Problem> {
@@ -107,4 +144,82 @@ fn find_gaps(horizons: [Horizon]) -> List<Problem> {
   }
 
   problems
+}
+
+spec fn intervals_run_down(intervals: [SharedInterval]) -> Bool {
+  every i in 0..intervals.size {
+    every j in i..intervals.size { intervals[i].span.top <= intervals[j].span.top }
+  }
+}
+
+fn find_overlaps(horizons: [Horizon], intervals: [SharedInterval]) -> List<Problem> {
+  proved require runs_down(horizons), has_distinct_labels(horizons), intervals_run_down(intervals)
+  claim result.is_empty() == overlaps_are_declared(horizons, intervals)
+
+  if horizons.is_empty() { return [] }
+
+  // Whatever a horizon shares with those before it, it shares with the one that reaches deepest.
+  var problems = List<Problem>(), deepest = 0
+  for at in 1..horizons.size {
+    invariant 0 <= deepest < at
+    invariant every i in 0..at { horizons[i].span.bottom <= horizons[deepest].span.bottom }
+    invariant if problems.is_empty() {
+      every i in 0..at {
+        every j in 0..i {
+          every depth: Depth {
+            if horizons[i].span.covers(depth) and horizons[j].span.covers(depth) {
+              is_declared(intervals, depth)
+            }
+          }
+        }
+      }
+    } else {
+      not overlaps_are_declared(horizons, intervals)
+    }
+
+    above = horizons[deepest]
+    horizon = horizons[at]
+    if horizon.span.top < above.span.bottom {
+      overlap = Span { top: horizon.span.top, bottom: min(horizon.span.bottom, above.span.bottom) }
+      if first_undeclared(overlap, intervals) is some(part) {
+        message = "overlap: {horizon.label} and {above.label} both cover {part} cm, "
+          + "which isn't declared as shared"
+        problems.push(Problem { place: horizon.span_place, message })
+      }
+    }
+
+    if horizon.span.bottom > above.span.bottom { deepest = at }
+  }
+
+  problems
+}
+
+// Returns the uppermost part of the overlap that's in no shared interval.
+fn first_undeclared(overlap: Span, intervals: [SharedInterval]) -> Span? {
+  proved require intervals_run_down(intervals)
+  claim if result is some(part) {
+    overlap.covers(part.top) and not is_declared(intervals, part.top)
+  } else {
+    every depth: Depth {
+      if overlap.covers(depth) { is_declared(intervals, depth) }
+    }
+  }
+
+  var reached = overlap.top
+  for at, interval in intervals {
+    invariant overlap.covers(reached)
+    invariant every i in 0..at { intervals[i].span.bottom <= reached }
+    invariant every depth: Depth {
+      if overlap.top <= depth < reached { is_declared(intervals, depth) }
+    }
+
+    if interval.span.top > reached {
+      return Span { top: reached, bottom: min(interval.span.top, overlap.bottom) }
+    }
+
+    reached = max(reached, interval.span.bottom)
+    if reached >= overlap.bottom { return none }
+  }
+
+  Span { top: reached, bottom: overlap.bottom }
 }

@@ -9,8 +9,17 @@ fn horizon(line: Int, label: Str, top: Depth, bottom: Depth) -> Horizon {
   }
 }
 
-fn complaints(horizons: [Horizon]) -> List<Text> {
-  _ = Profile(horizons) catch misfit {
+fn interval(line: Int, top: Depth, bottom: Depth, labels: [Str]) -> SharedInterval {
+  var members = List<Member>()
+  for at, label in labels {
+    members.push(Member { label, place: Place { line, column: 20 + at } })
+  }
+
+  SharedInterval { span: Span { top, bottom }, members, place: Place { line, column: 8 } }
+}
+
+fn complaints(horizons: [Horizon], intervals: [SharedInterval] = []) -> List<Text> {
+  _ = Profile(horizons, intervals) catch misfit {
     return misfit.problems.map(each => "{each.place.line}:{each.place.column}: {each.message}")
   }
 
@@ -21,7 +30,7 @@ test "horizons come out from the surface down, as they were written" {
   a = horizon(3, "A", 0, 12.5)
   b = horizon(1, "B", 12.5, 40)
   c = horizon(2, "C", 40, 90)
-  expect Profile([b, c, a]).horizons == [a, b, c]
+  expect Profile([b, c, a], []).horizons == [a, b, c]
 }
 
 test "each gap is reported, however thin, even at the surface" {
@@ -34,4 +43,22 @@ test "each gap is reported, however thin, even at the surface" {
 test "a label names one horizon" {
   expect complaints([horizon(1, "B", 20, 40), horizon(2, "B", 0, 20)])
     == ["2:1: the label B is already used on line 1"]
+}
+
+test "an overlap has to be declared, all of it" {
+  horizons = [horizon(1, "E", 0, 45), horizon(2, "Bt", 35, 80)]
+  expect complaints(horizons, [interval(3, 35, 45, ["E", "Bt"])]).is_empty()
+  expect complaints(horizons)
+    == ["2:5: overlap: Bt and E both cover 35-45 cm, which isn't declared as shared"]
+  expect complaints(horizons, [interval(3, 41, 45, ["E", "Bt"]), interval(4, 35, 40, ["E", "Bt"])])
+    == ["2:5: overlap: Bt and E both cover 40-41 cm, which isn't declared as shared"]
+}
+
+test "after a lens, the next horizon starts where the one around it ends" {
+  a = horizon(1, "A", 0, 50)
+  lens = horizon(2, "B", 20, 30)
+  declared = [interval(4, 20, 30, ["A", "B"])]
+  expect complaints([a, lens, horizon(3, "C", 50, 80)], declared).is_empty()
+  expect complaints([a, lens, horizon(3, "C", 30, 80)], declared)
+    == ["3:5: overlap: C and A both cover 30-50 cm, which isn't declared as shared"]
 }
