@@ -1,5 +1,7 @@
 // The rules on how a card's horizons fit together. A Profile can only be made here, and only from
 // horizons that keep them.
+part proofs/profile
+
 import ./depths { Depth, Span }
 import ./problems { Place, Problem }
 
@@ -21,6 +23,12 @@ pub data SharedInterval { span: Span, members: List<Member>, place: Place }
 pub spec fn runs_down(horizons: [Horizon]) -> Bool {
   every i in 0..horizons.size {
     every j in i..horizons.size { horizons[i].span.top <= horizons[j].span.top }
+  }
+}
+
+pub spec fn intervals_run_down(intervals: [SharedInterval]) -> Bool {
+  every i in 0..intervals.size {
+    every j in i..intervals.size { intervals[i].span.top <= intervals[j].span.top }
   }
 }
 
@@ -60,18 +68,80 @@ pub spec fn overlaps_are_declared(horizons: [Horizon], intervals: [SharedInterva
   }
 }
 
+pub spec fn SharedInterval.names(self, label: Str) -> Bool {
+  any member in @members { member.label == label }
+}
+
+// The interval names two horizons or more, each once. Those run through all of it, and no other
+// horizon reaches into it.
+pub spec fn is_accurate(interval: SharedInterval, horizons: [Horizon]) -> Bool {
+  members = interval.members
+  members.size >= 2
+    and (every i in 0..members.size {
+      every j in 0..i { members[i].label != members[j].label }
+    })
+    and (every member in members {
+      any horizon in horizons { horizon.label == member.label }
+    })
+    and every horizon in horizons {
+      if interval.names(horizon.label) {
+        horizon.span.top <= interval.span.top and interval.span.bottom <= horizon.span.bottom
+      } else {
+        horizon.span.bottom <= interval.span.top or interval.span.bottom <= horizon.span.top
+      }
+    }
+}
+
 pub spec fn keeps_the_rules(horizons: [Horizon], intervals: [SharedInterval]) -> Bool {
   has_distinct_labels(horizons)
     and has_no_gap(horizons)
     and overlaps_are_declared(horizons, intervals)
+    and every interval in intervals { is_accurate(interval, horizons) }
 }
 
 pub type Profile {
   pub readonly horizons: List<Horizon>,
   pub readonly intervals: List<SharedInterval>,
 }
-  claim runs_down(@horizons)
+  claim runs_down(@horizons) and intervals_run_down(@intervals)
   claim keeps_the_rules(@horizons, @intervals)
+
+// The harm that the rules are there to prevent, in the words of SPEC.md.
+pub proof fn layers_meet_exactly(profile: Profile) {
+  spec horizons = profile.horizons
+
+  // The first horizon starts at the surface.
+  claim if horizons.size > 0 { horizons[0].span.top == 0 }
+
+  // Each other one starts just where those above it end, or else in a shared interval that names
+  // it.
+  claim every i in 1..horizons.size {
+    ((every j in 0..i { horizons[j].span.bottom <= horizons[i].span.top })
+        and (any j in 0..i { horizons[j].span.bottom == horizons[i].span.top }))
+      or any interval in profile.intervals {
+        interval.span.covers(horizons[i].span.top) and interval.names(horizons[i].label)
+      }
+  } by {
+    start_is_exact(profile, i)
+  }
+
+  // Two horizons are never at one depth unless a single interval there names them both.
+  claim every i in 0..horizons.size {
+    every j in 0..i {
+      every depth: Depth {
+        if horizons[i].span.covers(depth) and horizons[j].span.covers(depth) {
+          any interval in profile.intervals {
+            interval.span.covers(depth)
+              and interval.names(horizons[i].label)
+              and interval.names(horizons[j].label)
+          }
+        }
+      }
+    }
+  } by {
+    both_are_named(profile, i, j, depth)
+  }
+}
 
 pub data Misfit { problems: List<Problem> }
 
@@ -87,7 +157,9 @@ pub fn Profile.new(written: [Horizon], declared: [SharedInterval]) -> Profile {
 
   horizons = written.sorted_by(horizon => horizon.span.top)
   intervals = declared.sorted_by(interval => interval.span.top)
-  problems = find_gaps(horizons) + find_overlaps(horizons, intervals)
+  problems = find_gaps(horizons)
+    + find_overlaps(horizons, intervals)
+    + declared.filter_map(interval => find_inaccuracy(interval, written))
   if not problems.is_empty() { fail Misfit { problems } }
   Profile { horizons, intervals }
 }
@@ -144,12 +216,6 @@ fn find_gaps(horizons: [Horizon]) -> List<Problem> {
   }
 
   problems
-}
-
-spec fn intervals_run_down(intervals: [SharedInterval]) -> Bool {
-  every i in 0..intervals.size {
-    every j in i..intervals.size { intervals[i].span.top <= intervals[j].span.top }
-  }
 }
 
 fn find_overlaps(horizons: [Horizon], intervals: [SharedInterval]) -> List<Problem> {
@@ -222,4 +288,39 @@ fn first_undeclared(overlap: Span, intervals: [SharedInterval]) -> Span? {
   }
 
   Span { top: reached, bottom: overlap.bottom }
+}
+
+// Returns the first thing that's untrue in a declaration.
+fn find_inaccuracy(interval: SharedInterval, horizons: [Horizon]) -> Problem? {
+  claim (result is none) == is_accurate(interval, horizons)
+
+  span = interval.span
+  if interval.members.size < 2 {
+    message = "a shared interval has to name at least two horizons"
+    return Problem { place: interval.place, message }
+  }
+
+  for at, member in interval.members {
+    if interval.members[..at].any(earlier => earlier.label == member.label) {
+      return Problem { place: member.place, message: "{member.label} is named twice" }
+    }
+
+    if not horizons.any(horizon => horizon.label == member.label) {
+      return Problem { place: member.place, message: "this card has no horizon {member.label}" }
+    }
+  }
+
+  for horizon in horizons {
+    if interval.members.first_where(each => each.label == horizon.label) is some(member) {
+      if horizon.span.top > span.top or horizon.span.bottom < span.bottom {
+        message = "{horizon.label} is at {horizon.span} cm, so it can't share all of {span} cm"
+        return Problem { place: member.place, message }
+      }
+    } else if horizon.span.top < span.bottom and span.top < horizon.span.bottom {
+      message = "{horizon.label}, at {horizon.span} cm, reaches into this interval but isn't named"
+      return Problem { place: interval.place, message }
+    }
+  }
+
+  none
 }

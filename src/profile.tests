@@ -62,3 +62,34 @@ test "after a lens, the next horizon starts where the one around it ends" {
   expect complaints([a, lens, horizon(3, "C", 30, 80)], declared)
     == ["3:5: overlap: C and A both cover 30-50 cm, which isn't declared as shared"]
 }
+
+test "a declaration has to be true" {
+  horizons = [horizon(1, "A", 0, 30), horizon(2, "B", 20, 50), horizon(3, "C", 50, 60)]
+  expect complaints(horizons, [interval(4, 20, 30, ["A"])])
+    == ["4:8: a shared interval has to name at least two horizons"]
+  expect complaints(horizons, [interval(4, 20, 30, ["A", "A"])]) == ["4:21: A is named twice"]
+  expect complaints(horizons, [interval(4, 20, 30, ["A", "b"])])
+    == ["4:21: this card has no horizon b"]
+  expect complaints(horizons, [interval(4, 20, 31, ["A", "B"])])
+    == ["4:20: A is at 0-30 cm, so it can't share all of 20-31 cm"]
+  expect complaints(horizons, [interval(4, 20, 30, ["A", "C"])])
+    == ["4:8: B, at 20-50 cm, reaches into this interval but isn't named"]
+}
+
+test "a shared interval doesn't excuse a gap" {
+  horizons = [horizon(1, "A", 0, 20), horizon(2, "B", 30, 50)]
+  expect complaints(horizons, [interval(3, 20, 30, ["A", "B"])]) == [
+    "2:5: gap: no horizon covers 20-30 cm, above B",
+    "3:20: A is at 0-20 cm, so it can't share all of 20-30 cm",
+  ]
+}
+
+test "three horizons overlap by stages" {
+  horizons = [horizon(1, "A", 0, 30), horizon(2, "B", 20, 50), horizon(3, "C", 25, 60)]
+  stages = [
+    interval(4, 30, 50, ["B", "C"]),
+    interval(5, 20, 25, ["A", "B"]),
+    interval(6, 25, 30, ["A", "B", "C"]),
+  ]
+  expect Profile(horizons, stages).intervals == [stages[1], stages[2], stages[0]]
+}
