@@ -3,7 +3,7 @@
 part proofs/profile
 
 import ./depths { Depth, Span }
-import ./problems { Place, Problem }
+import ./problems { Place, Problem, Rejected }
 
 pub data Description { color: Text? = none, texture: Text? = none, notes: Text? = none }
 
@@ -143,8 +143,6 @@ pub proof fn layers_meet_exactly(profile: Profile) {
   }
 }
 
-pub data Misfit { problems: List<Problem> }
-
 pub fn Profile.new(written: [Horizon], declared: [SharedInterval]) -> Profile {
   claim succeeds == keeps_the_rules(written, declared)
   claim if succeeds {
@@ -153,14 +151,14 @@ pub fn Profile.new(written: [Horizon], declared: [SharedInterval]) -> Profile {
 
   // The other checks tell horizons apart by their labels.
   repeats = find_repeated_labels(written)
-  if not repeats.is_empty() { fail Misfit { problems: repeats } }
+  if not repeats.is_empty() { fail Rejected { problems: repeats } }
 
   horizons = written.sorted_by(horizon => horizon.span.top)
   intervals = declared.sorted_by(interval => interval.span.top)
   problems = find_gaps(horizons)
     + find_overlaps(horizons, intervals)
     + declared.filter_map(interval => find_inaccuracy(interval, written))
-  if not problems.is_empty() { fail Misfit { problems } }
+  if not problems.is_empty() { fail Rejected { problems } }
   Profile { horizons, intervals }
 }
 

@@ -19,8 +19,8 @@ fn interval(line: Int, top: Depth, bottom: Depth, labels: [Str]) -> SharedInterv
 }
 
 fn complaints(horizons: [Horizon], intervals: [SharedInterval] = []) -> List<Text> {
-  _ = Profile(horizons, intervals) catch misfit {
-    return misfit.problems.map(each => "{each.place.line}:{each.place.column}: {each.message}")
+  _ = Profile(horizons, intervals) catch rejected {
+    return rejected.problems.map(problem => "{problem}")
   }
 
   []

@@ -1,0 +1,111 @@
+// The surveyor's abbreviations. A glossary has lines such as `sil = silt loam`, under headings such
+// as `[texture]` that say which field of a horizon they're for.
+import ./lines { Line }
+import ./problems { Problem, Rejected }
+
+pub type Field = color | texture | notes
+
+// An entry with no field applies in all of them.
+pub data Entry { field: Field?, meaning: Text, line: Int }
+
+pub fn Entry.applies_in(self, field: Field) -> Bool { @field is none or @field == field }
+
+pub type Glossary { entries: Map<Text, List<Entry>> = Map() }
+
+// Some entry gives the abbreviation this meaning, in this field or in all.
+pub spec fn Glossary.says(self, field: Field, abbreviation: Str, meaning: Str) -> Bool {
+  @entries.get(abbreviation) is some(entries) and any entry in entries {
+    (entry.field is none or entry.field == field) and entry.meaning == meaning
+  }
+}
+
+pub spec fn Glossary.says_only(self, field: Field, abbreviation: Str, meaning: Str) -> Bool {
+  @says(field, abbreviation, meaning)
+    and every other: Text { other == meaning or not @says(field, abbreviation, other) }
+}
+
+pub type Lookup = found(Text) | unknown | ambiguous(List<Entry>)
+
+// No entry wins over another, whether it's later or for the field itself. That would be a guess.
+pub fn Glossary.look_up(self, field: Field, abbreviation: Str) -> Lookup {
+  claim if result is :found(meaning) {
+    @says_only(field, abbreviation, meaning)
+  } else {
+    every meaning: Text { not @says_only(field, abbreviation, meaning) }
+  }
+
+  all = @entries.get(abbreviation) else return :unknown
+  entries = all.filter(entry => entry.applies_in(field))
+  first = entries.first() else return :unknown
+  if entries.first_where(entry => entry.meaning != first.meaning) is some(_other) {
+    prove @says(field, abbreviation, first.meaning) and @says(field, abbreviation, _other.meaning)
+    return :ambiguous(entries)
+  }
+
+  :found(first.meaning)
+}
+
+fn Glossary.add(edit self, abbreviation: Str, take entry: Entry) {
+  // A later entry never replaces an earlier one.
+  claim every field: Field {
+    every word: Text {
+      every meaning: Text {
+        @says(field, word, meaning)
+          == ((old self).says(field, word, meaning)
+            or (word == abbreviation
+              and (old entry).applies_in(field)
+              and (old entry).meaning == meaning))
+      }
+    }
+  }
+
+  @entries.get_or_insert(abbreviation, []).push(entry)
+}
+
+// One bad line rejects the whole glossary, since it may be the second meaning of an abbreviation.
+pub fn parse(input: [u8]) -> Glossary {
+  var glossary = Glossary {}, problems = List<Problem>(), field: Field? = none
+  for line in lines.split(input) {
+    {
+      line.check_characters()
+      if line.text.trim_start().starts_with("[") {
+        field = parse_heading(line)
+      } else {
+        (abbreviation, meaning) = parse_entry(line)
+        glossary.add(abbreviation, Entry { field, meaning, line: line.number })
+      }
+    } catch problem {
+      problems.push(problem)
+    }
+  }
+
+  if not problems.is_empty() { fail Rejected { problems } }
+  glossary
+}
+
+fn parse_heading(line: Line) -> Field? {
+  heading = line.text.trim()
+  if heading == "[any]" { return none }
+  field = Field.all.first_where(field => heading == "[{field.name}]") else fail Problem {
+    place: line.start(),
+    message: "expected [color], [texture], [notes] or [any]",
+  }
+
+  field
+}
+
+fn parse_entry(line: Line) -> (Str, Str) {
+  (left, some(right)) = line.text.cut('=')
+    else fail Problem { place: line.start(), message: "expected ABBREVIATION = MEANING" }
+  abbreviation = left.trim()
+  if abbreviation.is_empty() or not abbreviation.char_list().all(lines.is_word_char) {
+    message = `an abbreviation has to be one word, without | , ; or "`
+    fail Problem { place: line.start(), message }
+  }
+
+  if right.is_blank() {
+    fail Problem { place: line.end(), message: "expected a meaning after =" }
+  }
+
+  (abbreviation, right.trim())
+}
