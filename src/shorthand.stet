@@ -1,0 +1,57 @@
+// Turns the shorthand in a horizon's color, texture or notes into plain words.
+import ./glossary { Field, Glossary }
+import ./lines { Token }
+import ./problems { Problem, Rejected }
+
+// Returns none if the field is empty.
+pub fn expand(tokens: [Token], field: Field, glossary: Glossary) -> Text? {
+  var text = ""
+  for at, piece in expand_each(tokens, field, glossary) {
+    if piece.is_empty() { continue }
+    if not text.is_empty() and tokens[at].kind is not :punctuation { text.push(' ') }
+    text.add(piece)
+  }
+
+  if text.is_empty() { none } else { text }
+}
+
+// Every bare word is an abbreviation. Were plain words let through, so would a mistyped one be.
+fn expand_each(tokens: [Token], field: Field, glossary: Glossary) -> List<Text> {
+  claim succeeds == every token in tokens {
+    token.kind is not :word or glossary.look_up(field, token.text) is :found(_)
+  }
+
+  claim if succeeds {
+    result.size == tokens.size and every at, token in tokens {
+      if token.kind is :word {
+        glossary.says_only(field, token.text, result[at])
+      } else {
+        result[at] == token.text
+      }
+    }
+  }
+
+  var pieces = List<Text>(), problems = List<Problem>()
+  for token in tokens {
+    if token.kind is not :word {
+      pieces.push(token.text)
+      continue
+    }
+
+    match glossary.look_up(field, token.text) {
+      :found(meaning) => pieces.push(meaning)
+      :unknown => {
+        message = "unknown {field.name} abbreviation \"{token.text}\""
+        problems.push(Problem { place: token.place, message })
+      }
+      :ambiguous(entries) => {
+        choices = entries.map(entry => "\"{entry.meaning}\" (glossary line {entry.line})")
+        message = "ambiguous {field.name} abbreviation \"{token.text}\": {choices.join(" or ")}"
+        problems.push(Problem { place: token.place, message })
+      }
+    }
+  }
+
+  if not problems.is_empty() { fail Rejected { problems } }
+  pieces
+}
