@@ -1,0 +1,120 @@
+// The grammar of the lines inside a card:
+//
+//     LABEL | TOP-BOTTOM | COLOR | TEXTURE | NOTES
+//     shared TOP-BOTTOM LABEL LABEL ...
+import ./depths { Depth, Span }
+import ./glossary { Field, Glossary }
+import ./lines { Line, Token }
+import ./problems { Place, Problem }
+import ./profile { Description, Horizon, Member, SharedInterval }
+import ./shorthand
+
+// Fails if the horizon's label or depths can't be read. Problems with its shorthand only go into
+// `problems`, so that the depths can still be checked.
+pub fn parse_horizon(line: Line, glossary: Glossary, edit problems: List<Problem>) -> Horizon {
+  tokens = line.tokens()
+  bars = tokens.filter(token => token.kind is :bar)
+
+  // No field can be left out, or a word could slip into one where it means something else.
+  [label, span, color, texture, notes] = tokens.split_where(token => token.kind is :bar)
+    else fail Problem {
+      place: bars.get(4)?.place else line.end(),
+      message: "expected LABEL | TOP-BOTTOM | COLOR | TEXTURE | NOTES, "
+        + "but found {(bars.size + 1).with_noun("field", "fields")}",
+    }
+
+  label_token = only_token(label, bars[0].place, "one label")
+  span_token = only_token(span, bars[1].place, "depths with no spaces, such as 0-12.5")
+  Horizon {
+    label: parse_label(label_token),
+    span: parse_span(span_token),
+    description: Description {
+      color: describe(color, :color, glossary, edit problems),
+      texture: describe(texture, :texture, glossary, edit problems),
+      notes: describe(notes, :notes, glossary, edit problems),
+    },
+    label_place: label_token.place,
+    span_place: span_token.place,
+  }
+}
+
+pub fn parse_interval(line: Line) -> SharedInterval {
+  tokens = line.tokens()
+  span = tokens.get(1)
+    else fail Problem { place: line.end(), message: "expected shared TOP-BOTTOM LABEL LABEL" }
+  SharedInterval {
+    span: parse_span(span),
+    members: tokens[2..].map(token => Member { label: parse_label(token), place: token.place }),
+    place: span.place,
+  }
+}
+
+fn describe(
+  tokens: [Token],
+  field: Field,
+  glossary: Glossary,
+  edit problems: List<Problem>,
+) -> Text? {
+  shorthand.expand(tokens, field, glossary) catch rejected {
+    problems.extend(rejected.problems)
+    none
+  }
+}
+
+fn only_token(field: [Token], field_end: Place, wanted: Str) -> Token {
+  [token] = field
+    else fail Problem { place: field.get(1)?.place else field_end, message: "expected {wanted}" }
+  token
+}
+
+fn parse_label(token: Token) -> Text {
+  if token.kind is :bar | :punctuation or token.text.is_blank() {
+    fail Problem { place: token.place, message: "expected a horizon's label" }
+  }
+
+  token.text
+}
+
+fn parse_span(token: Token) -> Span {
+  (top_text, some(bottom_text)) = token.text.cut('-') else fail not_a_span(token)
+  if token.kind is not :word or not is_plain_number(top_text) or not is_plain_number(bottom_text) {
+    fail not_a_span(token)
+  }
+
+  top = parse_depth(top_text, token.place)
+  bottom_place = Place { ..token.place, column: token.place.column + top_text.size + 1 }
+  bottom = parse_depth(bottom_text, bottom_place)
+  if bottom <= top {
+    message = "the bottom, {bottom_text}, has to be deeper than the top, {top_text}"
+    fail Problem { place: bottom_place, message }
+  }
+
+  Span { top, bottom }
+}
+
+fn not_a_span(token: Token) -> Problem {
+  Problem { place: token.place, message: "expected depths in centimeters, such as 0-12.5" }
+}
+
+// `Depth.read` would also take a sign or an exponent, which on a card can only be a slip.
+fn is_plain_number(text: Str) -> Bool {
+  (whole, fraction) = text.cut('.')
+  is_digits(whole) and (fraction is none or fraction is some(digits) and is_digits(digits))
+}
+
+fn is_digits(text: Str) -> Bool {
+  not text.is_empty() and text.bytes.all(byte => byte.is_digit())
+}
+
+fn parse_depth(number: Str, place: Place) -> Depth {
+  Depth.read(number) else {
+    fraction = number.cut('.').1 else ""
+    reason = if fraction.trim_end_chars("0").size > Depth.places {
+      "has more than {Depth.places} decimal places, and depths are never rounded"
+    } else {
+      "is too large for a depth"
+    }
+
+    fail Problem { place, message: "{number} {reason}" }
+  }
+}
