@@ -1,0 +1,58 @@
+import ./glossary as glossaries
+
+// For each card, its name and labels, or else its problems.
+fn outcomes(input: [u8]) -> List<Text> {
+  glossary = glossaries.parse("l = loam")
+  split(lines.split(input)).map(card => {
+    converted = convert(card, glossary) catch rejected {
+      return rejected.problems.map(problem => "{problem}").join("\n")
+    }
+
+    "{converted.name}: {converted.profile.horizons.map(horizon => horizon.label).join(" ")}"
+  })
+}
+
+const good = "card Pit 1\nB|5-9||l|\nshared 5-6 A B\n\n# a comment\nA|0-6||l|\nend\n"
+
+test "cards convert one by one" {
+  expect outcomes("").is_empty()
+  expect outcomes("{good}card 2\nR|0-1|||\nend") == ["Pit 1: A B", "2: R"]
+}
+
+test "a slip in a card's first or last line spoils only that card" {
+  for (card, problem) in [
+    ("crad 2\nA|0-5|||\nend\n", "8:1: expected card NAME"),
+    ("card\nA|0-5|||\nend\n", "8:1: expected card NAME"),
+    ("C|9-20|||\n", "8:1: expected card NAME"),
+    ("end\n", "8:1: expected card NAME"),
+    ("card 2\nA|0-5|||\n", "9:9: expected a line that says end after this one"),
+    ("card 2\nA|0-5|||\nend 2\n", "10:5: expected nothing after end"),
+    ("card 2\nend\n", "9:1: expected a horizon before end"),
+  ] {
+    expect outcomes("{good}{card}{good}") == ["Pit 1: A B", problem, "Pit 1: A B"]
+  }
+}
+
+test "bytes that aren't UTF-8 spoil only their card" {
+  expect outcomes(concat(["card Caf", [u8(0xe9)], "\nA|0-5|||\nend\n", good]))
+    == ["1:9: this isn't valid UTF-8 text", "Pit 1: A B"]
+}
+
+test "a card that's cut short is never accepted" {
+  size = each(1..good.size - 1)
+  expect not outcomes(good[..size])[0].starts_with("Pit 1")
+}
+
+test "problems with depths and with shorthand are reported together, in order" {
+  expect outcomes("card 1\nA|1-5|||\nB|5-9||x|\nC|8-12|||\nend") == [
+    "2:3: gap: no horizon covers 0-1 cm, above A\n"
+      + "3:8: unknown texture abbreviation \"x\"\n"
+      + "4:3: overlap: C and B both cover 8-9 cm, which isn't declared as shared",
+  ]
+}
+
+test "a line that can't be read isn't also reported as a gap" {
+  expect outcomes("card 1\nA|0-5||x|\nB|5-|||\nC|9-12|||\nend") == [
+    "2:8: unknown texture abbreviation \"x\"\n3:3: expected depths in centimeters, such as 0-12.5",
+  ]
+}
