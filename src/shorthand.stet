@@ -1,10 +1,12 @@
 // Turns the shorthand in a horizon's color, texture or notes into plain words.
 import ./glossary { Field, Glossary }
 import ./lines { Token }
+import ./munsell
 import ./problems { Problem, Rejected }
 
 // Returns none if the field is empty.
-pub fn expand(tokens: [Token], field: Field, glossary: Glossary) -> Text? {
+pub fn expand(typed: [Token], field: Field, glossary: Glossary) -> Text? {
+  tokens = if field is :color { quote_munsell_codes(typed, glossary) } else { copy typed }
   var text = ""
   for at, piece in expand_each(tokens, field, glossary) {
     if piece.is_empty() { continue }
@@ -14,6 +16,42 @@ pub fn expand(tokens: [Token], field: Field, glossary: Glossary) -> Text? {
 
   if text.is_empty() { none } else { text }
 }
+
+// A Munsell code isn't an abbreviation, so it's kept as if it were in quotes.
+fn quote_munsell_codes(typed: [Token], glossary: Glossary) -> List<Token> {
+  var tokens = List<Token>(), at = 0
+  while at < typed.size {
+    words = leading_munsell_code(typed[at..]) else {
+      tokens.push(typed[at])
+      at += 1
+      continue
+    }
+
+    code = joined(words)
+    if words.first_where(word => glossary.look_up(:color, word.text) is not :unknown)
+        is some(word) {
+      message = "ambiguous color: {code} is a Munsell code, but the glossary also has "
+        + "\"{word.text}\". Put the code in quotes"
+      fail Rejected { problems: [Problem { place: word.place, message }] }
+    }
+
+    tokens.push(Token { kind: :quoted, text: code, place: words[0].place })
+    at += words.size
+  }
+
+  tokens
+}
+
+fn leading_munsell_code(tokens: [Token]) -> [Token]? {
+  for size in 1..=2 {
+    words = tokens.first_items(size)
+    if words.all(word => word.kind is :word) and munsell.is_code(joined(words)) { return words }
+  }
+
+  none
+}
+
+fn joined(words: [Token]) -> Text { words.map(word => word.text).join(" ") }
 
 // Every bare word is an abbreviation. Were plain words let through, so would a mistyped one be.
 fn expand_each(tokens: [Token], field: Field, glossary: Glossary) -> List<Text> {

@@ -1,11 +1,12 @@
 import ./glossary as glossaries
 import ./lines
 
-// Returns the expanded notes, or their problems.
-fn outcome(notes: Str) -> Text? {
-  glossary = glossaries.parse("m = many\nf = fine\nrts = f roots\nc = common\nc = coarse")
-  tokens = lines.split(notes)[0].tokens()
-  expand(tokens, :notes, glossary) catch rejected {
+// Returns the expanded field, or their problems.
+fn outcome(text: Str, field: Field = :notes) -> Text? {
+  glossary =
+    glossaries.parse("m = many\nf = fine\nrts = f roots\nc = common\nc = coarse\nN = north")
+  tokens = lines.split(text)[0].tokens()
+  expand(tokens, field, glossary) catch rejected {
     rejected.problems.map(problem => "{problem}").join("\n")
   }
 }
@@ -21,4 +22,17 @@ test "each unknown or ambiguous word is reported where it stands" {
     1:4: ambiguous notes abbreviation "c": "common" (glossary line 4) or "coarse" (glossary line 5)
     1:6: unknown notes abbreviation "roots"
     """
+}
+
+test "Munsell codes are kept in a color, and nowhere else" {
+  expect outcome("10YR  3/2, m 2.5Y6/4 f", :color) == "10YR 3/2, many 2.5Y6/4 fine"
+  expect outcome("m 10YR", :color) == `1:3: unknown color abbreviation "10YR"`
+  expect outcome("10YR3/2") == `1:1: unknown notes abbreviation "10YR3/2"`
+}
+
+test "a Munsell code that the glossary also explains is ambiguous" {
+  expect outcome("m N 4/", :color)
+    == `1:3: ambiguous color: N 4/ is a Munsell code, but the glossary also has "N". `
+      + "Put the code in quotes"
+  expect outcome(`"N 4/" N`, :color) == "N 4/ north"
 }
