@@ -1,0 +1,39 @@
+#!/bin/sh
+# Runs far more than a survey would hold through the built program, $PROGRAM.
+set -eu
+
+awk 'BEGIN { for (i = 0; i < 50000; i++) print "w" i " = meaning " i }' > glossary
+
+# Converts the file `cards`, and checks the exit code and the lines of output and of errors.
+check() {
+  code=0
+  "$PROGRAM" -g glossary cards > out 2> err || code=$?
+  actual="$code $(($(wc -l < out))) $(($(wc -l < err)))"
+  [ "$actual" = "$2" ] || { echo "$1: expected $2, but got $actual"; exit 1; }
+}
+
+awk 'BEGIN {
+  for (i = 0; i < 50000; i++) {
+    print "card " i "\nA | 0-20 | 10YR 3/2 w1 | w" i " | w2, \"roots\"\nB | 15-40 | w3 | w4 |"
+    if (i % 10) print "shared 15-20 A B"
+    print "C | 40-90 | w5 | w6 | w7\nend"
+  }
+}' > cards
+check "many cards, one in ten of them wrong" "1 45000 10000"
+
+awk 'BEGIN {
+  print "card deep"
+  for (i = 2000; i >= 0; i--) {
+    print "H" i " | " i * 2 "-" i * 2 + 3 " | | w1 |"
+    if (i) print "shared " i * 2 "-" i * 2 + 1 " H" i - 1 " H" i
+  }
+  print "end"
+}' > cards
+check "one card whose horizons all interfinger" "0 1 0"
+
+awk 'BEGIN {
+  printf "card long\nA | 0-1 |"
+  for (i = 0; i < 50000; i++) printf " w1 x"
+  print " | |\nend"
+}' > cards
+check "one line with many mistakes" "1 0 50001"
