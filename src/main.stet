@@ -14,7 +14,8 @@ import ./output
 import ./problems { Problem }
 
 // Converts soil field cards into JSON profiles, one on each line. Reads standard input if no file
-// is named. Exits with 1 if a card was rejected, and with 2 if a file couldn't be used.
+// is named. Exits with 1 if a card was rejected, 2 if a file couldn't be used, and 3 if the output
+// couldn't be written.
 data Options {
   glossary: cli.File,           // the abbreviations, as lines such as: sil = silt loam
   pretty: Bool,                 // indent each profile over several lines
@@ -28,6 +29,7 @@ table Outcome   | exit_code: u8 {
   converted     | 0
   card_rejected | 1
   file_unusable | 2
+  output_lost   | 3
 }
 
 fn report(file_name: Str, problems: [Problem]) {
@@ -61,6 +63,7 @@ fn rejection(card: Card) -> Problem {
   Problem { place: card[0].start(), message }
 }
 
+// Fails only if the output can't be written.
 fn convert_file(file: cli.FileOrDash?, glossary: Glossary, is_pretty: Bool) -> Outcome {
   input = io.reader_or_stdin(file?.path()).read_all() catch error {
     report_unreadable(error)
@@ -77,23 +80,31 @@ fn convert_file(file: cli.FileOrDash?, glossary: Glossary, is_pretty: Bool) -> O
     }
 
     record = output.to_json(converted)
-    Console.print(if is_pretty { json.pretty(record) } else { record })
+    io.write_stdout((if is_pretty { json.pretty(record).bytes } else { record.bytes }) + "\n")
   }
 
   outcome
 }
 
+fn run(options: Options) -> Outcome {
+  glossary = load_glossary(options.glossary) else return :file_unusable
+  if options.files.is_empty() { return convert_file(none, glossary, options.pretty) }
+
+  var worst = Outcome.converted
+  for file in options.files {
+    outcome = convert_file(file, glossary, options.pretty)
+    if outcome.exit_code > worst.exit_code { worst = outcome }
+  }
+
+  worst
+}
+
 fn main() -> u8 {
   options = cli.read<Options>("soilcard", reject_repeats: true) catch e { return cli.report(e) }
-  glossary = load_glossary(options.glossary) else return Outcome.file_unusable.exit_code
-  if options.files.is_empty() {
-    return convert_file(none, glossary, options.pretty).exit_code
+  outcome = run(options) catch error {
+    io.print_error("soilcard: the output is incomplete: {error}")
+    Outcome.output_lost
   }
 
-  var exit_code: u8 = 0
-  for file in options.files {
-    exit_code = max(exit_code, convert_file(file, glossary, options.pretty).exit_code)
-  }
-
-  exit_code
+  outcome.exit_code
 }

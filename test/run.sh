@@ -32,5 +32,11 @@ expect_text err 'bad:2:13: unknown texture abbreviation "x"'
 expect_exit 2 "$PROGRAM" -g glossary missing
 expect_text err 'no such file or folder'
 
+# Lost output mustn't pass for a run that only rejected a card.
+if [ -w /dev/full ]; then
+  expect_exit 3 sh -c '"$PROGRAM" -g glossary bad good > /dev/full'
+  expect_text err 'the output is incomplete'
+fi
+
 expect_exit 0 "$PROGRAM" --help
 expect_text out usage
