@@ -22,10 +22,27 @@ fn role(line: Line) -> Role {
   }
 }
 
+spec fn is_single(card: [Line]) -> Bool {
+  every i in 1..card.size {
+    role(card[i - 1]) is not :closing and role(card[i]) is not :opening
+  }
+}
+
 // Lines that are outside any card are grouped as one that lacks its opening, so they're reported.
 pub fn split(lines: [Line]) -> List<Card> {
+  // Each line is in exactly one card, and no card runs on into another.
+  claim result.flat_map(card => card) == lines
+  claim every card in result { is_single(card) }
+
   var cards = List<Card>(), start = 0
   for at, line in lines {
+    invariant 0 <= start <= at and (at < lines.size or start == at)
+    invariant cards.flat_map(card => card) == lines[..start]
+    invariant every card in cards { is_single(card) }
+    invariant every i in start..at {
+      role(lines[i]) is not :closing and role(lines[i + 1]) is not :opening
+    }
+
     is_last = role(line) is :closing or at + 1 == lines.size or role(lines[at + 1]) is :opening
     if is_last {
       cards.push(copy lines[start..at + 1])
@@ -45,13 +62,24 @@ pub fn name_of(card: Card) -> Str? {
 
 // Fails with the card's problems, in the order of the text.
 pub fn convert(card: Card, glossary: Glossary) -> Converted {
+  // No line is passed over.
+  claim if succeeds {
+    result.profile.horizons.size == card.count(line => role(line) is :horizon)
+      and result.profile.intervals.size == card.count(line => role(line) is :interval)
+  }
+
   name = name_of(card) else fail Rejected {
     problems: [Problem { place: card[0].start(), message: "expected card NAME" }],
   }
 
   var horizons = List<Horizon>(), intervals = List<SharedInterval>()
   var syntax_problems = List<Problem>(), problems = List<Problem>()
-  for line in card {
+  for at, line in card {
+    invariant if syntax_problems.is_empty() {
+      horizons.size == card[..at].count(each => role(each) is :horizon)
+        and intervals.size == card[..at].count(each => role(each) is :interval)
+    }
+
     {
       match role(line) {
         :opening => line.check_characters()
