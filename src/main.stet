@@ -80,7 +80,8 @@ fn convert_file(file: cli.FileOrDash?, glossary: Glossary, is_pretty: Bool) -> O
     }
 
     record = output.to_json(converted)
-    io.write_stdout((if is_pretty { json.pretty(record).bytes } else { record.bytes }) + "\n")
+    text = if is_pretty { json.pretty(record) } else { record }
+    io.write_stdout("{text}\n")
   }
 
   outcome
