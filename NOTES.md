@@ -16,3 +16,15 @@ SPEC.md leaves these open. Each says what the program does today.
 4. An abbreviation is expanded only if my glossary gives it exactly one meaning there. Otherwise the card is rejected.
 5. A card that keeps the rules converts, whatever is wrong with the other cards.
 6. Every rejected card is reported, with the line and column of what's wrong.
+
+## Other rules
+- One malformed line in the glossary stops the whole run, since it may have been a word's second meaning. An ambiguous entry only rejects the cards that use it.
+- A meaning is used as it's written, and isn't expanded again. The same meaning given twice isn't ambiguous.
+- A Munsell code is ambiguous if the glossary also gives one of its words a meaning in colors, as `N = north` would. Quoting the code settles it.
+- A comment takes a whole line. A `#` later in a line is ordinary text.
+- A card needs a name, a horizon and its `end`. Text outside any card is reported and rejected as a card is. A file with no cards isn't an error.
+- A horizon's bottom is a number deeper than its top. An open bottom such as `90-150+` is refused.
+- A horizon whose label is `card`, `end` or `shared`, or begins with `#`, needs it in quotes.
+- Profiles come out in the order of their cards, and two cards may have the same name.
+- A card's gaps and overlaps are reported only once all its lines can be read and its labels are distinct.
+- Files are UTF-8, and lines may end in LF, CR LF or CR. Outside comments, a bad byte, U+FFFD or an ASCII control character other than a tab is an error. Columns count characters from 1, and a tab is one.
