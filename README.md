@@ -54,7 +54,7 @@ Each problem gives its file, line and column. The second card in examples/cards.
 ## What's proved, and what's tested
 
 Proved, for every input:
-- A profile runs from the surface down with no gap. Each horizon starts just where those above it end, unless it starts in a shared interval that names it. Two horizons are at one depth only in a shared interval that names both, and each interval names just the horizons that are in it.
+- A profile runs from the surface down with no gap. Each horizon starts just where those above it end, unless it starts in a shared interval that names it. Two horizons are at one depth only in a shared interval that names both, and each interval names two or more horizons that run through all of it, with no other reaching in.
 - The depth check accepts every set of horizons and intervals that keeps those rules and repeats no label. It only sorts them, and changes, adds and drops nothing.
 - A converted card has as many horizons and shared intervals as it has lines for them. The JSON for a profile, before any indenting, reads back with the same labels, depths and intervals.
 - The step that looks up a field's words succeeds just when each has exactly one meaning there, and gives that meaning. Adding a glossary entry never replaces another.
