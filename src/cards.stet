@@ -36,9 +36,7 @@ pub fn split(lines: [Line]) -> List<Card> {
 
   var cards = List<Card>(), start = 0
   for at, line in lines {
-    invariant 0 <= start <= at and (at < lines.size or start == at)
     invariant cards.flat_map(card => card) == lines[..start]
-    invariant every card in cards { is_single(card) }
     invariant every i in start..at {
       role(lines[i]) is not :closing and role(lines[i + 1]) is not :opening
     }

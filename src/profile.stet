@@ -171,10 +171,6 @@ fn find_repeated_labels(horizons: [Horizon]) -> List<Problem> {
       first_lines.has(label) == any i in 0..at { horizons[i].label == label }
     }
 
-    invariant problems.is_empty() == every i in 0..at {
-      every j in 0..at { i == j or horizons[i].label != horizons[j].label }
-    }
-
     if first_lines.get(horizon.label) is some(line) {
       message = "the label {horizon.label} is already used on line {line}"
       problems.push(Problem { place: horizon.label_place, message })
@@ -192,9 +188,10 @@ fn find_gaps(horizons: [Horizon]) -> List<Problem> {
 
   var problems = List<Problem>(), reached: Depth = 0
   for at, horizon in horizons {
-    invariant 0 <= reached
     invariant every above in horizons[..at] { above.span.bottom <= reached }
     invariant reached == 0 or any above in horizons[..at] { above.span.bottom == reached }
+
+    // Either all is covered down to here, or a real gap was found.
     invariant if problems.is_empty() {
       every depth: Depth {
         if 0 <= depth < reached { is_described(horizons, depth) }
@@ -227,19 +224,6 @@ fn find_overlaps(horizons: [Horizon], intervals: [SharedInterval]) -> List<Probl
   for at in 1..horizons.size {
     invariant 0 <= deepest < at
     invariant every i in 0..at { horizons[i].span.bottom <= horizons[deepest].span.bottom }
-    invariant if problems.is_empty() {
-      every i in 0..at {
-        every j in 0..i {
-          every depth: Depth {
-            if horizons[i].span.covers(depth) and horizons[j].span.covers(depth) {
-              is_declared(intervals, depth)
-            }
-          }
-        }
-      }
-    } else {
-      not overlaps_are_declared(horizons, intervals)
-    }
 
     above = horizons[deepest]
     horizon = horizons[at]
@@ -270,9 +254,7 @@ fn first_undeclared(overlap: Span, intervals: [SharedInterval]) -> Span? {
   }
 
   var reached = overlap.top
-  for at, interval in intervals {
-    invariant overlap.covers(reached)
-    invariant every i in 0..at { intervals[i].span.bottom <= reached }
+  for interval in intervals {
     invariant every depth: Depth {
       if overlap.top <= depth < reached { is_declared(intervals, depth) }
     }

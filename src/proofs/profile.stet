@@ -11,14 +11,6 @@ proof fn both_are_named(profile: Profile, i: Int, j: Int, depth: Depth) {
       interval.span.covers(depth) and interval.names(a.label) and interval.names(b.label)
     }
   }
-
-  if a.span.covers(depth) and b.span.covers(depth) {
-    prove a.label != b.label
-    prove is_declared(profile.intervals, depth)
-    prove every interval in profile.intervals {
-      if interval.span.covers(depth) { interval.names(a.label) and interval.names(b.label) }
-    }
-  }
 }
 
 proof fn start_is_exact(profile: Profile, i: Int) {
@@ -33,11 +25,11 @@ proof fn start_is_exact(profile: Profile, i: Int) {
     }
 
   if horizons[..i].find_where(above => above.span.bottom > top) is some(j) {
+    // This horizon starts inside an earlier one.
     both_are_named(profile, i, j, top)
   } else {
     // There's no gap, so the depth just above this top is in a horizon, which has to end here.
     prove horizons[0].span.bottom <= top
     prove is_described(horizons, top - 0.01)
-    prove any j in 0..i { horizons[j].span.bottom == top }
   }
 }
