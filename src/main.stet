@@ -4,7 +4,6 @@
 // to standard error.
 import cli
 import io
-import json
 import printf
 import ./cards { Card }
 import ./glossary as glossaries
@@ -79,9 +78,7 @@ fn convert_file(file: cli.FileOrDash?, glossary: Glossary, is_pretty: Bool) -> O
       continue
     }
 
-    record = output.to_json(converted)
-    text = if is_pretty { json.pretty(record) } else { record }
-    io.write_stdout("{text}\n")
+    io.write_stdout(output.to_json(converted, is_pretty))
   }
 
   outcome

@@ -100,7 +100,7 @@ fn convert_all(input: [u8]) -> List<output.Record?> {
       return none
     }
 
-    json.decode<output.Record>(output.to_json(converted))
+    json.decode<output.Record>(output.to_json(converted, is_pretty: false))
   })
 }
 

@@ -24,26 +24,43 @@ Record is Json
 HorizonRecord is Json { writes_null = true }
 IntervalRecord is Json
 
-// Returns one line, without its line break.
-pub fn to_json(converted: Converted) -> Text {
-  spec profile = converted.profile
-
-  // Whoever reads the JSON gets the profile's own labels and depths, in its order.
-  claim json.try_decode<Record>(result) is some(record)
-    and record.horizons.size == profile.horizons.size
+// The record has the card's name, and all of each horizon and interval, in the profile's order.
+pub spec fn Record.tells(self, converted: Converted) -> Bool {
+  profile = converted.profile
+  @card == converted.name
+    and @horizons.size == profile.horizons.size
     and (every at, horizon in profile.horizons {
-      record.horizons[at].label == horizon.label
-        and record.horizons[at].top_cm == horizon.span.top
-        and record.horizons[at].bottom_cm == horizon.span.bottom
+      @horizons[at].label == horizon.label
+        and @horizons[at].top_cm == horizon.span.top
+        and @horizons[at].bottom_cm == horizon.span.bottom
+        and @horizons[at].color == horizon.description.color
+        and @horizons[at].texture == horizon.description.texture
+        and @horizons[at].notes == horizon.description.notes
     })
-    and record.shared_intervals.size == profile.intervals.size
+    and @shared_intervals.size == profile.intervals.size
     and every at, interval in profile.intervals {
-      record.shared_intervals[at].top_cm == interval.span.top
-        and record.shared_intervals[at].bottom_cm == interval.span.bottom
-        and record.shared_intervals[at].horizons == interval.members.map(member => member.label)
+      @shared_intervals[at].top_cm == interval.span.top
+        and @shared_intervals[at].bottom_cm == interval.span.bottom
+        and @shared_intervals[at].horizons == interval.members.map(member => member.label)
     }
+}
 
-  json.encode(Record {
+// Returns just what's printed for the card, with the line break at its end.
+pub fn to_json(converted: Converted, is_pretty: Bool) -> Text {
+  // Whoever reads the JSON gets the whole card, whether it's indented or not.
+  claim json.try_decode<Record>(result) is some(record) and record.tells(converted)
+
+  // Without indenting, it's one line.
+  claim result.ends_with("\n")
+  claim if not is_pretty { not result.bytes[..result.size - 1].has('\n') }
+
+  line = json.encode(to_record(converted))
+  text = if is_pretty { json.pretty(line) } else { line }
+  "{text}\n"
+}
+
+fn to_record(converted: Converted) -> Record {
+  Record {
     card: converted.name,
     horizons: converted.profile.horizons.map(horizon => HorizonRecord {
       label: horizon.label,
@@ -58,5 +75,5 @@ pub fn to_json(converted: Converted) -> Text {
       bottom_cm: interval.span.bottom,
       horizons: interval.members.map(member => member.label),
     }),
-  })
+  }
 }
