@@ -8,11 +8,78 @@ pub data Span { top: Depth, bottom: Depth } where 0 <= top < bottom
 
 pub spec fn Span.covers(self, depth: Depth) -> Bool { @top <= depth < @bottom }
 
+spec fn is_numeral(text: [u8]) -> Bool {
+  text.size > 0 and every byte in text { '0' <= byte <= '9' }
+}
+
+// What a number such as 12 or 12.5 is worth, in hundredths. It's none for any other text, and for a
+// number that falls between two hundredths.
+spec fn hundredths(text: [u8]) -> Int? {
+  (whole, after_point) = text.cut('.')
+  fraction = after_point else "0".bytes
+  if not is_numeral(whole) or not is_numeral(fraction) { return none }
+  if any at in 2..fraction.size { fraction[at] != '0' } { return none }
+  second = if fraction.size > 1 { digit_of(fraction[1]) } else { 0 }
+  value_of_digits(whole, 10) * 100 + digit_of(fraction[0]) * 10 + second
+}
+
+// The text is TOP-BOTTOM, with a top that's above the bottom, and a bottom that fits in a Depth.
+pub spec fn is_span(text: [u8]) -> Bool {
+  text.cut('-') is (top_text, some(bottom_text))
+    and hundredths(top_text) is some(top)
+    and hundredths(bottom_text) is some(bottom)
+    and top < bottom <= Int.max_value()
+}
+
+// The text's two numbers are worth exactly the span's depths.
+pub spec fn Span.is_typed_as(self, text: [u8]) -> Bool {
+  text.cut('-') is (top_text, some(bottom_text))
+    and hundredths(top_text) == @top.units
+    and hundredths(bottom_text) == @bottom.units
+}
+
+// `Depth.read` would also take a sign or an exponent, which on a card can only be a slip.
+pub fn is_plain_number(text: Str) -> Bool {
+  (whole, fraction) = text.cut('.')
+  is_digits(whole) and is_digits(fraction else "0")
+}
+
+fn is_digits(text: Str) -> Bool {
+  not text.is_empty() and text.bytes.all(byte => byte.is_digit())
+}
+
+// Returns none unless the text is a plain number that a Depth can hold exactly.
+pub fn parse(text: Str) -> Depth? {
+  claim if hundredths(text) is some(exact) and exact <= Int.max_value() {
+    result is some(depth) and depth.units == exact
+  } else {
+    result is none
+  }
+
+  (whole, after_point) = text.cut('.')
+  fraction = after_point else "0"
+  if not is_digits(fraction) or fraction.trim_end_chars("0").size > Depth.places { return none }
+  centimeters = try whole.parse_digits(10)
+  part = Int(fraction[0] - '0') * 10 + Int((fraction.get(1) else '0') - '0')
+  Depth.units(try Int.of(i128(centimeters) * 100 + part))
+}
+
 pub fn show(depth: Depth) -> Text { depth.text().without_trailing_zeros() }
 
 pub Span is Shown {
   fn text(self) -> Text { "{show(@top)}-{show(@bottom)}" }
 }
 
+test parse {
+  "7"                    => some(7)
+  "007.5"                => some(7.5)
+  "0.05"                 => some(0.05)
+  "1.2500"               => some(1.25)
+  "92233720368547758.07" => some(92233720368547758.07)
+  "92233720368547758.08" => none
+  "1.251"                => none
+}
+
+expect parse(each("", ".", "1.", ".5", "+1", "-1", "1e2", "1.2.3", " 1")) is none
 expect "{Span { top: 0, bottom: 10.5 }}" == "0-10.5"
 expect "{Span { top: 0.25, bottom: 100 }}" == "0.25-100"

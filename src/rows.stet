@@ -2,7 +2,7 @@
 //
 //     LABEL | TOP-BOTTOM | COLOR | TEXTURE | NOTES
 //     shared TOP-BOTTOM LABEL LABEL ...
-import ./depths { Depth, Span }
+import ./depths { Depth, Span, is_plain_number }
 import ./glossary { Field, Glossary }
 import ./lines { Line, Token }
 import ./problems { Place, Problem }
@@ -76,6 +76,9 @@ fn parse_label(token: Token) -> Text {
 }
 
 fn parse_span(token: Token) -> Span {
+  claim succeeds == (token.kind is :word and depths.is_span(token.text))
+  claim if succeeds { result.is_typed_as(token.text) }
+
   (top_text, some(bottom_text)) = token.text.cut('-') else fail not_a_span(token)
   if token.kind is not :word or not is_plain_number(top_text) or not is_plain_number(bottom_text) {
     fail not_a_span(token)
@@ -96,18 +99,8 @@ fn not_a_span(token: Token) -> Problem {
   Problem { place: token.place, message: "expected depths in centimeters, such as 0-12.5" }
 }
 
-// `Depth.read` would also take a sign or an exponent, which on a card can only be a slip.
-fn is_plain_number(text: Str) -> Bool {
-  (whole, fraction) = text.cut('.')
-  is_digits(whole) and (fraction is none or fraction is some(digits) and is_digits(digits))
-}
-
-fn is_digits(text: Str) -> Bool {
-  not text.is_empty() and text.bytes.all(byte => byte.is_digit())
-}
-
 fn parse_depth(number: Str, place: Place) -> Depth {
-  Depth.read(number) else {
+  depths.parse(number) else {
     fraction = number.cut('.').1 else ""
     reason = if fraction.trim_end_chars("0").size > Depth.places {
       "has more than {Depth.places} decimal places, and depths are never rounded"
