@@ -34,7 +34,18 @@ pub fn Line.place_at(self, offset: Size) -> Place {
 pub fn Line.start(self) -> Place { @place_at(@text.size - @text.trim_start().size) }
 pub fn Line.end(self) -> Place { @place_at(@text.trim_end().size) }
 
+pub spec fn chars_of(text: Str) -> [Char] { text.chars.remaining() }
+
+// It has no byte that isn't UTF-8, and no ASCII control character but a tab.
+pub spec fn Line.is_clean(self) -> Bool {
+  every char in chars_of(@text) {
+    char is '\t' | ' '..='~' or char > '\u{7f}' and char != '\u{fffd}'
+  }
+}
+
 pub fn Line.check_characters(self) {
+  claim succeeds == @is_clean()
+
   for index, char in @text.char_list() {
     place = Place { line: @number, column: index + 1 }
     if char == '\u{fffd}' {
@@ -49,11 +60,61 @@ pub fn Line.check_characters(self) {
 
 pub fn is_word_char(char: Char) -> Bool { char is not ' ' | '\t' | '|' | ',' | ';' | '"' }
 
+spec fn is_separator(char: Char) -> Bool { [' ', '\t', '|', ',', ';', '"'].has(char) }
+
+spec fn escaped(chars: [Char]) -> [Char] {
+  chars.flat_map(char => if char == '"' { [char, char] } else { [char] })
+}
+
+// The characters that someone types to get this token.
+spec fn Token.spelling(self) -> [Char] {
+  if @kind is :quoted { ['"'] + escaped(chars_of(@text)) + ['"'] } else { chars_of(@text) }
+}
+
+spec fn Token.start(self) -> Int { @place.column - 1 }
+spec fn Token.end(self) -> Int { @start() + @spelling().size }
+
+// The line has this token at its place, and the token isn't just the front of a longer one.
+spec fn Line.has_token(self, token: Token) -> Bool {
+  chars = chars_of(@text)
+  next = chars.get(token.end()) else ' '
+  token.place.line == @number
+    and 0 <= token.start() < token.end() <= chars.size
+    and chars[token.start()..token.end()] == token.spelling()
+    and match token.kind {
+      :word => is_separator(next) and every char in token.spelling() { not is_separator(char) }
+      :quoted => next != '"'
+      :punctuation => token.spelling() == [','] or token.spelling() == [';']
+      :bar => token.spelling() == ['|']
+    }
+}
+
+spec fn Line.is_spacing(self, from: Int, to: Int) -> Bool {
+  from <= to and every at in from..to { chars_of(@text).get(at) is some(' ' | '\t') }
+}
+
+// Up to this position, the line is these tokens in order, with only spaces and tabs around them.
+spec fn Line.begins_with(self, tokens: [Token], end: Int) -> Bool {
+  (every at, token in tokens {
+    @has_token(token) and @is_spacing(if at == 0 { 0 } else { tokens[at - 1].end() }, token.start())
+  }) and @is_spacing(tokens.last()?.end() else 0, end)
+}
+
 pub fn Line.tokens(self) -> List<Token> {
+  // Only a bad character or an open quote makes a line unreadable.
+  claim succeeds == (@is_clean() and chars_of(@text).count(char => char == '"') % 2 == 0)
+
+  // Each token is just what's typed at its place, and nothing that's typed is left out.
+  claim if succeeds { @begins_with(result, chars_of(@text).size) }
+
   @check_characters()
   chars = @text.char_list()
   var tokens = List<Token>(), at = 0
   while at < chars.size {
+    invariant 0 <= at <= chars.size
+    invariant @begins_with(tokens, at)
+    invariant chars[..at].count(char => char == '"') % 2 == 0
+
     place = Place { line: @number, column: at + 1 }
     match chars[at] {
       ' ' | '\t' => at += 1
@@ -75,8 +136,16 @@ pub fn Line.tokens(self) -> List<Token> {
 }
 
 fn read_word(chars: [Char], edit at: Int) -> Text {
+  require 0 <= at <= chars.size
+  claim old at <= at <= chars.size and chars_of(result) == chars[old at..at]
+  claim every char in chars[old at..at] { not is_separator(char) }
+  claim is_separator(chars.get(at) else ' ')
+
   var word = ""
   while chars.get(at) is some(char) and is_word_char(char) {
+    invariant old at <= at <= chars.size and chars_of(word) == chars[old at..at]
+
+    proof chars_after_push(word, char)
     word.push_char(char)
     at += 1
   }
@@ -86,9 +155,22 @@ fn read_word(chars: [Char], edit at: Int) -> Text {
 
 // Starts at the opening quote. Inside, two quotes stand for one.
 fn read_quoted(chars: [Char], edit at: Int) -> Text? {
+  require 0 <= at < chars.size and chars[at] == '"'
+  claim if result is some(text) {
+    old at < at <= chars.size
+      and chars[old at..at] == ['"'] + escaped(chars_of(text)) + ['"']
+      and chars[old at..at].count(char => char == '"') % 2 == 0
+      and chars.get(at) != '"'
+  } else {
+    chars[old at..].count(char => char == '"') % 2 == 1
+  }
+
   var text = ""
   at += 1
   loop {
+    invariant old at < at <= chars.size and chars[old at..at] == ['"'] + escaped(chars_of(text))
+    invariant chars[old at..at].count(char => char == '"') % 2 == 1
+
     char = try chars.get(at)
     at += 1
     if char == '"' {
@@ -96,6 +178,13 @@ fn read_quoted(chars: [Char], edit at: Int) -> Text? {
       at += 1
     }
 
+    proof chars_after_push(text, char)
     text.push_char(char)
+  }
+}
+
+proof fn chars_after_push(text: Str, char: Char) {
+  claim every longer: Text {
+    if longer == text + "{char}" { chars_of(longer) == chars_of(text) + [char] }
   }
 }
