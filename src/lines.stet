@@ -12,13 +12,36 @@ pub type Kind = word | quoted | punctuation | bar
 // The text of a quoted token is what's between its quotes.
 pub data Token { kind: Kind, text: Text, place: Place }
 
-// Leaves out blank lines and comments. A line ends with LF, CR LF or CR.
+// A line ends with LF, CR LF or CR.
+fn with_line_feeds(input: [u8]) -> Text {
+  input.utf8_lossy().replace("\r\n", "\n").replace("\r", "\n")
+}
+
+// Files that were joined together may have a mark on any line.
+fn without_mark(typed: Str) -> Str { typed.trim_prefix(byte_order_mark) }
+
+spec fn is_ignored(text: Str) -> Bool { text.is_blank() or text.trim_start().starts_with("#") }
+
 pub fn split(input: [u8]) -> List<Line> {
-  text = input.utf8_lossy().replace("\r\n", "\n").replace("\r", "\n")
+  spec all = with_line_feeds(input).lines()
+
+  // Only blank lines and comments are left out. The rest keep their order, numbers and text.
+  claim result.map(line => line.number - 1)
+    == range_list(0, all.size).filter(index => not is_ignored(without_mark(all[index])))
+  claim every line in result {
+    all.get(line.number - 1) is some(typed) and line.text == without_mark(typed)
+  }
+
+  text = with_line_feeds(input)
   var lines = List<Line>()
   for index, typed in text.lines() {
-    // Files that were joined together may have a mark on any line.
-    line = typed.trim_prefix(byte_order_mark)
+    invariant lines.map(line => line.number - 1)
+      == range_list(0, index).filter(each => not is_ignored(without_mark(all[each])))
+    invariant every line in lines {
+      all.get(line.number - 1) is some(each) and line.text == without_mark(each)
+    }
+
+    line = without_mark(typed)
     if line.is_blank() or line.trim_start().starts_with("#") { continue }
     lines.push(Line { number: index + 1, text: line })
   }
