@@ -24,6 +24,20 @@ pub spec fn Glossary.says_only(self, field: Field, abbreviation: Str, meaning: S
     and every other: Text { other == meaning or not @says(field, abbreviation, other) }
 }
 
+pub spec fn Glossary.only_meaning(self, field: Field, abbreviation: Str) -> Text? {
+  claim every meaning: Text {
+    (result == meaning) == @says_only(field, abbreviation, meaning)
+  }
+
+  entries = try @entries.get(abbreviation)
+  at = try entries.find_where(entry => @says_only(field, abbreviation, entry.meaning))
+  entries[at].meaning
+}
+
+pub spec fn Glossary.knows(self, field: Field, abbreviation: Str) -> Bool {
+  any meaning: Text { @says(field, abbreviation, meaning) }
+}
+
 pub type Lookup = found(Text) | unknown | ambiguous(List<Entry>)
 
 // No entry wins over another, whether it's later or for the field itself. That would be a guess.
@@ -33,6 +47,8 @@ pub fn Glossary.look_up(self, field: Field, abbreviation: Str) -> Lookup {
   } else {
     every meaning: Text { not @says_only(field, abbreviation, meaning) }
   }
+
+  claim (result is :unknown) == not @knows(field, abbreviation)
 
   all = @entries.get(abbreviation) else return :unknown
   entries = all.filter(entry => entry.applies_in(field))

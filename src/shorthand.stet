@@ -1,14 +1,84 @@
 // Turns the shorthand in a horizon's color, texture or notes into plain words.
+part proofs/shorthand
+
 import ./glossary { Field, Glossary }
-import ./lines { Token }
+import ./lines { Kind, Token }
 import ./munsell
 import ./problems { Problem, Rejected }
 
+// A space goes between any two pieces of text, except before a comma or a semicolon.
+spec fn followed_by(text: [u8], piece: [u8], kind: Kind) -> [u8] {
+  if text.is_empty() or piece.is_empty() or kind is :punctuation {
+    text + piece
+  } else {
+    text + " " + piece
+  }
+}
+
+spec fn meaning_of(token: Token, field: Field, glossary: Glossary) -> Text? {
+  if token.kind is :word { glossary.only_meaning(field, token.text) } else { token.text }
+}
+
+// What a field's tokens say in plain words, after the text `before`. It's none if that takes a
+// guess.
+pub spec fn expansion(before: [u8], tokens: [Token], field: Field, glossary: Glossary) -> [u8]? {
+  decreases tokens.size
+
+  first = tokens.first() else return before
+  if field is :color and munsell_size(tokens) is some(size) {
+    if any word in tokens[..size] { glossary.knows(:color, word.text) } { return none }
+    code = tokens[..size].map(word => word.text.bytes).join(" ")
+    return expansion(followed_by(before, code, :word), tokens[size..], field, glossary)
+  }
+
+  meaning = try meaning_of(first, field, glossary)
+  expansion(followed_by(before, meaning, first.kind), tokens[1..], field, glossary)
+}
+
+// The text is what the tokens say, or none if they say nothing.
+pub spec fn expands_to(tokens: [Token], field: Field, glossary: Glossary, text: Text?) -> Bool {
+  expansion("", tokens, field, glossary) is some(plain)
+    and if text is some(words) { words == plain and not plain.is_empty() } else { plain.is_empty() }
+}
+
+// The token is a bare word that isn't a color's Munsell code, or a half of one.
+pub spec fn is_abbreviation(tokens: [Token], at: Int, field: Field) -> Bool {
+  tokens.get(at)?.kind == :word
+    and not (field is :color
+      and (munsell_size(tokens[at..]) is not none
+        or at > 0 and munsell_size(tokens[at - 1..]) == 2))
+}
+
+// The harm, in the words of SPEC.md: an unknown or ambiguous abbreviation is never guessed at.
+pub proof fn nothing_is_guessed(before: [u8], tokens: [Token], field: Field, glossary: Glossary) {
+  require expansion(before, tokens, field, glossary) is not none
+  decreases tokens.size
+  claim every at, token in tokens {
+    if is_abbreviation(tokens, at, field) { glossary.only_meaning(field, token.text) is not none }
+  }
+
+  if tokens.first() is some(first) {
+    if field is :color and munsell_size(tokens) is some(size) {
+      code = tokens[..size].map(word => word.text.bytes).join(" ")
+      nothing_is_guessed(followed_by(before, code, :word), tokens[size..], field, glossary)
+    } else if meaning_of(first, field, glossary) is some(meaning) {
+      nothing_is_guessed(followed_by(before, meaning, first.kind), tokens[1..], field, glossary)
+    }
+  }
+}
+
 // Returns none if the field is empty.
 pub fn expand(typed: [Token], field: Field, glossary: Glossary) -> Text? {
+  claim succeeds == (expansion("", typed, field, glossary) is not none)
+  claim if succeeds { expands_to(typed, field, glossary, result) }
+
   tokens = if field is :color { quote_munsell_codes(typed, glossary) } else { copy typed }
+  proof if field is not :color { has_no_codes(typed, typed.size, field, glossary) }
+  prove expansion("", typed, field, glossary) == word_by_word(tokens, field, glossary)
   var text = ""
   for at, piece in expand_each(tokens, field, glossary) {
+    invariant word_by_word(tokens[..at], field, glossary) == text.bytes
+
     if piece.is_empty() { continue }
     if not text.is_empty() and tokens[at].kind is not :punctuation { text.push(' ') }
     text.add(piece)
@@ -19,14 +89,24 @@ pub fn expand(typed: [Token], field: Field, glossary: Glossary) -> Text? {
 
 // A Munsell code isn't an abbreviation, so it's kept as if it were in quotes.
 fn quote_munsell_codes(typed: [Token], glossary: Glossary) -> List<Token> {
+  claim if succeeds {
+    word_by_word(result, :color, glossary) == expansion("", typed, :color, glossary)
+  } else {
+    expansion("", typed, :color, glossary) is none
+  }
+
   var tokens = List<Token>(), at = 0
   while at < typed.size {
-    words = leading_munsell_code(typed[at..]) else {
+    invariant 0 <= at <= typed.size
+    invariant agrees(typed, tokens, typed[at..], :color, glossary)
+
+    size = munsell_size(typed[at..]) else {
       tokens.push(typed[at])
       at += 1
       continue
     }
 
+    words = typed[at..at + size]
     code = joined(words)
     if words.first_where(word => glossary.look_up(:color, word.text) is not :unknown)
         is some(word) {
@@ -36,16 +116,23 @@ fn quote_munsell_codes(typed: [Token], glossary: Glossary) -> List<Token> {
     }
 
     tokens.push(Token { kind: :quoted, text: code, place: words[0].place })
-    at += words.size
+    at += size
   }
 
   tokens
 }
 
-fn leading_munsell_code(tokens: [Token]) -> [Token]? {
-  for size in 1..=2 {
-    words = tokens.first_items(size)
-    if words.all(word => word.kind is :word) and munsell.is_code(joined(words)) { return words }
+// The number of words in the Munsell code that the tokens begin with, if they do.
+fn munsell_size(tokens: [Token]) -> Int? {
+  claim if result is some(size) {
+    1 <= size <= min(2, tokens.size)
+      and munsell.is_code(joined(tokens[..size]))
+      and every word in tokens[..size] { word.kind is :word }
+  }
+
+  for size in 1..=min(2, tokens.size) {
+    words = tokens[..size]
+    if words.all(word => word.kind is :word) and munsell.is_code(joined(words)) { return size }
   }
 
   none
@@ -67,6 +154,14 @@ fn expand_each(tokens: [Token], field: Field, glossary: Glossary) -> List<Text> 
         result[at] == token.text
       }
     }
+  }
+
+  // Each word that has no meaning, or several, is reported where it stands, and no other is.
+  claim if fails Rejected(rejected) {
+    rejected.problems.map(problem => problem.place)
+      == tokens
+        .filter(token => meaning_of(token, field, glossary) is none)
+        .map(token => token.place)
   }
 
   var pieces = List<Text>(), problems = List<Problem>()
