@@ -9,9 +9,61 @@ import ./problems { Place, Problem }
 import ./profile { Description, Horizon, Member, SharedInterval }
 import ./shorthand
 
+spec fn is_label(token: Token) -> Bool {
+  token.kind is :word | :quoted and not token.text.is_blank()
+}
+
+spec fn is_span(token: Token) -> Bool { token.kind is :word and depths.is_span(token.text) }
+
+// The tokens between a line's bars. A line that can't be read has no fields.
+pub spec fn fields_of(line: Line) -> [[Token]] {
+  tokens = line.tokens() catch _ { return [] }
+  tokens.split_where(token => token.kind is :bar)
+}
+
+pub spec fn is_horizon(line: Line) -> Bool {
+  fields_of(line) is [[label], [span], _, _, _] and is_label(label) and is_span(span)
+}
+
+// The horizon has the line's label and depths, and knows where on the line they are.
+pub spec fn is_horizon_on(horizon: Horizon, line: Line) -> Bool {
+  fields_of(line) is [[label], [span], _, _, _]
+    and horizon.label == label.text
+    and horizon.label_place == label.place
+    and horizon.span.is_typed_as(span.text)
+    and horizon.span_place == span.place
+}
+
+pub spec fn needs_no_guess(line: Line, glossary: Glossary) -> Bool {
+  fields_of(line) is [_, _, color, texture, notes]
+    and shorthand.expansion("", color, :color, glossary) is not none
+    and shorthand.expansion("", texture, :texture, glossary) is not none
+    and shorthand.expansion("", notes, :notes, glossary) is not none
+}
+
+pub spec fn is_description_on(description: Description, line: Line, glossary: Glossary) -> Bool {
+  fields_of(line) is [_, _, color, texture, notes]
+    and shorthand.expands_to(color, :color, glossary, description.color)
+    and shorthand.expands_to(texture, :texture, glossary, description.texture)
+    and shorthand.expands_to(notes, :notes, glossary, description.notes)
+}
+
 // Fails if the horizon's label or depths can't be read. Problems with its shorthand only go into
 // `problems`, so that the depths can still be checked.
 pub fn parse_horizon(line: Line, glossary: Glossary, edit problems: List<Problem>) -> Horizon {
+  claim succeeds == is_horizon(line)
+  claim if succeeds { is_horizon_on(result, line) }
+
+  // Either the shorthand is expanded in full, or there's a new problem.
+  claim (old problems).is_prefix_of(problems)
+  claim if succeeds {
+    if needs_no_guess(line, glossary) {
+      is_description_on(result.description, line, glossary) and problems == old problems
+    } else {
+      problems.size > old problems.size
+    }
+  }
+
   tokens = line.tokens()
   bars = tokens.filter(token => token.kind is :bar)
 
@@ -38,7 +90,26 @@ pub fn parse_horizon(line: Line, glossary: Glossary, edit problems: List<Problem
   }
 }
 
+pub spec fn is_interval(line: Line) -> Bool {
+  tokens = line.tokens() catch _ { return false }
+  tokens.size >= 2 and is_span(tokens[1]) and every token in tokens[2..] { is_label(token) }
+}
+
+// The interval has the line's depths and labels, and knows where on the line they are.
+pub spec fn is_interval_on(interval: SharedInterval, line: Line) -> Bool {
+  tokens = line.tokens() catch _ { return false }
+  tokens.size == interval.members.size + 2
+    and interval.span.is_typed_as(tokens[1].text)
+    and interval.place == tokens[1].place
+    and every at, member in interval.members {
+      member.label == tokens[at + 2].text and member.place == tokens[at + 2].place
+    }
+}
+
 pub fn parse_interval(line: Line) -> SharedInterval {
+  claim succeeds == is_interval(line)
+  claim if succeeds { is_interval_on(result, line) }
+
   tokens = line.tokens()
   span = tokens.get(1)
     else fail Problem { place: line.end(), message: "expected shared TOP-BOTTOM LABEL LABEL" }
@@ -55,6 +126,13 @@ fn describe(
   glossary: Glossary,
   edit problems: List<Problem>,
 ) -> Text? {
+  claim (old problems).is_prefix_of(problems)
+  claim if shorthand.expansion("", tokens, field, glossary) is none {
+    problems.size > old problems.size
+  } else {
+    shorthand.expands_to(tokens, field, glossary, result) and problems == old problems
+  }
+
   shorthand.expand(tokens, field, glossary) catch rejected {
     problems.extend(rejected.problems)
     none
@@ -76,7 +154,7 @@ fn parse_label(token: Token) -> Text {
 }
 
 fn parse_span(token: Token) -> Span {
-  claim succeeds == (token.kind is :word and depths.is_span(token.text))
+  claim succeeds == is_span(token)
   claim if succeeds { result.is_typed_as(token.text) }
 
   (top_text, some(bottom_text)) = token.text.cut('-') else fail not_a_span(token)
