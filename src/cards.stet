@@ -1,11 +1,12 @@
 // Divides a file into cards, and converts each on its own. A card runs from `card NAME` to `end`.
 // With both marks, a slip in either can't spoil a neighbor, and a file that was cut short can't
 // pass for a shallower pit.
-import ./glossary { Glossary }
+import ./glossary { Field, Glossary }
 import ./lines { Line }
 import ./problems { Problem, Rejected }
-import ./profile { Horizon, Profile, SharedInterval }
+import ./profile { Horizon, Profile, SharedInterval, keeps_the_rules }
 import ./rows
+import ./shorthand
 
 pub type Card = List<Line> where it.size > 0
 
@@ -58,12 +59,68 @@ pub fn name_of(card: Card) -> Str? {
   if name.is_empty() { none } else { name }
 }
 
+spec fn lines_for(card: [Line], wanted: Role) -> [Line] {
+  card.filter(line => role(line) == wanted)
+}
+
+spec fn is_readable(line: Line) -> Bool {
+  match role(line) {
+    :opening => line.is_clean()
+    :closing => line.tokens() returns tokens and tokens.size <= 1
+    :interval => rows.is_interval(line)
+    :horizon => rows.is_horizon(line)
+  }
+}
+
+// It has a name, a horizon and its end, each line keeps the grammar, and no word takes a guess.
+spec fn is_well_written(card: Card, glossary: Glossary) -> Bool {
+  name_of(card) is not none
+    and role(card[card.size - 1]) is :closing
+    and lines_for(card, :horizon).size > 0
+    and every line in card {
+      is_readable(line) and (role(line) is not :horizon or rows.needs_no_guess(line, glossary))
+    }
+}
+
+// There's one horizon for each of the card's lines for them, in order, and it's what the line says.
+spec fn are_horizons_on(horizons: [Horizon], card: [Line], glossary: Glossary) -> Bool {
+  typed = lines_for(card, :horizon)
+  horizons.size == typed.size and every at, horizon in horizons {
+    rows.is_horizon_on(horizon, typed[at])
+      and rows.is_description_on(horizon.description, typed[at], glossary)
+  }
+}
+
+spec fn are_intervals_on(intervals: [SharedInterval], card: [Line]) -> Bool {
+  typed = lines_for(card, :interval)
+  intervals.size == typed.size
+    and every at, interval in intervals { rows.is_interval_on(interval, typed[at]) }
+}
+
 // Fails with the card's problems, in the order of the text.
 pub fn convert(card: Card, glossary: Glossary) -> Converted {
   // No line is passed over.
   claim if succeeds {
     result.profile.horizons.size == card.count(line => role(line) is :horizon)
       and result.profile.intervals.size == card.count(line => role(line) is :interval)
+  }
+
+  claim if succeeds {
+    is_well_written(card, glossary) and name_of(card) == result.name
+  }
+
+  // A well-written card converts just when what's typed on it keeps the rules on depths. Its
+  // profile is then what's typed, in another order at most.
+  claim if is_well_written(card, glossary) {
+    any written: List<Horizon>, declared: List<SharedInterval> {
+      are_horizons_on(written, card, glossary)
+        and are_intervals_on(declared, card)
+        and succeeds == keeps_the_rules(written, declared)
+        and if succeeds {
+          is_permutation(result.profile.horizons, written)
+            and is_permutation(result.profile.intervals, declared)
+        }
+    }
   }
 
   name = name_of(card) else fail Rejected {
@@ -76,6 +133,15 @@ pub fn convert(card: Card, glossary: Glossary) -> Converted {
     invariant if syntax_problems.is_empty() {
       horizons.size == card[..at].count(each => role(each) is :horizon)
         and intervals.size == card[..at].count(each => role(each) is :interval)
+    }
+
+    invariant syntax_problems.is_empty() == every each in card[..at] { is_readable(each) }
+    invariant if syntax_problems.is_empty() {
+      are_intervals_on(intervals, card[..at])
+        and problems.is_empty() == (every each in card[..at] {
+          role(each) is not :horizon or rows.needs_no_guess(each, glossary)
+        })
+        and if problems.is_empty() { are_horizons_on(horizons, card[..at], glossary) }
     }
 
     {
@@ -107,6 +173,25 @@ pub fn convert(card: Card, glossary: Glossary) -> Converted {
 
   if not problems.is_empty() { fail in_order(problems) }
   Converted { name, profile }
+}
+
+// The harm, in the words of SPEC.md: a card with an unknown or ambiguous abbreviation is rejected.
+pub proof fn no_card_is_guessed_at(card: Card, glossary: Glossary, line: Line, field: Field) {
+  require card.has(line), role(line) is :horizon
+
+  spec tokens = rows.shorthand_on(line, field)
+  claim if convert(card, glossary) succeeds {
+    every at, token in tokens {
+      if shorthand.is_abbreviation(tokens, at, field) {
+        glossary.only_meaning(field, token.text) is not none
+      }
+    }
+  }
+
+  prove Field.all.has(field)
+  if shorthand.expansion("", tokens, field, glossary) is not none {
+    shorthand.nothing_is_guessed("", tokens, field, glossary)
+  }
 }
 
 fn check_closing(line: Line) {

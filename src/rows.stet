@@ -16,7 +16,7 @@ spec fn is_label(token: Token) -> Bool {
 spec fn is_span(token: Token) -> Bool { token.kind is :word and depths.is_span(token.text) }
 
 // The tokens between a line's bars. A line that can't be read has no fields.
-pub spec fn fields_of(line: Line) -> [[Token]] {
+spec fn fields_of(line: Line) -> [[Token]] {
   tokens = line.tokens() catch _ { return [] }
   tokens.split_where(token => token.kind is :bar)
 }
@@ -34,18 +34,25 @@ pub spec fn is_horizon_on(horizon: Horizon, line: Line) -> Bool {
     and horizon.span_place == span.place
 }
 
+pub spec fn shorthand_on(line: Line, field: Field) -> [Token] {
+  [_, _, color, texture, notes] = fields_of(line) else return []
+  match field {
+    :color => color
+    :texture => texture
+    :notes => notes
+  }
+}
+
 pub spec fn needs_no_guess(line: Line, glossary: Glossary) -> Bool {
-  fields_of(line) is [_, _, color, texture, notes]
-    and shorthand.expansion("", color, :color, glossary) is not none
-    and shorthand.expansion("", texture, :texture, glossary) is not none
-    and shorthand.expansion("", notes, :notes, glossary) is not none
+  every field in Field.all {
+    shorthand.expansion("", shorthand_on(line, field), field, glossary) is not none
+  }
 }
 
 pub spec fn is_description_on(description: Description, line: Line, glossary: Glossary) -> Bool {
-  fields_of(line) is [_, _, color, texture, notes]
-    and shorthand.expands_to(color, :color, glossary, description.color)
-    and shorthand.expands_to(texture, :texture, glossary, description.texture)
-    and shorthand.expands_to(notes, :notes, glossary, description.notes)
+  shorthand.expands_to(shorthand_on(line, :color), :color, glossary, description.color)
+    and shorthand.expands_to(shorthand_on(line, :texture), :texture, glossary, description.texture)
+    and shorthand.expands_to(shorthand_on(line, :notes), :notes, glossary, description.notes)
 }
 
 // Fails if the horizon's label or depths can't be read. Problems with its shorthand only go into
