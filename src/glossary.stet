@@ -78,10 +78,44 @@ fn Glossary.add(edit self, abbreviation: Str, take entry: Entry) {
   @entries.get_or_insert(abbreviation, []).push(entry)
 }
 
+spec fn is_heading(line: Line) -> Bool { line.text.trim_start().starts_with("[") }
+
+// An entry that comes after these lines applies in the field, by the last heading among them.
+spec fn is_in_force(above: [Line], field: Field) -> Bool {
+  last = above.last() else return true
+  if not is_heading(last) { return is_in_force(above[..above.size - 1], field) }
+  last.text.trim() == "[any]" or last.text.trim() == "[{field.name}]"
+}
+
+spec fn is_entry(line: Line, abbreviation: Str, meaning: Str) -> Bool {
+  not is_heading(line)
+    and line.text.cut('=') is (left, some(right))
+    and left.trim() == abbreviation
+    and right.trim() == meaning
+}
+
+// The glossary gives a word a meaning in a field just when one of these lines does.
+spec fn Glossary.is_typed_on(self, typed: [Line]) -> Bool {
+  every field: Field, word: Text, meaning: Text {
+    @says(field, word, meaning) == any at, line in typed {
+      is_entry(line, word, meaning) and is_in_force(typed[..at], field)
+    }
+  }
+}
+
 // One bad line rejects the whole glossary, since it may be the second meaning of an abbreviation.
 pub fn parse(input: [u8]) -> Glossary {
+  claim if succeeds { result.is_typed_on(lines.split(input)) }
+
   var glossary = Glossary {}, problems = List<Problem>(), field: Field? = none
-  for line in lines.split(input) {
+  typed = lines.split(input)
+  for at, line in typed {
+    invariant if problems.is_empty() {
+      glossary.is_typed_on(typed[..at]) and every each: Field {
+        is_in_force(typed[..at], each) == (field is none or field == each)
+      }
+    }
+
     {
       line.check_characters()
       if line.text.trim_start().starts_with("[") {
