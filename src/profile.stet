@@ -143,10 +143,58 @@ pub proof fn layers_meet_exactly(profile: Profile) {
   }
 }
 
+spec fn repeats_a_label(place: Place, horizons: [Horizon]) -> Bool {
+  any at, horizon in horizons {
+    horizon.label_place == place
+      and any earlier in horizons[..at] { earlier.label == horizon.label }
+  }
+}
+
+spec fn is_below_a_gap(place: Place, horizons: [Horizon]) -> Bool {
+  any horizon in horizons {
+    horizon.span_place == place
+      and horizon.span.top > 0
+      and not is_described(horizons, horizon.span.top - 0.01)
+  }
+}
+
+spec fn overlaps_undeclared(
+  place: Place,
+  horizons: [Horizon],
+  intervals: [SharedInterval],
+) -> Bool {
+  any horizon in horizons, other in horizons, depth: Depth {
+    horizon.span_place == place
+      and other.label != horizon.label
+      and horizon.span.covers(depth)
+      and other.span.covers(depth)
+      and not is_declared(intervals, depth)
+  }
+}
+
+spec fn SharedInterval.has_place(self, place: Place) -> Bool {
+  @place == place or any member in @members { member.place == place }
+}
+
+// What's typed at this place is a repeated label, the depths of a horizon that's just below a gap
+// or in an undeclared overlap, or a part of a declaration that's untrue.
+spec fn is_at_fault(place: Place, horizons: [Horizon], intervals: [SharedInterval]) -> Bool {
+  repeats_a_label(place, horizons)
+    or is_below_a_gap(place, horizons)
+    or overlaps_undeclared(place, horizons, intervals)
+    or any interval in intervals {
+      interval.has_place(place) and not is_accurate(interval, horizons)
+    }
+}
+
 pub fn Profile.new(written: [Horizon], declared: [SharedInterval]) -> Profile {
   claim succeeds == keeps_the_rules(written, declared)
   claim if succeeds {
     is_permutation(result.horizons, written) and is_permutation(result.intervals, declared)
+  }
+
+  claim if fails Rejected(rejected) {
+    every problem in rejected.problems { is_at_fault(problem.place, written, declared) }
   }
 
   // The other checks tell horizons apart by their labels.
@@ -164,6 +212,7 @@ pub fn Profile.new(written: [Horizon], declared: [SharedInterval]) -> Profile {
 
 fn find_repeated_labels(horizons: [Horizon]) -> List<Problem> {
   claim result.is_empty() == has_distinct_labels(horizons)
+  claim every problem in result { repeats_a_label(problem.place, horizons) }
 
   var problems = List<Problem>(), first_lines = Map<Text, Int>()
   for at, horizon in horizons {
@@ -185,6 +234,7 @@ fn find_repeated_labels(horizons: [Horizon]) -> List<Problem> {
 fn find_gaps(horizons: [Horizon]) -> List<Problem> {
   proved require runs_down(horizons)
   claim result.is_empty() == has_no_gap(horizons)
+  claim every problem in result { is_below_a_gap(problem.place, horizons) }
 
   var problems = List<Problem>(), reached: Depth = 0
   for at, horizon in horizons {
@@ -216,6 +266,7 @@ fn find_gaps(horizons: [Horizon]) -> List<Problem> {
 fn find_overlaps(horizons: [Horizon], intervals: [SharedInterval]) -> List<Problem> {
   proved require runs_down(horizons), has_distinct_labels(horizons), intervals_run_down(intervals)
   claim result.is_empty() == overlaps_are_declared(horizons, intervals)
+  claim every problem in result { overlaps_undeclared(problem.place, horizons, intervals) }
 
   if horizons.is_empty() { return [] }
 
@@ -273,6 +324,7 @@ fn first_undeclared(overlap: Span, intervals: [SharedInterval]) -> Span? {
 // Returns the first thing that's untrue in a declaration.
 fn find_inaccuracy(interval: SharedInterval, horizons: [Horizon]) -> Problem? {
   claim (result is none) == is_accurate(interval, horizons)
+  claim if result is some(problem) { interval.has_place(problem.place) }
 
   span = interval.span
   if interval.members.size < 2 {
