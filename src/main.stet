@@ -64,6 +64,39 @@ fn rejection(card: Card) -> Problem {
 
 // Fails only if the output can't be written.
 fn convert_file(file: cli.FileOrDash?, glossary: Glossary, is_pretty: Bool) -> Outcome {
+  // Every card in a file that can be read is tried once, whatever became of the others.
+  claim if succeeds {
+    (result is :file_unusable) == not io.Reader.read_all returned _
+  }
+
+  claim if succeeds and result is not :file_unusable {
+    any io.Reader.read_all returned input {
+      typed = cards.split(lines.split(input))
+      cards.convert.calls.size == typed.size
+        and every card in typed { cards.convert(card, glossary) called }
+    }
+  }
+
+  // Nothing is printed but the JSON of the card that has just converted.
+  claim never uses Stdout except [io.write_stdout]
+  claim before io.write_stdout(text) {
+    last cards.convert returned converted and text == output.to_json(converted, is_pretty)
+  }
+
+  // Each card that converts is printed.
+  claim if succeeds {
+    after cards.convert returned converted {
+      any io.write_stdout(text) returned _ { text == output.to_json(converted, is_pretty) }
+    }
+  }
+
+  // A rejected card's problems are all reported, and the outcome says so.
+  claim after cards.convert(card, _) failed rejected {
+    any report(_, problems) returned _ { problems == rejected.problems + [rejection(card)] }
+  }
+
+  claim if succeeds { (result is :card_rejected) == cards.convert failed _ }
+
   input = io.reader_or_stdin(file?.path()).read_all() catch error {
     report_unreadable(error)
     return :file_unusable
@@ -71,7 +104,11 @@ fn convert_file(file: cli.FileOrDash?, glossary: Glossary, is_pretty: Bool) -> O
 
   file_name = if file?.file() is some(named) { copy named.text() } else { "<stdin>" }
   var outcome = Outcome.converted
-  for card in cards.split(lines.split(input)) {
+  all = cards.split(lines.split(input))
+  for at, card in all {
+    invariant cards.convert.calls.size == at
+    invariant every earlier in all[..at] { cards.convert(earlier, glossary) called }
+
     converted = cards.convert(card, glossary) catch rejected {
       report(file_name, rejected.problems + [rejection(card)])
       outcome = :card_rejected
