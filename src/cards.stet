@@ -99,6 +99,9 @@ spec fn are_intervals_on(intervals: [SharedInterval], card: [Line]) -> Bool {
 
 // Fails with the card's problems, in the order of the text.
 pub fn convert(card: Card, glossary: Glossary) -> Converted {
+  // No card can hold up the others for good.
+  claim terminates
+
   // No line is passed over.
   claim if succeeds {
     result.profile.horizons.size == card.count(line => role(line) is :horizon)
