@@ -1,92 +1,100 @@
-// Compares whole conversions, from typed text to JSON, with a model that looks at each centimeter.
+// Compares whole conversions, from typed text to JSON, with a model that looks at each level of a
+// pit.
 import json
+import random
 import ./cards
 import ./depths { Depth }
 import ./glossary as glossaries
 import ./lines
 import ./output
+import ./pits { Column, Definition, Layer, Level, Meaning, Name, Piece, Pit, Typist, last_level }
 
-type Level = Int where 0 <= it <= 4
-type Name = Int where 0 <= it <= 3
-
-// `meaning` is none if the glossary below gives the word no meaning as a texture, or two.
-table Word    | typed: Str | meaning: Str? {
-  general     | "l"        | "loam"
-  own         | "gr"       | "gravelly"
-  quoted      | `"c | x"`  | "c | x"
-  ambiguous   | "c"        | none
-  other_field | "br"       | none
+fn meanings(glossary: [Definition], word: Str, column: Column) -> List<Meaning> {
+  Meaning.all.filter(
+    meaning => glossary.any(
+      it => it.word.typed == word and it.meaning == meaning and (it.column else column) == column
+    )
+  )
 }
 
-const glossary_text =
-  "l = loam\nc = common\n[color]\ngr = gray\nbr = brown\n" + "[texture]\ngr = gravelly\nc = clay"
+// Returns none if the piece would have to be guessed at.
+fn plain_words(glossary: [Definition], piece: Piece, column: Column) -> Text? {
+  match piece {
+    :word(word) => if meanings(glossary, word.typed, column) is [only] {
+      copy only.text
+    } else {
+      none
+    }
+    :code(code) => {
+      is_kept = column is :color
+        and code.text.words().all(word => meanings(glossary, word, column).is_empty())
+      if is_kept { copy code.text } else { none }
+    }
+    :quote(quote) => copy quote.text
+    :comma => ","
+    :semicolon => ";"
+  }
+}
 
-data Layer { name: Name, top: Level, bottom: Level, texture: Word = :general }
-data Declaration { top: Level, bottom: Level, names: List<Name> }
-data Pit { layers: List<Layer>, declarations: List<Declaration> }
-
-fn Pit.typed(self, number: Int) -> Text {
-  var text = "card {number}\n"
-  for layer in @layers {
-    text += "H{layer.name} | {layer.top}-{layer.bottom} | | {layer.texture.typed} |\n"
+fn description(glossary: [Definition], layer: Layer, column: Column) -> Text? {
+  var text = ""
+  for piece in layer.fields[Int(column)] {
+    words = plain_words(glossary, piece, column) else panic("the pit was acceptable")
+    text += if words == "" or piece is :comma | :semicolon { words } else { " {words}" }
   }
 
-  for it in @declarations {
-    text += "shared {it.top}-{it.bottom} {it.names.map(name => "H{name}").join(" ")}\n"
-  }
-
-  text + "end\n"
+  if text == "" { none } else { copy text.trim_start() }
 }
 
-fn Pit.names_at(self, level: Int) -> List<Name> {
-  @layers.filter(layer => layer.top <= level < layer.bottom).map(layer => layer.name).sorted()
-}
-
-fn Pit.is_acceptable(self) -> Bool {
+fn Pit.is_acceptable(self, glossary: [Definition]) -> Bool {
   if @layers.is_empty() or Set.of(@layers.map(layer => layer.name)).size < @layers.size {
     return false
   }
 
-  if @layers.any(layer => layer.top >= layer.bottom or layer.texture.meaning is none) {
-    return false
+  for layer in @layers {
+    if layer.top >= layer.bottom { return false }
+    for column in Column.all {
+      pieces = layer.fields[Int(column)]
+      if pieces.any(piece => plain_words(glossary, piece, column) is none) { return false }
+    }
   }
 
   if @declarations.any(it => it.top >= it.bottom or it.names.size < 2) { return false }
-  for level in 0..4 {
-    here = @names_at(level)
+  for level in 0..last_level {
+    here = @names_at(level).sorted_by(name => Int(name))
     declared = @declarations.filter(it => it.top <= level < it.bottom)
     if here.is_empty() and @layers.any(layer => layer.bottom > level) { return false }
     if here.size > 1 and declared.is_empty() { return false }
-    if declared.any(it => it.names.sorted() != here) { return false }
+    if declared.any(it => it.names.sorted_by(name => Int(name)) != here) { return false }
   }
 
   true
 }
 
-fn Pit.expected(self, number: Int) -> output.Record? {
-  if not @is_acceptable() { return none }
+fn Pit.depth(self, level: Level) -> Depth { Depth.units(@hundredths(level)) }
+
+fn Pit.expected(self, name: Str, glossary: [Definition]) -> output.Record? {
+  if not @is_acceptable(glossary) { return none }
   output.Record {
-    card: "{number}",
+    card: name,
     horizons: @layers.sorted_by(layer => layer.top).map(layer => output.HorizonRecord {
-      label: "H{layer.name}",
-      top_cm: centimeters(layer.top),
-      bottom_cm: centimeters(layer.bottom),
-      color: none,
-      texture: layer.texture.meaning,
-      notes: none,
+      label: layer.name.label,
+      top_cm: @depth(layer.top),
+      bottom_cm: @depth(layer.bottom),
+      color: description(glossary, layer, :color),
+      texture: description(glossary, layer, :texture),
+      notes: description(glossary, layer, :notes),
     }),
     shared_intervals: @declarations.sorted_by(it => it.top).map(it => output.IntervalRecord {
-      top_cm: centimeters(it.top),
-      bottom_cm: centimeters(it.bottom),
-      horizons: it.names.map(name => "H{name}"),
+      top_cm: @depth(it.top),
+      bottom_cm: @depth(it.bottom),
+      horizons: it.names.map(member => copy member.label),
     }),
   }
 }
 
-fn centimeters(level: Level) -> Depth { Depth.units(level * 100) }
-
 // Returns none for each card that's rejected, and checks that its problems are on its own lines.
-fn convert_all(input: [u8]) -> List<output.Record?> {
+fn convert_all(input: [u8], glossary_text: Str) -> List<output.Record?> {
   glossary = glossaries.parse(glossary_text)
   cards.split(lines.split(input)).map(card => {
     converted = cards.convert(card, glossary) catch rejected {
@@ -104,21 +112,54 @@ fn convert_all(input: [u8]) -> List<output.Record?> {
   })
 }
 
-fn expect_agreement(pits: [Pit]) {
-  var text = "", expected = List<output.Record?>()
-  for number, pit in pits {
-    text += pit.typed(number)
-    expected.push(pit.expected(number))
+fn expect_agreement(survey: [Pit], glossary: [Definition], seed: Int) {
+  var glossary_typist = Typist(seed), typist = Typist(seed), expected = List<output.Record?>()
+  glossary_typist.glossary(glossary)
+  for number, pit in survey {
+    name = "card  é \"#{number} | end"
+    typist.card(name, pit)
+    expected.push(pit.expected(name, glossary))
   }
 
-  expect convert_all(text) == expected
+  expect convert_all(typist.text, glossary_typist.text) == expected
 }
 
-test "a file of generated cards converts as the model says" (pits: List<Pit>) {
-  expect_agreement(pits)
+test "a file of generated cards converts as the model says" (
+  survey: List<Pit>,
+  glossary: List<Definition>,
+  seed: Int,
+) {
+  expect_agreement(survey, glossary, seed)
 }
 
-// Generated cards are nearly all wrong, so this starts from right ones.
+// Generated cards are nearly all wrong, so the next two tests start from right ones.
+test "right cards convert as the model says, and so do those cards once spoiled" (seed: Int) {
+  var rng = random.new(seed)
+  glossary = pits.draw_glossary(edit rng)
+  var pit =
+    pits.draw_pit(edit rng, (piece, column) => plain_words(glossary, piece, column) is not none)
+  expect pit.is_acceptable(glossary)
+
+  var survey: List<Pit> = [pit]
+  for _ in 0..8 {
+    var spoiled = pit
+    for _ in 0..=rng.below(3) { spoiled.spoil(edit rng) }
+    survey.push(spoiled)
+  }
+
+  expect_agreement(survey, glossary, seed)
+}
+
+// As a texture, l has a general meaning, gr has its own, Gr is ambiguous and N is unknown.
+const small_glossary: List<Definition> = [
+  Definition { column: none, word: :l, meaning: :loam },
+  Definition { column: none, word: :capital, meaning: :loam },
+  Definition { column: :color, word: :gr, meaning: :gray },
+  Definition { column: :color, word: :neutral, meaning: :gray },
+  Definition { column: :texture, word: :gr, meaning: :marked },
+  Definition { column: :texture, word: :capital, meaning: :gray },
+]
+
 test "every pit of three horizons converts as the model says, with any declaration spoiled" {
   var spans = List<(Level, Level)>(), accepted = 0
   for top in 0..4 {
@@ -128,17 +169,14 @@ test "every pit of three horizons converts as the model says, with any declarati
   for a in spans {
     for b in spans {
       for c in spans {
-        var pit = Pit { layers: [], declarations: [] }
-        for name, span in [a, b, c] { pit.layers.push(Layer { name, top: span.0, bottom: span.1 }) }
-        for top in reverse 0..4 {
-          names = pit.names_at(top)
-          if names.size > 1 {
-            pit.declarations.push(Declaration { top, bottom: top + 1, names })
-          }
+        var pit = Pit { layers: [], thicknesses: [1, 1249, 1, 100, 1, 1] }
+        for at, (top, bottom) in [a, b, c] {
+          pit.layers.push(Layer { name: Name.all[at], top, bottom, fields: [[], [:word(:l)], []] })
         }
 
-        if pit.is_acceptable() { accepted += 1 }
-        expect_agreement([pit] + variations(pit))
+        pit.declare_overlaps()
+        if pit.is_acceptable(small_glossary) { accepted += 1 }
+        expect_agreement([pit] + variations(pit), small_glossary, seed: accepted)
       }
     }
   }
@@ -147,30 +185,31 @@ test "every pit of three horizons converts as the model says, with any declarati
 }
 
 fn variations(pit: Pit) -> List<Pit> {
-  var pits = List<Pit>()
-  for texture in Word.all {
+  var varied = List<Pit>()
+  for texture in [Piece.word(:l), :word(:gr), :quote(:phrase), :word(:capital), :word(:neutral)] {
     var reworded = pit
-    reworded.layers[1].texture = texture
-    pits.push(reworded)
+    reworded.layers[1].fields[1] = [texture]
+    varied.push(reworded)
   }
 
   for at in 0..pit.declarations.size {
     var dropped = pit, widened = pit, renamed = pit
     _ = dropped.declarations.remove(at)
     widened.declarations[at].bottom = 4
-    renamed.declarations[at].names = [0, 1]
-    pits += [dropped, widened, renamed]
+    renamed.declarations[at].names = [:plain, :numbered]
+    varied += [dropped, widened, renamed]
   }
 
-  pits
+  varied
 }
 
 test "damage to one card never spoils its neighbors" (position: u16, new_byte: u8?) {
-  neighbor = Pit { layers: [Layer { name: 0, top: 0, bottom: 1 }], declarations: [] }
+  neighbor = "card 0\nAp | 0-1 | | |\nend\n"
+  expected = Pit { layers: [Layer { name: :plain, top: 0, bottom: 1 }] }.expected("0", [])
   var damaged =
     copy "card 1\nE | 0-4.5 | 10YR 3/2, gr | l | \"é\"\nB | 3-9 |||\nshared 3-4.5 E B\nend".bytes
   index = Int(position) % damaged.size
   if new_byte is some(byte) { damaged[index] = byte } else { damaged.truncate(index) }
-  records = convert_all(concat([neighbor.typed(0), damaged, "\n", neighbor.typed(2)]))
-  expect records[0] == neighbor.expected(0) and records[records.size - 1] == neighbor.expected(2)
+  records = convert_all(concat([neighbor, damaged, "\n", neighbor]), "l = loam\ngr = gray")
+  expect expected is not none and records[0] == expected and records[records.size - 1] == expected
 }
