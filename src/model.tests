@@ -4,18 +4,12 @@ import json
 import random
 import ./cards
 import ./depths { Depth }
+import ./faults { Fault }
 import ./glossary as glossaries
 import ./lines
 import ./output
-import ./pits { Column, Definition, Layer, Level, Meaning, Name, Piece, Pit, Typist, last_level }
-
-fn meanings(glossary: [Definition], word: Str, column: Column) -> List<Meaning> {
-  Meaning.all.filter(
-    meaning => glossary.any(
-      it => it.word.typed == word and it.meaning == meaning and (it.column else column) == column
-    )
-  )
-}
+import ./pits { Column, Definition, Layer, Level, Name, Piece, Pit, Typist, last_level, meanings }
+import ./problems { Problem }
 
 // Returns none if the piece would have to be guessed at.
 fn plain_words(glossary: [Definition], piece: Piece, column: Column) -> Text? {
@@ -47,12 +41,13 @@ fn description(glossary: [Definition], layer: Layer, column: Column) -> Text? {
 }
 
 fn Pit.is_acceptable(self, glossary: [Definition]) -> Bool {
+  if not @has_end { return false }
   if @layers.is_empty() or Set.of(@layers.map(layer => layer.name)).size < @layers.size {
     return false
   }
 
   for layer in @layers {
-    if layer.top >= layer.bottom { return false }
+    if layer.top >= layer.bottom or layer.slip is not none { return false }
     for column in Column.all {
       pieces = layer.fields[Int(column)]
       if pieces.any(piece => plain_words(glossary, piece, column) is none) { return false }
@@ -93,11 +88,15 @@ fn Pit.expected(self, name: Str, glossary: [Definition]) -> output.Record? {
   }
 }
 
-// Returns none for each card that's rejected, and checks that its problems are on its own lines.
-fn convert_all(input: [u8], glossary_text: Str) -> List<output.Record?> {
+// What should become of a card. It has faults just when it has no record.
+data Expected { record: output.Record?, faults: List<Fault> }
+
+// Returns the record of each card that's accepted, and the problems of each other.
+fn convert_all(input: [u8], glossary_text: Str) -> List<(output.Record?, List<Problem>)> {
   glossary = glossaries.parse(glossary_text)
   cards.split(lines.split(input)).map(card => {
     converted = cards.convert(card, glossary) catch rejected {
+      // Even a problem that the model can't foresee has to be on the card's own lines.
       for problem in rejected.problems {
         expect card.any(
           line => line.number == problem.place.line
@@ -105,23 +104,34 @@ fn convert_all(input: [u8], glossary_text: Str) -> List<output.Record?> {
         )
       }
 
-      return none
+      return (none, rejected.problems)
     }
 
-    json.decode<output.Record>(output.to_json(converted, is_pretty: false))
+    (json.decode<output.Record>(output.to_json(converted, is_pretty: false)), [])
   })
 }
 
 fn expect_agreement(survey: [Pit], glossary: [Definition], seed: Int) {
-  var glossary_typist = Typist(seed), typist = Typist(seed), expected = List<output.Record?>()
+  var glossary_typist = Typist(seed), typist = Typist(seed), expected = List<Expected>()
   glossary_typist.glossary(glossary)
   for number, pit in survey {
     name = "card  é \"#{number} | end"
-    typist.card(name, pit)
-    expected.push(pit.expected(name, glossary))
+    typed = typist.card(name, pit)
+    expected.push(Expected {
+      record: pit.expected(name, glossary),
+      faults: faults.in_card(pit, typed, glossary),
+    })
   }
 
-  expect convert_all(typist.text, glossary_typist.text) == expected
+  outcomes = convert_all(typist.text, glossary_typist.text)
+  expect outcomes.size == expected.size
+  for at, (record, problems) in outcomes {
+    expect record == expected[at].record
+    expect problems.map(problem => problem.place) == expected[at].faults.map(fault => fault.place)
+    for index, fault in expected[at].faults {
+      expect problems[index].message.contains(fault.phrase)
+    }
+  }
 }
 
 test "a file of generated cards converts as the model says" (
@@ -210,6 +220,7 @@ test "damage to one card never spoils its neighbors" (position: u16, new_byte: u
     copy "card 1\nE | 0-4.5 | 10YR 3/2, gr | l | \"é\"\nB | 3-9 |||\nshared 3-4.5 E B\nend".bytes
   index = Int(position) % damaged.size
   if new_byte is some(byte) { damaged[index] = byte } else { damaged.truncate(index) }
-  records = convert_all(concat([neighbor, damaged, "\n", neighbor]), "l = loam\ngr = gray")
+  input = concat([neighbor, damaged, "\n", neighbor])
+  records = convert_all(input, "l = loam\ngr = gray").map(((record, _)) => record)
   expect expected is not none and records[0] == expected and records[records.size - 1] == expected
 }

@@ -1,6 +1,7 @@
 // Made-up pits and glossaries for src/model.tests, and the ways that a surveyor might type them.
 // Nothing here calls the code that's tested.
 import random { Rng }
+import ./problems { Place }
 
 // A depth is one of a pit's levels, so that depths often tie. Each pit has its own distances
 // between them, in hundredths of a centimeter.
@@ -53,13 +54,40 @@ pub type Piece = word(Word) | quote(Quote) | code(Code) | comma | semicolon
 // One with no column applies in all three.
 pub data Definition { column: Column?, word: Word, meaning: Meaning }
 
-pub data Layer { name: Name, top: Level, bottom: Level, fields: [List<Piece>; 3] = [[], [], []] }
+pub fn meanings(glossary: [Definition], word: Str, column: Column) -> List<Meaning> {
+  Meaning.all.filter(
+    meaning => glossary.any(
+      it => it.word.typed == word and it.meaning == meaning and (it.column else column) == column
+    )
+  )
+}
+
+// A mistake that makes a layer's line unreadable, and some words of the message for it.
+pub table Slip  | phrase: Str {
+  second_label  | "expected one label"
+  third_decimal | "never rounded"
+  open_bottom   | "expected depths"
+  missing_bar   | "found 4 fields"
+  extra_bar     | "found 6 fields"
+  open_quote    | "isn't closed"
+  bell          | "U+0007"
+}
+
+pub data Layer {
+  name: Name,
+  top: Level,
+  bottom: Level,
+  fields: [List<Piece>; 3] = [[], [], []],
+  slip: Slip? = none,
+}
+
 pub data Declaration { top: Level, bottom: Level, names: List<Name> }
 
 pub data Pit {
   layers: List<Layer>,
   declarations: List<Declaration> = [],
   thicknesses: [Thickness; last_level] = [100; last_level],
+  has_end: Bool = true,
 }
 
 pub fn Pit.hundredths(self, level: Level) -> Int { @thicknesses[..level].sum() }
@@ -81,34 +109,80 @@ pub fn Pit.declare_overlaps(edit self) {
 
 pub fn pick<T: Copy>(edit rng: Rng, choices: [T]) -> T { choices[rng.below(choices.size)] }
 
+// Where the typist put each part of a card. The layers and declarations are in the pit's order.
+pub data TypedCard {
+  start: Place,
+  layers: List<TypedLayer> = [],
+  declarations: List<TypedDeclaration> = [],
+  end: Place,  // If there's no `end`, this is just after all that's typed.
+}
+
+pub data TypedLayer { label: Place, span: TypedSpan, words: List<TypedWord>, slip: Place? }
+pub data TypedDeclaration { span: TypedSpan, names: List<Place> }
+pub data TypedSpan { top: Place, bottom: Place }
+pub data TypedWord { text: Text, column: Column, is_in_code: Bool, place: Place }
+
 // Types a file, with any of the spacing, comments and line endings that mean nothing.
-pub type Typist { rng: Rng, pub readonly text: Text = "" }
+pub type Typist {
+  rng: Rng,
+  pub readonly text: Text = "",
+  cursor: Place = Place { line: 1, column: 1 },
+}
 
 pub fn Typist.new(seed: Int) -> Typist { Typist { rng: random.new(seed) } }
 
-fn Typist.put(edit self, text: Str) { @text += pick(edit @rng, ["", "", " ", "\t "]) + text }
+// Returns where the text begins, as the other methods do.
+fn Typist.put_next(edit self, text: Str) -> Place {
+  place = @cursor
+  @text += text
+  @cursor.column += text.char_count()
+  place
+}
 
-fn Typist.put_apart(edit self, text: Str) {
-  @text += pick(edit @rng, [" ", "\t"])
+fn Typist.put(edit self, text: Str) -> Place {
+  _ = @put_next(pick(edit @rng, ["", "", " ", "\t "]))
+  @put_next(text)
+}
+
+fn Typist.put_apart(edit self, text: Str) -> Place {
+  _ = @put_next(pick(edit @rng, [" ", "\t"]))
   @put(text)
 }
 
-fn Typist.end_line(edit self) {
-  @put(pick(edit @rng, ["\n", "\r\n", "\r"]))
+// Returns where the line's last token ends.
+fn Typist.end_line(edit self) -> Place {
+  end = @cursor
+  _ = @put(pick(edit @rng, ["\n", "\r\n", "\r"]))
+  @cursor = Place { line: end.line + 1, column: 1 }
   if @rng.below(8) == 0 {
-    @put(pick(edit @rng, [" ", `# end | "`]))
-    @end_line()
+    _ = @put(pick(edit @rng, [" ", `# end | "`]))
+    _ = @end_line()
   }
+
+  end
 }
 
 fn Typist.number(edit self, hundredths: Int) -> Text {
-  exact = "{hundredths / 100}.{(hundredths % 100).zero_pad(2)}"
-  shortest = copy exact.trim_end_chars("0").trim_suffix(".")
-  pick(edit @rng, [shortest, shortest, exact, "0{exact}00"])
+  exact = two_places(hundredths)
+  short = shortest(hundredths)
+  pick(edit @rng, [short, short, exact, "0{exact}00"])
 }
 
-fn Typist.span(edit self, pit: Pit, top: Level, bottom: Level) {
-  @put("{@number(pit.hundredths(top))}-{@number(pit.hundredths(bottom))}")
+fn two_places(hundredths: Int) -> Text { "{hundredths / 100}.{(hundredths % 100).zero_pad(2)}" }
+
+pub fn shortest(hundredths: Int) -> Text {
+  copy two_places(hundredths).trim_end_chars("0").trim_suffix(".")
+}
+
+fn Typist.span(edit self, pit: Pit, top: Level, bottom: Level, slip: Slip? = none) -> TypedSpan {
+  top_place = @put("{@number(pit.hundredths(top))}-")
+  bottom_place = @put_next(match slip {
+    some(:third_decimal) => "{two_places(pit.hundredths(bottom))}5"
+    some(:open_bottom) => "{@number(pit.hundredths(bottom))}+"
+    else => @number(pit.hundredths(bottom))
+  })
+
+  TypedSpan { top: top_place, bottom: bottom_place }
 }
 
 pub fn Typist.glossary(edit self, definitions: [Definition]) {
@@ -116,59 +190,86 @@ pub fn Typist.glossary(edit self, definitions: [Definition]) {
   for definition in definitions {
     if definition.column != column {
       column = definition.column
-      @put(if column is some(it) { "[{it.name}]" } else { "[any]" })
-      @end_line()
+      _ = @put(if column is some(it) { "[{it.name}]" } else { "[any]" })
+      _ = @end_line()
     }
 
-    for part in [definition.word.typed, "=", definition.meaning.text] { @put(part) }
-    @end_line()
+    for part in [definition.word.typed, "=", definition.meaning.text] { _ = @put(part) }
+    _ = @end_line()
   }
 }
 
-fn Typist.layer(edit self, pit: Pit, layer: Layer) {
-  @put(layer.name.typed)
-  @put("|")
-  @span(pit, layer.top, layer.bottom)
-  for pieces in layer.fields {
-    @put("|")
-    for piece in pieces {
-      match piece {
-        :word(word) => @put_apart(word.typed)
-        :quote(quote) => @put_apart(quote.typed)
-        :code(code) => for word in code.text.words() { @put_apart(word) }
-        :comma => @put(",")
-        :semicolon => @put(";")
-      }
+fn Typist.piece(edit self, piece: Piece, column: Column) -> List<TypedWord> {
+  match piece {
+    :word(word) => {
+      return [
+        TypedWord { text: word.typed, column, is_in_code: false, place: @put_apart(word.typed) },
+      ]
     }
+    :code(code) => {
+      return code.text.words()
+        .map(text => TypedWord { text, column, is_in_code: true, place: @put_apart(text) })
+    }
+    :quote(quote) => _ = @put_apart(quote.typed)
+    :comma => _ = @put(",")
+    :semicolon => _ = @put(";")
   }
+
+  []
 }
 
-fn Typist.declaration(edit self, pit: Pit, declaration: Declaration) {
-  @put("shared ")
-  @span(pit, declaration.top, declaration.bottom)
-  for name in declaration.names { @put_apart(name.typed) }
+fn Typist.layer(edit self, pit: Pit, layer: Layer) -> TypedLayer {
+  label = @put(layer.name.typed)
+  after_label: Place? = if layer.slip == :second_label { @put_apart("x") } else { none }
+  _ = @put("|")
+  span = @span(pit, layer.top, layer.bottom, layer.slip)
+  var words = List<TypedWord>()
+  for column in Column.all {
+    if column is not :notes or layer.slip != :missing_bar { _ = @put("|") }
+    for piece in layer.fields[Int(column)] { words += @piece(piece, column) }
+  }
+
+  slip: Place? = match layer.slip {
+    none => none
+    some(:second_label) => after_label
+    some(:third_decimal) => span.bottom
+    some(:open_bottom) => span.top
+    some(:missing_bar) => @cursor
+    some(:extra_bar) => @put("|")
+    some(:open_quote) => @put_apart(`"x`)
+    some(:bell) => @put("\u{7}")
+  }
+
+  TypedLayer { label, span, words, slip }
+}
+
+fn Typist.declaration(edit self, pit: Pit, declaration: Declaration) -> TypedDeclaration {
+  _ = @put("shared ")
+  span = @span(pit, declaration.top, declaration.bottom)
+  TypedDeclaration { span, names: declaration.names.map(name => @put_apart(name.typed)) }
 }
 
 // The declarations may come anywhere among the layers.
-pub fn Typist.card(edit self, name: Str, pit: Pit) {
-  @put("card")
-  @put_apart(name)
-  @end_line()
-  var layers = 0, declarations = 0
+pub fn Typist.card(edit self, name: Str, pit: Pit) -> TypedCard {
+  start = @put("card")
+  _ = @put_apart(name)
+  var typed = TypedCard { start, end: @end_line() }
   for left in reverse 1..=pit.layers.size + pit.declarations.size {
-    if @rng.below(left) < pit.layers.size - layers {
-      @layer(pit, pit.layers[layers])
-      layers += 1
+    if @rng.below(left) < pit.layers.size - typed.layers.size {
+      typed.layers.push(@layer(pit, pit.layers[typed.layers.size]))
     } else {
-      @declaration(pit, pit.declarations[declarations])
-      declarations += 1
+      typed.declarations.push(@declaration(pit, pit.declarations[typed.declarations.size]))
     }
 
-    @end_line()
+    typed.end = @end_line()
   }
 
-  @put("end")
-  @end_line()
+  if pit.has_end {
+    typed.end = @put("end")
+    _ = @end_line()
+  }
+
+  typed
 }
 
 // A few of its words are unknown in some column, and a few are ambiguous.
@@ -223,10 +324,12 @@ pub fn Pit.spoil(edit self, edit rng: Rng) {
   name = pick(edit rng, Name.all)
   if @declarations.is_empty() or rng.below(3) > 0 {
     edit layer = @layers[rng.below(@layers.size)]
-    match rng.below(5) {
-      0 => layer.top = level
-      1 => layer.bottom = level
-      2 => layer.name = name
+    match rng.below(12) {
+      0..=2 => layer.top = level
+      3..=5 => layer.bottom = level
+      6 => layer.name = name
+      7 => layer.slip = pick(edit rng, Slip.all)
+      8 => @has_end = false
       else => layer.fields[rng.below(3)].push(pick(edit rng, all_pieces()))
     }
 

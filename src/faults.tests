@@ -1,0 +1,162 @@
+// The model's account of what's wrong with a card, and just where the typist put it.
+import ./pits { Declaration, Definition, Level, Pit, TypedCard, TypedDeclaration, TypedWord }
+import ./pits { last_level, meanings }
+import ./problems { Place }
+
+// The message for a fault has to contain its phrase.
+pub data Fault { place: Place, phrase: Text }
+
+// In the order of the text.
+pub fn in_card(pit: Pit, typed: TypedCard, glossary: [Definition]) -> List<Fault> {
+  var found = unreadable_lines(pit, typed)
+  if found.is_empty() { found = repeated_labels(pit, typed) }
+  if found.is_empty() {
+    found = gaps(pit, typed) + overlaps(pit, typed)
+    for at, declaration in pit.declarations {
+      if untruth(pit, declaration, typed.declarations[at]) is some(fault) { found.push(fault) }
+    }
+  }
+
+  for at, layer in pit.layers {
+    if layer.slip is not none or layer.top >= layer.bottom { continue }
+    for column in pits.Column.all {
+      found += guesses(typed.layers[at].words.filter(word => word.column == column), glossary)
+    }
+  }
+
+  found.sorted_by(fault => (fault.place.line, fault.place.column))
+}
+
+fn unreadable_lines(pit: Pit, typed: TypedCard) -> List<Fault> {
+  var found = List<Fault>()
+  for at, layer in pit.layers {
+    if layer.slip is some(slip) and typed.layers[at].slip is some(place) {
+      found.push(Fault { place, phrase: slip.phrase })
+    } else if layer.top >= layer.bottom {
+      found.push(Fault { place: typed.layers[at].span.bottom, phrase: "has to be deeper" })
+    }
+  }
+
+  for at, declaration in pit.declarations {
+    if declaration.top >= declaration.bottom {
+      found.push(Fault { place: typed.declarations[at].span.bottom, phrase: "has to be deeper" })
+    }
+  }
+
+  if not pit.has_end {
+    found.push(Fault { place: typed.end, phrase: "a line that says end" })
+  } else if found.is_empty() and pit.layers.is_empty() {
+    found.push(Fault { place: typed.end, phrase: "expected a horizon" })
+  }
+
+  found
+}
+
+// The words are those of one field.
+fn guesses(words: [TypedWord], glossary: [Definition]) -> List<Fault> {
+  var found = List<Fault>()
+  for word in words {
+    count = meanings(glossary, word.text, word.column).size
+    if word.is_in_code and word.column is :color {
+      if count > 0 {
+        return [Fault { place: word.place, phrase: "also has \"{word.text}\"" }]
+      }
+    } else if count != 1 {
+      kind = if count == 0 { "unknown" } else { "ambiguous" }
+      phrase = "{kind} {word.column.name} abbreviation \"{word.text}\""
+      found.push(Fault { place: word.place, phrase })
+    }
+  }
+
+  found
+}
+
+fn repeated_labels(pit: Pit, typed: TypedCard) -> List<Fault> {
+  var found = List<Fault>()
+  for at, layer in pit.layers {
+    if pit.layers[..at].find_where(earlier => earlier.name == layer.name) is some(first) {
+      phrase = "{layer.name.label} is already used on line {typed.layers[first].label.line}"
+      found.push(Fault { place: typed.layers[at].label, phrase })
+    }
+  }
+
+  found
+}
+
+// The depths of the first run of levels that pass the test, starting at `from`.
+fn run_of(pit: Pit, from: Level, is_in_run: fn(Int) -> Bool) -> Text? {
+  var top = from
+  while top < last_level and not is_in_run(top) { top += 1 }
+  if top == last_level { return none }
+  var bottom = top
+  while bottom < last_level and is_in_run(bottom) { bottom += 1 }
+  "{pits.shortest(pit.hundredths(top))}-{pits.shortest(pit.hundredths(bottom))} cm"
+}
+
+// A gap is reported at the depths of the first layer that starts just below it.
+fn gaps(pit: Pit, typed: TypedCard) -> List<Fault> {
+  var found = List<Fault>(), gap_top = 0
+  for level in 0..last_level {
+    if pit.names_at(level).is_empty() { continue }
+    if gap_top < level
+        and pit.layers.find_where(layer => layer.top == level) is some(at)
+        and run_of(pit, gap_top, each => each < level) is some(depths) {
+      phrase = "no horizon covers {depths}, above {pit.layers[at].name.label}"
+      found.push(Fault { place: typed.layers[at].span.top, phrase })
+    }
+
+    gap_top = level + 1
+  }
+
+  found
+}
+
+// An overlap is reported at the depths of the layer that comes later in the profile.
+fn overlaps(pit: Pit, typed: TypedCard) -> List<Fault> {
+  var found = List<Fault>()
+  for at, layer in pit.layers {
+    above = pit.layers[..at].filter(other => other.top <= layer.top)
+      + pit.layers[at..].filter(other => other.top < layer.top)
+    depths = run_of(pit, layer.top, level => {
+      level < layer.bottom
+        and above.any(other => level < other.bottom)
+        and not pit.declarations.any(it => it.top <= level < it.bottom)
+    }) else continue
+
+    found.push(Fault { place: typed.layers[at].span.top, phrase: "both cover {depths}" })
+  }
+
+  found
+}
+
+// Only the first thing that's untrue in a declaration is reported.
+fn untruth(pit: Pit, declaration: Declaration, typed: TypedDeclaration) -> Fault? {
+  names = declaration.names
+  if names.size < 2 {
+    return Fault { place: typed.span.top, phrase: "at least two" }
+  }
+
+  for at, name in names {
+    place = typed.names[at]
+    if names[..at].has(name) {
+      return Fault { place, phrase: "{name.label} is named twice" }
+    }
+
+    if not pit.layers.any(layer => layer.name == name) {
+      return Fault { place, phrase: "no horizon {name.label}" }
+    }
+  }
+
+  for layer in pit.layers {
+    for level in declaration.top..declaration.bottom {
+      if pit.names_at(level).has(layer.name) == names.has(layer.name) { continue }
+      return if names.find(layer.name) is some(at) {
+        Fault { place: typed.names[at], phrase: "{layer.name.label} is at " }
+      } else {
+        Fault { place: typed.span.top, phrase: "{layer.name.label}, at " }
+      }
+    }
+  }
+
+  none
+}
