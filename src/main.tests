@@ -1,6 +1,7 @@
 // These tests run the real main on a simulated machine.
 import json
 import server/scenarios { CommandResult, run_command }
+import ./model
 
 const good =
   "card P1\nBt | 35-80.5 | | l | \"2\"\" roots\"\nE | 0-45 | gr | |\nshared 35-45 E Bt\nend\n"
@@ -88,5 +89,35 @@ test "a card can't send control codes to the terminal" with scenarios {
     expect run_command("-g g", input: "card \u{1b}[31m\nA|0-1|||\nend").stderr
       == "<stdin>:1:6: unexpected control character U+001b\n"
         + "<stdin>:1:1: card \"\u{fffd}[31m\" is rejected\n"
+  })
+}
+
+test "the command prints what the model says" (seed: Int, is_pretty: Bool) with scenarios {
+  survey = model.draw_survey(seed)
+  var stdout = "", messages = List<(Text, Text)>()
+  for card in survey.expected {
+    if card.record is some(record) {
+      stdout += if is_pretty { json.pretty(json.encode(record)) } else { json.encode(record) }
+      stdout += "\n"
+      continue
+    }
+
+    for fault in card.faults {
+      messages.push(("cards:{fault.place.line}:{fault.place.column}: ", fault.phrase))
+    }
+
+    messages.push(("cards:{card.start.line}:{card.start.column}: ", "\"{card.name}\" is rejected"))
+  }
+
+  with_tool(() => {
+    scenarios.write_file("words", survey.glossary)
+    scenarios.write_file("cards", survey.cards)
+    result = run_command(if is_pretty { "-g words --pretty cards" } else { "-g words cards" })
+    expect result.stdout == stdout
+    expect result.exit_code == if messages.is_empty() { 0 } else { 1 }
+    expect result.stderr.lines().size == messages.size
+    for at, line in result.stderr.lines() {
+      expect line.starts_with(messages[at].0) and line.contains(messages[at].1)
+    }
   })
 }

@@ -9,7 +9,7 @@ import ./glossary as glossaries
 import ./lines
 import ./output
 import ./pits { Column, Definition, Layer, Level, Name, Piece, Pit, Typist, last_level, meanings }
-import ./problems { Problem }
+import ./problems { Place, Problem }
 
 // Returns none if the piece would have to be guessed at.
 fn plain_words(glossary: [Definition], piece: Piece, column: Column) -> Text? {
@@ -89,7 +89,42 @@ fn Pit.expected(self, name: Str, glossary: [Definition]) -> output.Record? {
 }
 
 // What should become of a card. It has faults just when it has no record.
-data Expected { record: output.Record?, faults: List<Fault> }
+pub data Expected { name: Text, start: Place, record: output.Record?, faults: List<Fault> }
+
+pub data Survey { glossary: Text, cards: Text, expected: List<Expected> }
+
+fn Survey.new(dug: [Pit], glossary: [Definition], seed: Int) -> Survey {
+  var glossary_typist = Typist(seed), typist = Typist(seed), expected = List<Expected>()
+  glossary_typist.glossary(glossary)
+  for number, pit in dug {
+    name = "card  é \"#{number} | end"
+    typed = typist.card(name, pit)
+    expected.push(Expected {
+      name,
+      start: typed.start,
+      record: pit.expected(name, glossary),
+      faults: faults.in_card(pit, typed, glossary),
+    })
+  }
+
+  Survey { glossary: glossary_typist.text, cards: typist.text, expected }
+}
+
+// One card that's right, and some copies of it, each spoiled in up to three ways.
+pub fn draw_survey(seed: Int) -> Survey {
+  var rng = random.new(seed)
+  glossary = pits.draw_glossary(edit rng)
+  pit = pits.draw_pit(edit rng, (piece, column) => plain_words(glossary, piece, column) is not none)
+  var dug: List<Pit> = [pit]
+  for _ in 0..rng.below(12) {
+    var spoiled = pit
+    for _ in 0..=rng.below(3) { spoiled.spoil(edit rng) }
+    dug.push(spoiled)
+  }
+
+  rng.shuffle(edit dug)
+  Survey(dug, glossary, seed)
+}
 
 // Returns the record of each card that's accepted, and the problems of each other.
 fn convert_all(input: [u8], glossary_text: Str) -> List<(output.Record?, List<Problem>)> {
@@ -111,19 +146,9 @@ fn convert_all(input: [u8], glossary_text: Str) -> List<(output.Record?, List<Pr
   })
 }
 
-fn expect_agreement(survey: [Pit], glossary: [Definition], seed: Int) {
-  var glossary_typist = Typist(seed), typist = Typist(seed), expected = List<Expected>()
-  glossary_typist.glossary(glossary)
-  for number, pit in survey {
-    name = "card  é \"#{number} | end"
-    typed = typist.card(name, pit)
-    expected.push(Expected {
-      record: pit.expected(name, glossary),
-      faults: faults.in_card(pit, typed, glossary),
-    })
-  }
-
-  outcomes = convert_all(typist.text, glossary_typist.text)
+fn expect_agreement(survey: Survey) {
+  expected = survey.expected
+  outcomes = convert_all(survey.cards, survey.glossary)
   expect outcomes.size == expected.size
   for at, (record, problems) in outcomes {
     expect record == expected[at].record
@@ -135,29 +160,18 @@ fn expect_agreement(survey: [Pit], glossary: [Definition], seed: Int) {
 }
 
 test "a file of generated cards converts as the model says" (
-  survey: List<Pit>,
+  dug: List<Pit>,
   glossary: List<Definition>,
   seed: Int,
 ) {
-  expect_agreement(survey, glossary, seed)
+  expect_agreement(Survey(dug, glossary, seed))
 }
 
 // Generated cards are nearly all wrong, so the next two tests start from right ones.
 test "right cards convert as the model says, and so do those cards once spoiled" (seed: Int) {
-  var rng = random.new(seed)
-  glossary = pits.draw_glossary(edit rng)
-  var pit =
-    pits.draw_pit(edit rng, (piece, column) => plain_words(glossary, piece, column) is not none)
-  expect pit.is_acceptable(glossary)
-
-  var survey: List<Pit> = [pit]
-  for _ in 0..8 {
-    var spoiled = pit
-    for _ in 0..=rng.below(3) { spoiled.spoil(edit rng) }
-    survey.push(spoiled)
-  }
-
-  expect_agreement(survey, glossary, seed)
+  survey = draw_survey(seed)
+  expect survey.expected.any(card => card.record is not none)
+  expect_agreement(survey)
 }
 
 // As a texture, l has a general meaning, gr has its own, Gr is ambiguous and N is unknown.
@@ -186,7 +200,7 @@ test "every pit of three horizons converts as the model says, with any declarati
 
         pit.declare_overlaps()
         if pit.is_acceptable(small_glossary) { accepted += 1 }
-        expect_agreement([pit] + variations(pit), small_glossary, seed: accepted)
+        expect_agreement(Survey([pit] + variations(pit), small_glossary, seed: accepted))
       }
     }
   }
