@@ -56,7 +56,7 @@ pub fn split(lines: [Line]) -> List<Card> {
 pub fn name_of(card: Card) -> Str? {
   if role(card[0]) is not :opening { return none }
   name = card[0].text.trim().trim_prefix("card").trim()
-  if name.is_empty() { none } else { name }
+  if name.is_blank() { none } else { name }
 }
 
 spec fn lines_for(card: [Line], wanted: Role) -> [Line] {
