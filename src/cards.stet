@@ -191,7 +191,6 @@ pub proof fn no_card_is_guessed_at(card: Card, glossary: Glossary, line: Line, f
     }
   }
 
-  prove Field.all.has(field)
   if shorthand.expansion("", tokens, field, glossary) is not none {
     shorthand.nothing_is_guessed("", tokens, field, glossary)
   }

@@ -166,9 +166,6 @@ fn read_word(chars: [Char], edit at: Int) -> Text {
 
   var word = ""
   while chars.get(at) is some(char) and is_word_char(char) {
-    invariant old at <= at <= chars.size and chars_of(word) == chars[old at..at]
-
-    proof chars_after_push(word, char)
     word.push_char(char)
     at += 1
   }

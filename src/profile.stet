@@ -238,6 +238,7 @@ fn find_gaps(horizons: [Horizon]) -> List<Problem> {
 
   var problems = List<Problem>(), reached: Depth = 0
   for at, horizon in horizons {
+    // `reached` is the deepest bottom so far.
     invariant every above in horizons[..at] { above.span.bottom <= reached }
     invariant reached == 0 or any above in horizons[..at] { above.span.bottom == reached }
 

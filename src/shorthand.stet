@@ -74,6 +74,8 @@ pub fn expand(typed: [Token], field: Field, glossary: Glossary) -> Text? {
 
   tokens = if field is :color { quote_munsell_codes(typed, glossary) } else { copy typed }
   proof if field is not :color { has_no_codes(typed, typed.size, field, glossary) }
+
+  // With the codes in quotes, each token can be expanded by itself.
   prove expansion("", typed, field, glossary) == word_by_word(tokens, field, glossary)
   var text = ""
   for at, piece in expand_each(tokens, field, glossary) {
