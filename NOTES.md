@@ -22,9 +22,11 @@ SPEC.md leaves these open. Each says what the program does today.
 - A meaning is used as it's written, and isn't expanded again. The same meaning given twice isn't ambiguous.
 - A Munsell code is ambiguous if the glossary also gives one of its words a meaning in colors, as `N = north` would. Quoting the code settles it.
 - A comment takes a whole line. A `#` later in a line is ordinary text.
-- A card needs a name, a horizon and its `end`. Text outside any card is reported and rejected as a card is. A file with no cards isn't an error.
+- Only spaces and tabs separate words, so a no-break space is part of a word, in a glossary too.
+- A card needs a name that isn't blank, a horizon and its `end`. Text outside any card is reported and rejected as a card is. A file with no cards isn't an error.
 - A horizon's bottom is a number deeper than its top. An open bottom such as `90-150+` is refused.
 - A horizon whose label is `card`, `end` or `shared`, or begins with `#`, needs it in quotes.
 - Profiles come out in the order of their cards, and two cards may have the same name.
 - A card's gaps and overlaps are reported only once all its lines can be read and its labels are distinct.
-- Files are UTF-8, and lines may end in LF, CR LF or CR. Outside comments, a bad byte, U+FFFD or an ASCII control character other than a tab is an error. Columns count characters from 1, and a tab is one.
+- A line that can't be read reports only its first problem, and so does a shared interval that's untrue. An ambiguous Munsell code is reported without the other words in its field.
+- Files are UTF-8, and lines may end in LF, CR LF or CR. A line with only white space, such as a form feed, is blank. Outside those and comments, a bad byte, U+FFFD or an ASCII control character other than a tab is an error. Columns count characters from 1, and a tab is one.

@@ -56,10 +56,18 @@ Each problem gives its file, line and column. The second card in examples/cards.
 Proved, for every input:
 - A profile runs from the surface down with no gap. Each horizon starts just where those above it end, unless it starts in a shared interval that names it. Two horizons are at one depth only in a shared interval that names both, and each interval names two or more horizons that run through all of it, with no other reaching in.
 - The depth check accepts every set of horizons and intervals that keeps those rules and repeats no label. It only sorts them, and changes, adds and drops nothing.
-- A converted card has as many horizons and shared intervals as it has lines for them. The JSON for a profile, before any indenting, reads back with the same labels, depths and intervals.
-- The step that looks up a field's words succeeds just when each has exactly one meaning there, and gives that meaning. Adding a glossary entry never replaces another.
-- Dividing a file's lines into cards loses none, and no card runs past an `end` or into the next `card`.
+- A converted card has one horizon or shared interval for each line that gives one, with that line's labels, and with depths worth exactly the digits that were typed. The tokens that these are read from are just what's on the line, at the columns that they name.
+- A horizon's color, texture and notes are that field's own words, each replaced by its one meaning there, with quoted text, punctuation and Munsell codes kept. A card with an unknown or ambiguous abbreviation is rejected. The glossary gives a word a meaning in a field just when one of its lines does.
+- A card converts just when it keeps the grammar, needs no guess and keeps the rules on depths.
+- The JSON that's printed, with or without `--pretty`, reads back with the card's name and all its labels, depths, descriptions and intervals.
+- Only blank lines and comments are left out of a file. Dividing the rest into cards loses none, and no card runs past an `end` or into the next `card`.
+- Unless the output can't be written, every card in a file that can be read is tried. It's printed if it converts, and otherwise all its problems are handed on to be reported. No file of cards can cause a panic, though one could use up the memory, and converting a card always ends.
+- A problem that the depth check finds points to a repeated label, to the depths of a horizon that's just below a gap or in an undeclared overlap, or into a declaration that's untrue. The step that looks up a field's words reports just those that it can't expand, each where it stands.
 
-Only tested: reading lines, words, depths and the glossary from the text; Munsell codes; joining the meanings and putting them in the right fields; that a word which can't be expanded rejects its card; that the other cards still convert; and the messages, their places and the exit codes. Whole conversions are also compared with a model that looks at each centimeter.
+The proofs take these steps as given, so they're only tested: finding a file's line breaks; telling what kind a line is by its first word; reading a card's name; and recognizing a Munsell code.
+
+Also only tested: which glossaries are refused; the places of other problems; that a card reports each of its faults, in order; the messages, and printing them; the JSON's field names and layout; the order of the profiles; and the command line, going on to the next file, and the exit codes.
+
+Whole conversions, and runs of the command, are compared with a model (src/model.tests) on generated glossaries and cards, both right and spoiled. It says what each profile has to be, or the line and column of each problem. Its cards have up to six horizons, between seven depths that may be as little as 0.01 cm apart.
 
 Each file is read whole. A million three-horizon cards (120 MB) took about 5 seconds and 730 MB of memory. Time within a card grows with its horizons times its shared intervals, and 30,000 of each took 9 seconds.
