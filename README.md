@@ -61,12 +61,12 @@ Proved, for every input:
 - A card converts just when it keeps the grammar, needs no guess and keeps the rules on depths.
 - The JSON that's printed, with or without `--pretty`, reads back with the card's name and all its labels, depths, descriptions and intervals.
 - Only blank lines and comments are left out of a file. Dividing the rest into cards loses none, and no card runs past an `end` or into the next `card`.
-- Unless the output can't be written, every card in a file that can be read is tried. It's printed if it converts, and otherwise all its problems are handed on to be reported. No file of cards can cause a panic, though one could use up the memory, and converting a card always ends.
+- Unless the output can't be written, every card in a file that has been read is tried. It's printed if it converts, and otherwise all its problems are handed on to be reported. No file of cards can cause a panic, though one could use up the memory, and converting a card always ends.
 - A problem that the depth check finds points to a repeated label, to the depths of a horizon that's just below a gap or in an undeclared overlap, or into a declaration that's untrue. The step that looks up a field's words reports just those that it can't expand, each where it stands.
 
 The proofs take these steps as given, so they're only tested: finding a file's line breaks; telling what kind a line is by its first word; reading a card's name; and recognizing a Munsell code.
 
-Also only tested: which glossaries are refused; the places of other problems; that a card reports each of its faults, in order; the messages, and printing them; the JSON's field names and layout; the order of the profiles; and the command line, going on to the next file, and the exit codes.
+Also only tested: which glossaries are refused; the places of other problems; that a card reports each of its faults, in order; the messages, and printing them; the JSON's field names and layout; the order of the profiles; and the command line, reading each file that it names, and the exit codes.
 
 Whole conversions, and runs of the command, are compared with a model (src/model.tests) on generated glossaries and cards, both right and spoiled. It says what each profile has to be, or the line and column of each problem. Its cards have up to six horizons, between seven depths that may be as little as 0.01 cm apart.
 

@@ -67,7 +67,7 @@ fn convert_file(file: cli.FileOrDash?, glossary: Glossary, is_pretty: Bool) -> O
   // A crash on one card would lose all those after it.
   claim never panics
 
-  // Every card in a file that can be read is tried once, whatever became of the others.
+  // Every card in a file that was read is tried once, whatever became of the others.
   claim if succeeds {
     (result is :file_unusable) == not io.Reader.read_all returned _
   }
