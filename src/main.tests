@@ -121,3 +121,28 @@ test "the command prints what the model says" (seed: Int, is_pretty: Bool) with 
     }
   })
 }
+
+test "a line separator can't hide a horizon or a meaning" with scenarios {
+  with_tool(() => {
+    card = "card P2\nA | 0-20 | | |\n# wet\u{2028}C | 20-90 | | |\nend\n"
+    expect run_command("-g g", input: card + good) == CommandResult {
+      exit_code: 1,
+      stdout: good_profile,
+      stderr: "<stdin>:3:6: unexpected kind of line break, U+2028\n"
+        + "<stdin>:1:1: card \"P2\" is rejected\n",
+    }
+
+    expect run_command("-g g", input: "# pits\n{good}".replace("\n", "\u{2028}")) == CommandResult {
+      exit_code: 1,
+      stderr: "<stdin>:1:7: unexpected kind of line break, U+2028\n"
+        + "<stdin>:1:1: the text from here through line 1 is rejected\n",
+    }
+
+    scenarios.write_file("joined", "gr = gray\nl = loam\u{2028}gr = green\n")
+    expect run_command("-g joined good") == CommandResult {
+      exit_code: 2,
+      stderr: "joined:2:9: unexpected kind of line break, U+2028\n"
+        + "soilcard: the glossary has mistakes, so no card was converted\n",
+    }
+  })
+}
