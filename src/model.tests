@@ -9,7 +9,7 @@ import ./glossary as glossaries
 import ./lines
 import ./output
 import ./pits { Column, Definition, Layer, Level, Name, Piece, Pit, Typist, last_level, meanings }
-import ./problems { Place, Problem }
+import ./problems { Place, Problem, Rejected }
 
 // Returns none if the piece would have to be guessed at.
 fn plain_words(glossary: [Definition], piece: Piece, column: Column) -> Text? {
@@ -237,4 +237,39 @@ test "damage to one card never spoils its neighbors" (position: u16, new_byte: u
   input = concat([neighbor, damaged, "\n", neighbor])
   records = convert_all(input, "l = loam\ngr = gray").map(((record, _)) => record)
   expect expected is not none and records[0] == expected and records[records.size - 1] == expected
+}
+
+// Returns none if the surveyor is told of any problem.
+fn quiet_records(input: Str, glossary_text: Str) -> List<output.Record?>? {
+  outcomes = convert_all(input, glossary_text) catch Rejected(_) { return none }
+  if outcomes.any(((_, problems)) => not problems.is_empty()) { return none }
+  outcomes.map(((record, _)) => record)
+}
+
+// Unicode has these ways to end a line. Whichever is typed, and after whatever kind of line, it's
+// either read as one or reported.
+test "no kind of line break quietly changes a profile" {
+  line_break = each("\n", "\r", "\r\n", "\u{b}", "\u{c}", "\u{85}", "\u{2028}", "\u{2029}")
+  glossary = "# 1\nl = loam\n# 2\n[color]\n# 3\ngr = gray\nv = very\n"
+  input = "# 1\ncard 1\nA|0-6|v gr||\n# 2\nshared 5-6 A B\nB|5-9||l|\"x\"\n\n# 3\nC|9-12|||\nend\n"
+  expected = quiet_records(input, glossary)
+  expect expected?.size == 1
+
+  for retyped in with_other_breaks(input, line_break) {
+    if quiet_records(retyped, glossary) is some(records) { expect records == expected }
+  }
+
+  for retyped in with_other_breaks(glossary, line_break) {
+    if quiet_records(input, retyped) is some(records) { expect records == expected }
+  }
+}
+
+// The text with all its LFs replaced, and with each one replaced alone.
+fn with_other_breaks(text: Str, line_break: Str) -> List<Text> {
+  var texts: List<Text> = [text.replace("\n", line_break)]
+  for at, byte in text.bytes {
+    if byte == '\n' { texts.push("{text[..at]}{line_break}{text[at + 1..]}") }
+  }
+
+  texts
 }
