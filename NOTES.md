@@ -29,4 +29,4 @@ SPEC.md leaves these open. Each says what the program does today.
 - Profiles come out in the order of their cards, and two cards may have the same name.
 - A card's gaps and overlaps are reported only once all its lines can be read and its labels are distinct.
 - A line that can't be read reports only its first problem, and so does a shared interval that's untrue. An ambiguous Munsell code is reported without the other words in its field.
-- Files are UTF-8, and lines may end in LF, CR LF or CR. A line with only white space, such as a form feed, is blank. Outside those and comments, a bad byte, U+FFFD or an ASCII control character other than a tab is an error. Columns count characters from 1, and a tab is one.
+- Files are UTF-8, and lines may end in LF, CR LF or CR. A line with only white space, such as a form feed, is blank. Any other kind of line break (a vertical tab, a form feed, U+0085, U+2028 or U+2029) is an error, even inside a comment. Outside blank lines and comments, a bad byte, U+FFFD or an ASCII control character other than a tab is an error. Columns count characters from 1, and a tab is one.

@@ -126,10 +126,7 @@ pub fn convert(card: Card, glossary: Glossary) -> Converted {
     }
   }
 
-  name = name_of(card) else fail Rejected {
-    problems: [Problem { place: card[0].start(), message: "expected card NAME" }],
-  }
-
+  name = name_of(card) else fail Rejected { problems: [bad_opening(card[0])] }
   var horizons = List<Horizon>(), intervals = List<SharedInterval>()
   var syntax_problems = List<Problem>(), problems = List<Problem>()
   for at, line in card {
@@ -194,6 +191,12 @@ pub proof fn no_card_is_guessed_at(card: Card, glossary: Glossary, line: Line, f
   if shorthand.expansion("", tokens, field, glossary) is not none {
     shorthand.nothing_is_guessed("", tokens, field, glossary)
   }
+}
+
+// A bad character comes first, since it may be why a line that looks right isn't.
+fn bad_opening(line: Line) -> Problem {
+  line.check_characters() catch problem { return problem }
+  Problem { place: line.start(), message: "expected card NAME" }
 }
 
 fn check_closing(line: Line) {

@@ -20,7 +20,21 @@ fn with_line_feeds(input: [u8]) -> Text {
 // Files that were joined together may have a mark on any line.
 fn without_mark(typed: Str) -> Str { typed.trim_prefix(byte_order_mark) }
 
-spec fn is_ignored(text: Str) -> Bool { text.is_blank() or text.trim_start().starts_with("#") }
+// Some editors show these as line breaks and some don't, so they're refused.
+fn is_other_break(char: Char) -> Bool {
+  char is '\u{b}' | '\u{c}' | '\u{85}' | '\u{2028}' | '\u{2029}'
+}
+
+// A comment with another kind of break in it isn't ignored, since a horizon may follow the break.
+spec fn is_ignored(text: Str) -> Bool {
+  text.is_blank()
+    or text.trim_start().starts_with("#")
+      and every char in chars_of(text.trim()) { not is_other_break(char) }
+}
+
+fn is_comment(text: Str) -> Bool {
+  text.trim_start().starts_with("#") and not text.trim().char_list().any(is_other_break)
+}
 
 pub fn split(input: [u8]) -> List<Line> {
   spec all = with_line_feeds(input).lines()
@@ -42,7 +56,7 @@ pub fn split(input: [u8]) -> List<Line> {
     }
 
     line = without_mark(typed)
-    if line.is_blank() or line.trim_start().starts_with("#") { continue }
+    if line.is_blank() or is_comment(line) { continue }
     lines.push(Line { number: index + 1, text: line })
   }
 
@@ -59,10 +73,11 @@ pub fn Line.end(self) -> Place { @place_at(@text.trim_end().size) }
 
 pub spec fn chars_of(text: Str) -> [Char] { text.chars.remaining() }
 
-// It has no byte that isn't UTF-8, and no ASCII control character but a tab.
+// It has no byte that isn't UTF-8, no line break, and no ASCII control character but a tab.
 pub spec fn Line.is_clean(self) -> Bool {
   every char in chars_of(@text) {
-    char is '\t' | ' '..='~' or char > '\u{7f}' and char != '\u{fffd}'
+    char is '\t' | ' '..='~'
+      or char > '\u{7f}' and char is not '\u{85}' | '\u{2028}' | '\u{2029}' | '\u{fffd}'
   }
 }
 
@@ -73,6 +88,10 @@ pub fn Line.check_characters(self) {
     place = Place { line: @number, column: index + 1 }
     if char == '\u{fffd}' {
       fail Problem { place, message: "this isn't valid UTF-8 text" }
+    }
+
+    if is_other_break(char) {
+      fail Problem { place, message: "unexpected kind of line break, U+{Int(char).hex(4)}" }
     }
 
     if char < ' ' and char != '\t' or char == '\u{7f}' {
