@@ -146,3 +146,15 @@ test "a line separator can't hide a horizon or a meaning" with scenarios {
     }
   })
 }
+
+test "a no-break space can't hide a word's second meaning" with scenarios {
+  with_tool(() => {
+    scenarios.write_file("pasted", "gr = gray\nl = loam\nl\u{a0}= light\n")
+    expect run_command("-g pasted good") == CommandResult {
+      exit_code: 2,
+      stderr: "pasted:3:1: this abbreviation looks like the one on line 2, "
+        + "but is typed with other characters\n"
+        + "soilcard: the glossary has mistakes, so no card was converted\n",
+    }
+  })
+}
