@@ -45,3 +45,31 @@ test "every bad line is reported" {
 
   panic("the glossary was accepted")
 }
+
+// Spaces, zero-width characters, a soft hyphen, direction marks and a variation selector.
+const unseen = "\u{a0}\u{2009}\u{202f}\u{3000}\u{200b}\u{200c}\u{200d}\u{2060}\u{feff}\u{ad}"
+  + "\u{200e}\u{200f}\u{202a}\u{fe0f}"
+
+// One of the ways to type what a reader sees as gé.
+data Spelling { has_separate_accent: Bool, extras: List<(u8, u8)> }
+
+fn Spelling.text(self) -> Text {
+  var chars = if @has_separate_accent { "ge\u{301}".char_list() } else { "g\u{e9}".char_list() }
+  choices = unseen.char_list()
+  for (at, choice) in @extras.first_items(3) {
+    chars.insert(Int(at) % (chars.size + 1), choices[Int(choice) % choices.size])
+  }
+
+  chars.map(char => "{char}").join("")
+}
+
+test "a word that's seen to have two meanings is never expanded" (a: Spelling, b: Spelling) {
+  glossary = parse("{a.text()} = gel\nx = other\n{b.text()} = geode") catch _ { return }
+  expect glossary.look_up(each(Field.all), each(a.text(), b.text())) is not :found(_)
+}
+
+test "a word may be typed in any one way, beside words that look different" (a: Spelling) {
+  glossary = parse("ge = 1\nG\u{e9} = 2\n[color]\n {a.text()} = gel\n[notes]\n {a.text()} = geode")
+  expect glossary.look_up(:color, a.text()) == :found("gel")
+  expect glossary.look_up(:notes, a.text()) == :found("geode")
+}
