@@ -1,5 +1,6 @@
 // The surveyor's abbreviations. A glossary has lines such as `sil = silt loam`, under headings such
 // as `[texture]` that say which field of a horizon they're for.
+import unicode
 import ./lines { Line }
 import ./problems { Problem, Rejected }
 
@@ -108,6 +109,7 @@ pub fn parse(input: [u8]) -> Glossary {
   claim if succeeds { result.is_typed_on(lines.split(input)) }
 
   var glossary = Glossary {}, problems = List<Problem>(), field: Field? = none
+  var spellings = Spellings {}
   typed = lines.split(input)
   for at, line in typed {
     invariant if problems.is_empty() {
@@ -122,6 +124,7 @@ pub fn parse(input: [u8]) -> Glossary {
         field = parse_heading(line)
       } else {
         (abbreviation, meaning) = parse_entry(line)
+        spellings.add(abbreviation, line)
         glossary.add(abbreviation, Entry { field, meaning, line: line.number })
       }
     } catch problem {
@@ -158,4 +161,23 @@ fn parse_entry(line: Line) -> (Str, Str) {
   }
 
   (abbreviation, right.trim())
+}
+
+// How each abbreviation was first typed, and on which line, by its appearance.
+type Spellings { first: Map<Text, (Text, Int)> = Map() }
+
+// Two spellings that look the same would be two words, and one could hide the other's ambiguity.
+fn Spellings.add(edit self, abbreviation: Str, line: Line) {
+  (spelling, number) = @first.get_or_insert(appearance(abbreviation), (abbreviation, line.number))
+  if spelling != abbreviation {
+    message = "this abbreviation looks like the one on line {number}, "
+      + "but is typed with other characters"
+    fail Problem { place: line.start(), message }
+  }
+}
+
+// What a reader sees: no spaces or invisible characters, and accents typed in one way.
+fn appearance(word: Str) -> Text {
+  visible = unicode.split_where(word, char => char.is_space() or unicode.is_default_ignorable(char))
+  unicode.nfc(visible.join(""))
 }
