@@ -158,3 +158,15 @@ test "a no-break space can't hide a word's second meaning" with scenarios {
     }
   })
 }
+
+test "two inch marks aren't taken for a quotation" with scenarios {
+  with_tool(() => {
+    scenarios.write_file("grades", "2 = moderate\ngr = gravel\ncb = cobbles\n")
+    card = "card P2\nA | 0-20 | | | 2\" gr, 5\" cb\nend\n"
+    expect run_command("-g grades", input: card) == CommandResult {
+      exit_code: 1,
+      stderr: `<stdin>:2:17: a quote can't open right after a word. Type inches as "2"""`
+        + "\n<stdin>:1:1: card \"P2\" is rejected\n",
+    }
+  })
+}
