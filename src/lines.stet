@@ -149,6 +149,13 @@ pub fn Line.tokens(self) -> List<Token> {
   // Each token is just what's typed at its place, and nothing that's typed is left out.
   claim if succeeds { @begins_with(result, chars_of(@text).size) }
 
+  // A mark on the end of a word, as in 2", never turns the words after it into plain text.
+  claim if succeeds {
+    every token in result {
+      token.kind is not :word or chars_of(@text).get(token.end()) != '"'
+    }
+  }
+
   @check_characters()
   chars = @text.char_list()
   var tokens = List<Token>(), at = 0
