@@ -142,9 +142,22 @@ spec fn Line.begins_with(self, tokens: [Token], end: Int) -> Bool {
   }) and @is_spacing(tokens.last()?.end() else 0, end)
 }
 
+spec fn ends_in_quotes(chars: [Char]) -> Bool { chars.count(char => char == '"') % 2 == 1 }
+
+// The character here is a quote that's on the end of a bare word.
+spec fn is_inch_mark(chars: [Char], at: Int) -> Bool {
+  0 < at < chars.size
+    and chars[at] == '"'
+    and not is_separator(chars[at - 1])
+    and not ends_in_quotes(chars[..at])
+}
+
 pub fn Line.tokens(self) -> List<Token> {
-  // Only a bad character or an open quote makes a line unreadable.
-  claim succeeds == (@is_clean() and chars_of(@text).count(char => char == '"') % 2 == 0)
+  // Only a bad character, an open quote or an inch mark makes a line unreadable.
+  claim succeeds
+    == (@is_clean()
+      and not ends_in_quotes(chars_of(@text))
+      and every at in 0..chars_of(@text).size { not is_inch_mark(chars_of(@text), at) })
 
   // Each token is just what's typed at its place, and nothing that's typed is left out.
   claim if succeeds { @begins_with(result, chars_of(@text).size) }
@@ -162,7 +175,9 @@ pub fn Line.tokens(self) -> List<Token> {
   while at < chars.size {
     invariant 0 <= at <= chars.size
     invariant @begins_with(tokens, at)
-    invariant chars[..at].count(char => char == '"') % 2 == 0
+    invariant not ends_in_quotes(chars[..at])
+    invariant every each in 0..=at { not is_inch_mark(chars, each) }
+    invariant every token in tokens { token.kind is not :word or chars.get(token.end()) != '"' }
 
     place = Place { line: @number, column: at + 1 }
     match chars[at] {
@@ -177,7 +192,14 @@ pub fn Line.tokens(self) -> List<Token> {
           else fail Problem { place, message: "this quote isn't closed" }
         tokens.push(Token { kind: :quoted, text, place })
       }
-      else => tokens.push(Token { kind: :word, text: read_word(chars, edit at), place })
+      else => {
+        tokens.push(Token { kind: :word, text: read_word(chars, edit at), place })
+        if chars.get(at) == '"' {
+          prove is_inch_mark(chars, at)
+          message = `a quote can't open right after a word. Type inches as "2"""`
+          fail Problem { place: Place { line: @number, column: at + 1 }, message }
+        }
+      }
     }
   }
 
@@ -202,20 +224,23 @@ fn read_word(chars: [Char], edit at: Int) -> Text {
 // Starts at the opening quote. Inside, two quotes stand for one.
 fn read_quoted(chars: [Char], edit at: Int) -> Text? {
   require 0 <= at < chars.size and chars[at] == '"'
+  proved require not ends_in_quotes(chars[..at])
   claim if result is some(text) {
     old at < at <= chars.size
       and chars[old at..at] == ['"'] + escaped(chars_of(text)) + ['"']
-      and chars[old at..at].count(char => char == '"') % 2 == 0
+      and not ends_in_quotes(chars[..at])
+      and (every each in old at + 1..at { not is_inch_mark(chars, each) })
       and chars.get(at) != '"'
   } else {
-    chars[old at..].count(char => char == '"') % 2 == 1
+    ends_in_quotes(chars)
   }
 
   var text = ""
   at += 1
   loop {
     invariant old at < at <= chars.size and chars[old at..at] == ['"'] + escaped(chars_of(text))
-    invariant chars[old at..at].count(char => char == '"') % 2 == 1
+    invariant ends_in_quotes(chars[..at])
+    invariant every each in old at + 1..at { not is_inch_mark(chars, each) }
 
     char = try chars.get(at)
     at += 1

@@ -29,6 +29,11 @@ test "a line that can't be read says where" {
     message: "this isn't valid UTF-8 text",
   }
 
+  expect tokens_of(each(`é2"`, `é2"-3"`, `é2" "a"`)) fails Problem {
+    place,
+    message: `a quote can't open right after a word. Type inches as "2"""`,
+  }
+
   expect tokens_of("é \u{1b}") fails Problem {
     place,
     message: "unexpected control character U+001b",
