@@ -170,3 +170,14 @@ test "two inch marks aren't taken for a quotation" with scenarios {
     }
   })
 }
+
+test "a glossary line for <= doesn't give < a meaning" with scenarios {
+  with_tool(() => {
+    scenarios.write_file("signs", "<= = at most\n")
+    expect run_command("-g signs", input: "card P2\nA|0-20|||< \"2 mm\"\nend\n") == CommandResult {
+      exit_code: 2,
+      stderr: "signs:1:2: an abbreviation can't have = in it. If it ends here, put a space after it\n"
+        + "soilcard: the glossary has mistakes, so no card was converted\n",
+    }
+  })
+}
