@@ -73,3 +73,15 @@ test "a word may be typed in any one way, beside words that look different" (a: 
   expect glossary.look_up(:color, a.text()) == :found("gel")
   expect glossary.look_up(:notes, a.text()) == :found("geode")
 }
+
+test "a line gives its meaning to the whole word that's typed, or is refused" {
+  word = each("", "<", "=", "w") + each("", "=", ">") + each("", "=", "2mm") + each("", "é")
+  meaning = each("at most", "pH = 7", "=", ">=2 mm")
+  glossary = parse("{word}{each(" ", "\t")}={each("", " ")}{meaning}") catch _ {
+    expect word.is_empty() or word.contains("=")
+    return
+  }
+
+  expect glossary.entries.keys() == [word]
+  expect glossary.look_up(:notes, word) == :found(meaning)
+}
