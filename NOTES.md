@@ -20,6 +20,7 @@ SPEC.md leaves these open. Each says what the program does today.
 ## Other rules
 - One malformed line in the glossary stops the whole run, since it may have been a word's second meaning. An ambiguous entry only rejects the cards that use it.
 - A glossary line is malformed if its abbreviation differs from an earlier one only by no-break spaces, invisible characters or how an accent is typed.
+- An abbreviation can't have `=` in it, and a meaning can. A line that could be read either way, such as `<= = at most` or `pH=pH = acidity`, is malformed.
 - A meaning is used as it's written, and isn't expanded again. The same meaning given twice isn't ambiguous.
 - A Munsell code is ambiguous if the glossary also gives one of its words a meaning in colors, as `N = north` would. Quoting the code settles it.
 - A comment takes a whole line. A `#` later in a line is ordinary text.

@@ -156,6 +156,12 @@ fn parse_entry(line: Line) -> (Str, Str) {
     fail Problem { place: line.start(), message }
   }
 
+  // In `<= = at most`, either = could be the one that ends the abbreviation.
+  if right.cut('=') is (between, some(_)) and "{left}={between}".words().count() == 1 {
+    message = "an abbreviation can't have = in it. If it ends here, put a space after it"
+    fail Problem { place: line.place_at(left.size), message }
+  }
+
   if right.is_blank() {
     fail Problem { place: line.end(), message: "expected a meaning after =" }
   }

@@ -8,7 +8,7 @@ const sample = """
   gr = gravelly
   c = clay
   [any]
-  pH=pH = acidity
+  pH= pH = acidity
   """
 
 test "an abbreviation means what its field says, or what every field does" {
@@ -72,6 +72,10 @@ test "a word may be typed in any one way, beside words that look different" (a: 
   glossary = parse("ge = 1\nG\u{e9} = 2\n[color]\n {a.text()} = gel\n[notes]\n {a.text()} = geode")
   expect glossary.look_up(:color, a.text()) == :found("gel")
   expect glossary.look_up(:notes, a.text()) == :found("geode")
+}
+
+test "a line that could be divided at either of two = signs is refused" {
+  expect parse(each("pH=pH = acidity", ">=2mm=gravel", "<==at most")) fails Rejected { .. }
 }
 
 test "a line gives its meaning to the whole word that's typed, or is refused" {

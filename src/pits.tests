@@ -194,7 +194,12 @@ pub fn Typist.glossary(edit self, definitions: [Definition]) {
       _ = @end_line()
     }
 
-    for part in [definition.word.typed, "=", definition.meaning.text] { _ = @put(part) }
+    for part in [definition.word.typed, "="] { _ = @put(part) }
+
+    // With no space on either side, the first of two = signs could be a part of the word.
+    meaning = definition.meaning.text
+    needs_space = meaning.contains("=") and @text.ends_with("{definition.word.typed}=")
+    _ = if needs_space { @put_apart(meaning) } else { @put(meaning) }
     _ = @end_line()
   }
 }
