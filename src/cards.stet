@@ -35,9 +35,22 @@ pub fn split(lines: [Line]) -> List<Card> {
   claim result.flat_map(card => card) == lines
   claim every card in result { is_single(card) }
 
+  // No card is cut in two.
+  claim every at in 1..result.size {
+    role(result[at - 1][result[at - 1].size - 1]) is :closing or role(result[at][0]) is :opening
+  }
+
   var cards = List<Card>(), start = 0
   for at, line in lines {
     invariant cards.flat_map(card => card) == lines[..start]
+    invariant every i in 1..cards.size {
+      role(cards[i - 1][cards[i - 1].size - 1]) is :closing or role(cards[i][0]) is :opening
+    }
+
+    invariant if cards.last() is some(last) and start < lines.size {
+      role(last[last.size - 1]) is :closing or role(lines[start]) is :opening
+    }
+
     invariant every i in start..at {
       role(lines[i]) is not :closing and role(lines[i + 1]) is not :opening
     }

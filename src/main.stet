@@ -93,6 +93,11 @@ fn convert_file(file: cli.FileOrDash?, glossary: Glossary, is_pretty: Bool) -> O
     }
   }
 
+  // None is printed twice.
+  claim if succeeds {
+    io.write_stdout.calls.size == cards.convert.calls.count(call => call.result is not none)
+  }
+
   // A rejected card's problems are all reported, and the outcome says so.
   claim after cards.convert(card, _) failed rejected {
     any report(_, problems) returned _ { problems == rejected.problems + [rejection(card)] }
