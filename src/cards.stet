@@ -43,10 +43,6 @@ pub fn split(lines: [Line]) -> List<Card> {
   var cards = List<Card>(), start = 0
   for at, line in lines {
     invariant cards.flat_map(card => card) == lines[..start]
-    invariant every i in 1..cards.size {
-      role(cards[i - 1][cards[i - 1].size - 1]) is :closing or role(cards[i][0]) is :opening
-    }
-
     invariant if cards.last() is some(last) and start < lines.size {
       role(last[last.size - 1]) is :closing or role(lines[start]) is :opening
     }

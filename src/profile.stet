@@ -238,8 +238,10 @@ fn find_gaps(horizons: [Horizon]) -> List<Problem> {
 
   var problems = List<Problem>(), reached: Depth = 0
   for at, horizon in horizons {
-    // `reached` is the deepest bottom so far.
+    // No bottom so far is below `reached`.
     invariant every above in horizons[..at] { above.span.bottom <= reached }
+
+    // It's one of those bottoms, or else the surface.
     invariant reached == 0 or any above in horizons[..at] { above.span.bottom == reached }
 
     // Either all is covered down to here, or a real gap was found.
