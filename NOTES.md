@@ -8,6 +8,9 @@ SPEC.md leaves these open. Each says what the program does today.
 - **Must a profile start at the surface?** Yes. A first horizon that starts below 0 leaves a gap, and there are no depths above 0, so litter is measured from its own top.
 - **Is a card wrong if its horizons are typed out of order?** No. They're sorted by their tops, and then checked.
 - **Are labels such as Bt abbreviations?** No. They're names, and are kept as they're typed.
+- **Is `#2 | 20-90 | | |` a comment or a horizon?** A comment, so that a horizon can be struck out. If it was the deepest, the card converts without it, and nothing is reported.
+
+REVIEWS.md lists some smaller choices for the owner.
 
 ## Rules that always hold
 1. A converted profile runs from the surface down, with no gap.
@@ -25,7 +28,7 @@ SPEC.md leaves these open. Each says what the program does today.
 - A Munsell code is ambiguous if the glossary also gives one of its words a meaning in colors, as `N = north` would. Quoting the code settles it.
 - A comment takes a whole line. A `#` later in a line is ordinary text.
 - Only spaces and tabs separate words, so a no-break space is part of a word, in a glossary too.
-- A card needs a name that isn't blank, a horizon and its `end`. Text outside any card is reported and rejected as a card is. A file with no cards isn't an error.
+- A card needs a name that isn't blank, a horizon and its `end`. Text outside any card, or under a `card` with no name, is rejected as a card is, with one problem on its first line. A file with no cards isn't an error.
 - A horizon's bottom is a number deeper than its top. An open bottom such as `90-150+` is refused.
 - A horizon whose label is `card`, `end` or `shared`, or begins with `#`, needs it in quotes.
 - Profiles come out in the order of their cards, and two cards may have the same name.

@@ -16,7 +16,7 @@ Name any number of card files, or none to read standard input. Profiles go to st
     shared 35-45 E Bt
     end
 
-- A card runs from `card NAME` to `end`. Blank lines, and lines that begin with `#`, are ignored.
+- A card runs from `card NAME` to `end`. Blank lines, and lines that begin with `#`, are ignored, so put a label such as `"#2"` in quotes.
 - A horizon is `LABEL | TOP-BOTTOM | COLOR | TEXTURE | NOTES`. The last three may be empty, but all four bars have to be there.
 - Depths are centimeters below the surface, with up to two decimal places.
 - Each horizon on a card has its own label, which is one word, or is in quotes, as `"E and Bt"`.
@@ -57,16 +57,17 @@ Proved, for every input:
 - A profile runs from the surface down with no gap. Each horizon starts just where those above it end, unless it starts in a shared interval that names it. Two horizons are at one depth only in a shared interval that names both, and each interval names two or more horizons that run through all of it, with no other reaching in.
 - The depth check accepts every set of horizons and intervals that keeps those rules and repeats no label. It only sorts them, and changes, adds and drops nothing.
 - A converted card has one horizon or shared interval for each line that gives one, with that line's labels, and with depths worth exactly the digits that were typed. The tokens that these are read from are just what's on the line, at the columns that they name.
-- A horizon's color, texture and notes are that field's own words, each replaced by its one meaning there, with quoted text, punctuation and Munsell codes kept. A card with an unknown or ambiguous abbreviation is rejected. The glossary gives a word a meaning in a field just when one of its lines does.
+- A horizon's color, texture and notes are that field's own words, each replaced by its one meaning there, with quoted text, punctuation and Munsell codes kept. A card with an unknown or ambiguous abbreviation is rejected. The glossary gives a word a meaning in a field just when one of its lines does, for a word that's typed with exactly the same characters.
+- An inch mark on the end of a bare word never opens a quotation.
 - A card converts just when it keeps the grammar, needs no guess and keeps the rules on depths.
 - The JSON that's printed, with or without `--pretty`, reads back with the card's name and all its labels, depths, descriptions and intervals.
-- Only blank lines and comments are left out of a file. Dividing the rest into cards loses none, and no card runs past an `end` or into the next `card`.
-- Unless the output can't be written, every card in a file that has been read is tried. It's printed if it converts, and otherwise all its problems are handed on to be reported. No file of cards can cause a panic, though one could use up the memory, and converting a card always ends.
+- Only blank lines and comments are left out of a file. Dividing the rest into cards loses none, cuts no card in two, and lets none run past an `end` or into the next `card`.
+- Unless the output can't be written, every card in a file that has been read is tried. It's printed once if it converts, and otherwise all its problems are handed on to be reported. No file of cards can cause a panic, though one could use up the memory, and converting a card always ends.
 - A problem that the depth check finds points to a repeated label, to the depths of a horizon that's just below a gap or in an undeclared overlap, or into a declaration that's untrue. The step that looks up a field's words reports just those that it can't expand, each where it stands.
 
-The proofs take these steps as given, so they're only tested: finding a file's line breaks; telling what kind a line is by its first word; reading a card's name; and recognizing a Munsell code.
+The proofs take these steps as given, so they're only tested: decoding a file and finding its line breaks; telling what kind a line is by its first word; reading a card's name; and recognizing a Munsell code.
 
-Also only tested: which glossaries are refused; the places of other problems; that a card reports each of its faults, in order; the messages, and printing them; the JSON's field names and layout; the order of the profiles; and the command line, reading each file that it names, and the exit codes.
+Also only tested: which glossaries are refused, such as one with two spellings that look the same; the places of other problems; that a card reports each of its faults, in order; the messages, and printing them; the JSON's field names and layout; the order of the profiles; and the command line, reading each file that it names, and the exit codes.
 
 Whole conversions, and runs of the command, are compared with a model (src/model.tests) on generated glossaries and cards, both right and spoiled. It says what each profile has to be, or the line and column of each problem. Its cards have up to six horizons, between seven depths that may be as little as 0.01 cm apart.
 
