@@ -181,3 +181,20 @@ test "a glossary line for <= doesn't give < a meaning" with scenarios {
     }
   })
 }
+
+test "two entries on one glossary line stop the run" with scenarios {
+  with_tool(() => {
+    for (glossary, place) in [
+      ("f = fine, m = medium\nm = many\nrts = roots\n", "1:13"),
+      ("# f = fine, m = medium\nrts = roots\nf=fine m=medium\n", "3:9"),
+    ] {
+      scenarios.write_file("crowded", glossary)
+      card = "card Pit 1\nA | 0-20 | | | {each("m f rts", "rts")}\nend\n"
+      expect run_command("-g crowded", input: card) == CommandResult {
+        exit_code: 2,
+        stderr: "crowded:{place}: an entry can have only one =. Put one entry on each line\n"
+          + "soilcard: the glossary has mistakes, so no card was converted\n",
+      }
+    }
+  })
+}
