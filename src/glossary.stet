@@ -12,6 +12,10 @@ pub data Entry { field: Field?, meaning: Text, line: Int }
 pub fn Entry.applies_in(self, field: Field) -> Bool { @field is none or @field == field }
 
 pub type Glossary { entries: Map<Text, List<Entry>> = Map() }
+  // No meaning has another entry hidden in it.
+  claim every _, given in @entries {
+    every entry in given { not entry.meaning.has('=') }
+  }
 
 // Some entry gives the abbreviation this meaning, in this field or in all.
 pub spec fn Glossary.says(self, field: Field, abbreviation: Str, meaning: Str) -> Bool {
@@ -63,6 +67,8 @@ pub fn Glossary.look_up(self, field: Field, abbreviation: Str) -> Lookup {
 }
 
 fn Glossary.add(edit self, abbreviation: Str, take entry: Entry) {
+  proved require not entry.meaning.has('=')
+
   // A later entry never replaces an earlier one.
   claim every field: Field {
     every word: Text {
