@@ -19,11 +19,12 @@ REVIEWS.md lists some smaller choices for the owner.
 4. An abbreviation is expanded only if my glossary gives it exactly one meaning there. Otherwise the card is rejected.
 5. A card that keeps the rules converts, whatever is wrong with the other cards.
 6. Every rejected card is reported, with the line and column of what's wrong.
+7. No meaning from my glossary has `=` in it.
 
 ## Other rules
 - One malformed line in the glossary stops the whole run, since it may have been a word's second meaning. An ambiguous entry only rejects the cards that use it.
 - A glossary line is malformed if its abbreviation differs from an earlier one only by no-break spaces, invisible characters or how an accent is typed.
-- An abbreviation can't have `=` in it, and a meaning can. A line that could be read either way, such as `<= = at most` or `pH=pH = acidity`, is malformed.
+- A glossary entry with more than one `=` is reported at the second, even if its abbreviation or its meaning is malformed too.
 - A meaning is used as it's written, and isn't expanded again. The same meaning given twice isn't ambiguous.
 - A Munsell code is ambiguous if the glossary also gives one of its words a meaning in colors, as `N = north` would. Quoting the code settles it.
 - A comment takes a whole line. A `#` later in a line is ordinary text.

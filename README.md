@@ -33,6 +33,8 @@ Name any number of card files, or none to read standard input. Profiles go to st
 
 An entry under `[color]`, `[texture]` or `[notes]` applies in that field. One under `[any]`, or above the first heading, applies in all three. Case matters. If two entries that apply give a word different meanings, it's ambiguous in that field.
 
+Put one entry on each line. Neither an abbreviation nor a meaning can have `=` in it, so an entry with a second `=` stops the run. A comment may have any number.
+
 ## Output
 
 Each profile is one line of JSON, or several with `--pretty`. The card above gives this, with line breaks added. An empty field is `null`.
@@ -58,6 +60,7 @@ Proved, for every input:
 - The depth check accepts every set of horizons and intervals that keeps those rules and repeats no label. It only sorts them, and changes, adds and drops nothing.
 - A converted card has one horizon or shared interval for each line that gives one, with that line's labels, and with depths worth exactly the digits that were typed. The tokens that these are read from are just what's on the line, at the columns that they name.
 - A horizon's color, texture and notes are that field's own words, each replaced by its one meaning there, with quoted text, punctuation and Munsell codes kept. A card with an unknown or ambiguous abbreviation is rejected. The glossary gives a word a meaning in a field just when one of its lines does, for a word that's typed with exactly the same characters.
+- No meaning in a glossary has `=` in it.
 - An inch mark on the end of a bare word never opens a quotation.
 - A card converts just when it keeps the grammar, needs no guess and keeps the rules on depths.
 - The JSON that's printed, with or without `--pretty`, reads back with the card's name and all its labels, depths, descriptions and intervals.

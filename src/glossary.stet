@@ -156,16 +156,15 @@ fn parse_heading(line: Line) -> Field? {
 fn parse_entry(line: Line) -> (Str, Str) {
   (left, some(right)) = line.text.cut('=')
     else fail Problem { place: line.start(), message: "expected ABBREVIATION = MEANING" }
+  if right.find('=') is some(at) {
+    message = "an entry can have only one =. Put one entry on each line"
+    fail Problem { place: line.place_at(left.size + 1 + at), message }
+  }
+
   abbreviation = left.trim()
   if abbreviation.is_empty() or not abbreviation.char_list().all(lines.is_word_char) {
     message = `an abbreviation has to be one word, without | , ; or "`
     fail Problem { place: line.start(), message }
-  }
-
-  // In `<= = at most`, either = could be the one that ends the abbreviation.
-  if right.cut('=') is (between, some(_)) and "{left}={between}".words().count() == 1 {
-    message = "an abbreviation can't have = in it. If it ends here, put a space after it"
-    fail Problem { place: line.place_at(left.size), message }
   }
 
   if right.is_blank() {

@@ -1,3 +1,5 @@
+import ./problems { Place }
+
 const sample = """
   v = very
   c = common
@@ -8,7 +10,7 @@ const sample = """
   gr = gravelly
   c = clay
   [any]
-  pH= pH = acidity
+  pH=soil acidity
   """
 
 test "an abbreviation means what its field says, or what every field does" {
@@ -16,7 +18,7 @@ test "an abbreviation means what its field says, or what every field does" {
   expect glossary.look_up(:color, "gr") == :found("gray")
   expect glossary.look_up(:texture, "gr") == :found("gravelly")
   expect glossary.look_up(each(Field.all), "v") == :found("very")
-  expect glossary.look_up(each(Field.all), "pH") == :found("pH = acidity")
+  expect glossary.look_up(each(Field.all), "pH") == :found("soil acidity")
 }
 
 test "nothing is taken from another field, another case or a longer word" {
@@ -78,14 +80,31 @@ test "a line that could be divided at either of two = signs is refused" {
   expect parse(each("pH=pH = acidity", ">=2mm=gravel", "<==at most")) fails Rejected { .. }
 }
 
+test "a second = is pointed to, whatever is around it" {
+  front = each("", "é", " f ", "si l") + "=" + each("", " ", "é", " fine, m ", "fine\tm", ` "pH `)
+  expect parse("# a = b = c\n{front}={each("", " medium", "=", "a; b = c")}") fails Rejected {
+    problems: [
+      Problem {
+        place: Place { line: 2, column: front.char_count() + 1 },
+        message: "an entry can have only one =. Put one entry on each line",
+      },
+    ],
+  }
+}
+
+test "a comment may have any number of = signs" {
+  expect parse("# f = fine, m = medium\nm = many").look_up(:notes, "m") == :found("many")
+}
+
 test "a line gives its meaning to the whole word that's typed, or is refused" {
   word = each("", "<", "=", "w") + each("", "=", ">") + each("", "=", "2mm") + each("", "é")
-  meaning = each("at most", "pH = 7", "=", ">=2 mm")
+  meaning = each("at most", "pH 7, >2 mm", "pH = 7", "=", ">=2 mm")
   glossary = parse("{word}{each(" ", "\t")}={each("", " ")}{meaning}") catch _ {
-    expect word.is_empty() or word.contains("=")
+    expect word.is_empty() or word.contains("=") or meaning.contains("=")
     return
   }
 
+  expect not meaning.contains("=")
   expect glossary.entries.keys() == [word]
   expect glossary.look_up(:notes, word) == :found(meaning)
 }

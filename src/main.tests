@@ -176,7 +176,7 @@ test "a glossary line for <= doesn't give < a meaning" with scenarios {
     scenarios.write_file("signs", "<= = at most\n")
     expect run_command("-g signs", input: "card P2\nA|0-20|||< \"2 mm\"\nend\n") == CommandResult {
       exit_code: 2,
-      stderr: "signs:1:2: an abbreviation can't have = in it. If it ends here, put a space after it\n"
+      stderr: "signs:1:4: an entry can have only one =. Put one entry on each line\n"
         + "soilcard: the glossary has mistakes, so no card was converted\n",
     }
   })

@@ -34,7 +34,7 @@ pub table Meaning | text: Str {
   loam            | "loam"
   gray            | "light  gray"
   again           | "gr"
-  marked          | `pH = 7, "ácid" | #2`
+  marked          | `pH 7, "ácid" | #2`
 }
 
 pub table Quote | typed: Str   | text: Str {
@@ -155,7 +155,7 @@ fn Typist.end_line(edit self) -> Place {
   _ = @put(pick(edit @rng, ["\n", "\r\n", "\r"]))
   @cursor = Place { line: end.line + 1, column: 1 }
   if @rng.below(8) == 0 {
-    _ = @put(pick(edit @rng, [" ", `# end | "`]))
+    _ = @put(pick(edit @rng, [" ", `# end = | = "`]))
     _ = @end_line()
   }
 
@@ -194,12 +194,7 @@ pub fn Typist.glossary(edit self, definitions: [Definition]) {
       _ = @end_line()
     }
 
-    for part in [definition.word.typed, "="] { _ = @put(part) }
-
-    // With no space on either side, the first of two = signs could be a part of the word.
-    meaning = definition.meaning.text
-    needs_space = meaning.contains("=") and @text.ends_with("{definition.word.typed}=")
-    _ = if needs_space { @put_apart(meaning) } else { @put(meaning) }
+    for part in [definition.word.typed, "=", definition.meaning.text] { _ = @put(part) }
     _ = @end_line()
   }
 }
