@@ -198,3 +198,33 @@ test "two entries on one glossary line stop the run" with scenarios {
     }
   })
 }
+
+const field_words = "dk = dark\nbr = brown\nsil = silt loam\n"
+
+test "ditto marks reject their card" with scenarios {
+  with_tool(() => {
+    scenarios.write_file("words", field_words)
+    above = "A | 0-20 | dk br | sil |"
+    ditto = "this quotation is blank. A ditto mark has to be written out"
+    rejected = "<stdin>:1:1: card \"Pit 1\" is rejected\n"
+
+    input = "card Pit 1\n{above}\nB | 20-40 | \" \" | \"\" |\nend\ncard Pit 2\n{above}\nend\n"
+    expect run_command("-g words", input: input) == CommandResult {
+      exit_code: 1,
+      stdout: `{"card":"Pit 2","horizons":[{"label":"A","top_cm":0.00,"bottom_cm":20.00,`
+        + `"color":"dark brown","texture":"silt loam","notes":null}],"shared_intervals":[]}`
+        + "\n",
+      stderr: "<stdin>:3:13: {ditto}\n<stdin>:3:19: {ditto}\n{rejected}",
+    }
+
+    beside_a_word = "card Pit 1\n{above}\nB | 20-40 | \"\" br | sil |\nend\n"
+    one_quote_mark = "card Pit 2\nA | 0-20 | | | \"stones to 2\" \"\"\"\"\nend\n"
+    expect run_command("-g words", input: beside_a_word + one_quote_mark) == CommandResult {
+      exit_code: 1,
+      stdout: `{"card":"Pit 2","horizons":[{"label":"A","top_cm":0.00,"bottom_cm":20.00,`
+        + `"color":null,"texture":null,"notes":"stones to 2 \""}],"shared_intervals":[]}`
+        + "\n",
+      stderr: "<stdin>:3:13: {ditto}\n{rejected}",
+    }
+  })
+}
