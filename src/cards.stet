@@ -202,6 +202,16 @@ pub proof fn no_card_is_guessed_at(card: Card, glossary: Glossary, line: Line, f
   }
 }
 
+// A blank quotation stands for words that the card doesn't give, so a profile would lose them.
+pub proof fn no_ditto_mark_converts(card: Card, glossary: Glossary, line: Line, field: Field) {
+  require card.has(line), role(line) is :horizon
+
+  spec tokens = rows.shorthand_on(line, field)
+  claim if convert(card, glossary) succeeds {
+    every token in tokens { token.kind is not :quoted or not token.text.is_blank() }
+  }
+}
+
 // A bad character comes first, since it may be why a line that looks right isn't.
 fn bad_opening(line: Line) -> Problem {
   line.check_characters() catch problem { return problem }
