@@ -20,6 +20,7 @@ REVIEWS.md lists some smaller choices for the owner.
 5. A card that keeps the rules converts, whatever is wrong with the other cards.
 6. Every rejected card is reported, with the line and column of what's wrong.
 7. No meaning from my glossary has `=` in it.
+8. A card with an empty or blank quotation in a color, texture or notes never converts.
 
 ## Other rules
 - One malformed line in the glossary stops the whole run, since it may have been a word's second meaning. An ambiguous entry only rejects the cards that use it.
@@ -27,6 +28,7 @@ REVIEWS.md lists some smaller choices for the owner.
 - A glossary entry with more than one `=` is reported at the second, even if its abbreviation or its meaning is malformed too.
 - A meaning is used as it's written, and isn't expanded again. The same meaning given twice isn't ambiguous.
 - A Munsell code is ambiguous if the glossary also gives one of its words a meaning in colors, as `N = north` would. Quoting the code settles it.
+- A quotation is blank if it holds only white space of any kind, such as tabs, no-break spaces or zero-width spaces.
 - A comment takes a whole line. A `#` later in a line is ordinary text.
 - Only spaces and tabs separate words, so a no-break space is part of a word, in a glossary too.
 - A card needs a name that isn't blank, a horizon and its `end`. Text outside any card, or under a `card` with no name, is rejected as a card is, with one problem on its first line. A file with no cards isn't an error.
@@ -34,5 +36,5 @@ REVIEWS.md lists some smaller choices for the owner.
 - A horizon whose label is `card`, `end` or `shared`, or begins with `#`, needs it in quotes.
 - Profiles come out in the order of their cards, and two cards may have the same name.
 - A card's gaps and overlaps are reported only once all its lines can be read and its labels are distinct.
-- A line that can't be read reports only its first problem, and so does a shared interval that's untrue. An ambiguous Munsell code is reported without the other words in its field.
+- A line that can't be read reports only its first problem, and so does a shared interval that's untrue. An ambiguous Munsell code is reported without the other words in its field, though its ditto marks are still reported.
 - Files are UTF-8, and lines may end in LF, CR LF or CR. A line with only white space, such as a form feed, is blank. Any other kind of line break (a vertical tab, a form feed, U+0085, U+2028 or U+2029) is an error, even inside a comment. Outside blank lines and comments, a bad byte, U+FFFD or an ASCII control character other than a tab is an error. Columns count characters from 1, and a tab is one.

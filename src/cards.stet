@@ -210,6 +210,10 @@ pub proof fn no_ditto_mark_converts(card: Card, glossary: Glossary, line: Line, 
   claim if convert(card, glossary) succeeds {
     every token in tokens { token.kind is not :quoted or not token.text.is_blank() }
   }
+
+  if shorthand.expansion("", tokens, field, glossary) is not none {
+    shorthand.nothing_is_guessed("", tokens, field, glossary)
+  }
 }
 
 // A bad character comes first, since it may be why a line that looks right isn't.

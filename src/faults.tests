@@ -22,6 +22,8 @@ pub fn in_card(pit: Pit, typed: TypedCard, glossary: [Definition]) -> List<Fault
     for column in pits.Column.all {
       found += guesses(typed.layers[at].words.filter(word => word.column == column), glossary)
     }
+
+    found += typed.layers[at].dittos.map(place => Fault { place, phrase: "ditto mark" })
   }
 
   found.sorted_by(fault => (fault.place.line, fault.place.column))

@@ -24,7 +24,7 @@ fn plain_words(glossary: [Definition], piece: Piece, column: Column) -> Text? {
         and code.text.words().all(word => meanings(glossary, word, column).is_empty())
       if is_kept { copy code.text } else { none }
     }
-    :quote(quote) => copy quote.text
+    :quote(quote) => if quote.is_ditto() { none } else { copy quote.text }
     :comma => ","
     :semicolon => ";"
   }
@@ -34,7 +34,7 @@ fn description(glossary: [Definition], layer: Layer, column: Column) -> Text? {
   var text = ""
   for piece in layer.fields[Int(column)] {
     words = plain_words(glossary, piece, column) else panic("the pit was acceptable")
-    text += if words == "" or piece is :comma | :semicolon { words } else { " {words}" }
+    text += if piece is :comma | :semicolon { words } else { " {words}" }
   }
 
   if text == "" { none } else { copy text.trim_start() }

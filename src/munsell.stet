@@ -12,6 +12,8 @@ fn parse_step(text: Str) -> Step? {
 
 // The space between the hue and the value is optional.
 pub fn is_code(text: Str) -> Bool {
+  claim if result { not text.is_blank() }
+
   (front, some(chroma)) = text.cut('/') else return false
   spaced_hue = front.trim_end_chars(number_chars)
   value = parse_step(front[spaced_hue.size..]) else return false

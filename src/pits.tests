@@ -40,8 +40,12 @@ pub table Meaning | text: Str {
 pub table Quote | typed: Str   | text: Str {
   phrase        | `"c | x; é"` | "c | x; é"
   inches        | `"2"" gr"`   | `2" gr`
+  mark          | `""""`       | `"`
   empty         | `""`         | ""
+  blank         | "\" \t\""    | " \t"
 }
+
+pub fn Quote.is_ditto(self) -> Bool { self is :empty | :blank }
 
 pub table Code | text: Str {
   spaced       | "10YR 3/2"
@@ -117,7 +121,14 @@ pub data TypedCard {
   end: Place,  // If there's no `end`, this is just after all that's typed.
 }
 
-pub data TypedLayer { label: Place, span: TypedSpan, words: List<TypedWord>, slip: Place? }
+pub data TypedLayer {
+  label: Place,
+  span: TypedSpan,
+  words: List<TypedWord>,
+  dittos: List<Place>,
+  slip: Place?,
+}
+
 pub data TypedDeclaration { span: TypedSpan, names: List<Place> }
 pub data TypedSpan { top: Place, bottom: Place }
 pub data TypedWord { text: Text, column: Column, is_in_code: Bool, place: Place }
@@ -199,7 +210,12 @@ pub fn Typist.glossary(edit self, definitions: [Definition]) {
   }
 }
 
-fn Typist.piece(edit self, piece: Piece, column: Column) -> List<TypedWord> {
+fn Typist.piece(
+  edit self,
+  piece: Piece,
+  column: Column,
+  edit dittos: List<Place>,
+) -> List<TypedWord> {
   match piece {
     :word(word) => {
       return [
@@ -210,7 +226,10 @@ fn Typist.piece(edit self, piece: Piece, column: Column) -> List<TypedWord> {
       return code.text.words()
         .map(text => TypedWord { text, column, is_in_code: true, place: @put_apart(text) })
     }
-    :quote(quote) => _ = @put_apart(quote.typed)
+    :quote(quote) => {
+      place = @put_apart(quote.typed)
+      if quote.is_ditto() { dittos.push(place) }
+    }
     :comma => _ = @put(",")
     :semicolon => _ = @put(";")
   }
@@ -223,10 +242,10 @@ fn Typist.layer(edit self, pit: Pit, layer: Layer) -> TypedLayer {
   after_label: Place? = if layer.slip == :second_label { @put_apart("x") } else { none }
   _ = @put("|")
   span = @span(pit, layer.top, layer.bottom, layer.slip)
-  var words = List<TypedWord>()
+  var words = List<TypedWord>(), dittos = List<Place>()
   for column in Column.all {
     if column is not :notes or layer.slip != :missing_bar { _ = @put("|") }
-    for piece in layer.fields[Int(column)] { words += @piece(piece, column) }
+    for piece in layer.fields[Int(column)] { words += @piece(piece, column, edit dittos) }
   }
 
   slip: Place? = match layer.slip {
@@ -240,7 +259,7 @@ fn Typist.layer(edit self, pit: Pit, layer: Layer) -> TypedLayer {
     some(:bell) => @put("\u{7}")
   }
 
-  TypedLayer { label, span, words, slip }
+  TypedLayer { label, span, words, dittos, slip }
 }
 
 fn Typist.declaration(edit self, pit: Pit, declaration: Declaration) -> TypedDeclaration {

@@ -8,14 +8,14 @@ import ./problems { Problem, Rejected }
 
 // A space goes between any two pieces of text, except before a comma or a semicolon.
 spec fn followed_by(text: [u8], piece: [u8], kind: Kind) -> [u8] {
-  if text.is_empty() or piece.is_empty() or kind is :punctuation {
-    text + piece
-  } else {
-    text + " " + piece
-  }
+  if text.is_empty() or kind is :punctuation { text + piece } else { text + " " + piece }
 }
 
+// A quotation with nothing to read in it is a ditto mark, and what it stands for would be a guess.
+fn is_ditto(token: Token) -> Bool { token.kind is :quoted and token.text.is_blank() }
+
 spec fn meaning_of(token: Token, field: Field, glossary: Glossary) -> Text? {
+  if is_ditto(token) { return none }
   if token.kind is :word { glossary.only_meaning(field, token.text) } else { token.text }
 }
 
@@ -49,13 +49,16 @@ pub spec fn is_abbreviation(tokens: [Token], at: Int, field: Field) -> Bool {
         or at > 0 and munsell_size(tokens[at - 1..]) == 2))
 }
 
-// The harm, in the words of SPEC.md: an unknown or ambiguous abbreviation is never guessed at.
+// The harm, in the words of SPEC.md: an unknown or ambiguous abbreviation is never guessed at. Nor
+// is a ditto mark.
 pub proof fn nothing_is_guessed(before: [u8], tokens: [Token], field: Field, glossary: Glossary) {
   require expansion(before, tokens, field, glossary) is not none
   decreases tokens.size
   claim every at, token in tokens {
     if is_abbreviation(tokens, at, field) { glossary.only_meaning(field, token.text) is not none }
   }
+
+  claim every token in tokens { not is_ditto(token) }
 
   if tokens.first() is some(first) {
     if field is :color and munsell_size(tokens) is some(size) {
@@ -81,7 +84,6 @@ pub fn expand(typed: [Token], field: Field, glossary: Glossary) -> Text? {
   for at, piece in expand_each(tokens, field, glossary) {
     invariant word_by_word(tokens[..at], field, glossary) == text.bytes
 
-    if piece.is_empty() { continue }
     if not text.is_empty() and tokens[at].kind is not :punctuation { text.push(' ') }
     text.add(piece)
   }
@@ -114,7 +116,8 @@ fn quote_munsell_codes(typed: [Token], glossary: Glossary) -> List<Token> {
         is some(word) {
       message = "ambiguous color: {code} is a Munsell code, but the glossary also has "
         + "\"{word.text}\". Put the code in quotes"
-      fail Rejected { problems: [Problem { place: word.place, message }] }
+      dittos = typed.filter(is_ditto).map(ditto_problem)
+      fail Rejected { problems: [Problem { place: word.place, message }] + dittos }
     }
 
     tokens.push(Token { kind: :quoted, text: code, place: words[0].place })
@@ -142,10 +145,16 @@ fn munsell_size(tokens: [Token]) -> Int? {
 
 fn joined(words: [Token]) -> Text { words.map(word => word.text).join(" ") }
 
+fn ditto_problem(token: Token) -> Problem {
+  message = "this quotation is blank. A ditto mark has to be written out"
+  Problem { place: token.place, message }
+}
+
 // Every bare word is an abbreviation. Were plain words let through, so would a mistyped one be.
 fn expand_each(tokens: [Token], field: Field, glossary: Glossary) -> List<Text> {
   claim succeeds == every token in tokens {
-    token.kind is not :word or glossary.look_up(field, token.text) is :found(_)
+    not is_ditto(token)
+      and (token.kind is not :word or glossary.look_up(field, token.text) is :found(_))
   }
 
   claim if succeeds {
@@ -158,7 +167,8 @@ fn expand_each(tokens: [Token], field: Field, glossary: Glossary) -> List<Text> 
     }
   }
 
-  // Each word that has no meaning, or several, is reported where it stands, and no other is.
+  // Each ditto mark, and each word that has no meaning or several, is reported where it stands.
+  // Nothing else is.
   claim if fails Rejected(rejected) {
     rejected.problems.map(problem => problem.place)
       == tokens
@@ -168,6 +178,11 @@ fn expand_each(tokens: [Token], field: Field, glossary: Glossary) -> List<Text> 
 
   var pieces = List<Text>(), problems = List<Problem>()
   for token in tokens {
+    if is_ditto(token) {
+      problems.push(ditto_problem(token))
+      continue
+    }
+
     if token.kind is not :word {
       pieces.push(token.text)
       continue

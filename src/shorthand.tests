@@ -13,7 +13,17 @@ fn outcome(text: Str, field: Field = :notes) -> Text? {
 
 test "words are expanded once, and quoted text and punctuation are kept" {
   expect outcome(`m  f rts ,"c x";f`) == "many fine f roots, c x; fine"
-  expect outcome(`""`) is none
+  expect outcome(`""""`) == `"`
+  expect outcome(`" c "`) == " c "
+}
+
+test "a blank quotation is reported as a ditto mark, whatever else is in its field" {
+  before = each("", "m ", `"é" `, "f,", "x ", "c ", "N 4/ ", "10YR 3/2 ", `"" `)
+  blank = each("", " ", "\t", " \t ", "\u{a0}", "\u{3000}", "\u{200b}")
+  after = each("", " m", "m", ";", ` "x"`, " N 4/")
+  problems = outcome("{before}\"{blank}\"{after}", each(Field.all)) else ""
+  expect problems.lines()
+    .has("1:{before.char_count() + 1}: this quotation is blank. A ditto mark has to be written out")
 }
 
 test "each unknown or ambiguous word is reported where it stands" {
