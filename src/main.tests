@@ -228,3 +228,32 @@ test "ditto marks reject their card" with scenarios {
     }
   })
 }
+
+test "depths that are declared as shared twice reject their card" with scenarios {
+  with_tool(() => {
+    horizons = "A | 0-30 | | |\nB | 20-50 | | |\n"
+    twice = "card Twice\n{horizons}shared 20-30 A B\nshared 20-30 B A\nend\n"
+    touching = "card Touching\n{horizons}shared 25-30 B A\nshared 20-25 A B\nend\n"
+    expect run_command("-g g", input: twice + touching) == CommandResult {
+      exit_code: 1,
+      stdout: `{"card":"Touching","horizons":[`
+        + `{"label":"A","top_cm":0.00,"bottom_cm":30.00,"color":null,"texture":null,"notes":null},`
+        + `{"label":"B","top_cm":20.00,"bottom_cm":50.00,"color":null,"texture":null,"notes":null}`
+        + `],"shared_intervals":[{"top_cm":20.00,"bottom_cm":25.00,"horizons":["A","B"]},`
+        + `{"top_cm":25.00,"bottom_cm":30.00,"horizons":["B","A"]}]}`
+        + "\n",
+      stderr: "<stdin>:5:8: 20-30 cm is declared twice as shared, here and on line 4\n"
+        + "<stdin>:1:1: card \"Twice\" is rejected\n",
+    }
+
+    nested = "card Nested\nshared 22-25 A B\n{horizons}shared 20-30 A B\nend\n"
+    partly = "card Partly\n{horizons}shared 20-25.01 A B\nshared 25-30 A B\nend\n"
+    expect run_command("-g g", input: nested + partly) == CommandResult {
+      exit_code: 1,
+      stderr: "<stdin>:2:8: 22-25 cm is declared twice as shared, here and on line 5\n"
+        + "<stdin>:1:1: card \"Nested\" is rejected\n"
+        + "<stdin>:11:8: 25-25.01 cm is declared twice as shared, here and on line 10\n"
+        + "<stdin>:7:1: card \"Partly\" is rejected\n",
+    }
+  })
+}
