@@ -143,6 +143,12 @@ pub proof fn layers_meet_exactly(profile: Profile) {
   }
 }
 
+// Whoever adds up a profile's shared intervals counts no depth twice.
+pub proof fn no_thickness_is_shared_twice(profile: Profile, i: Int, j: Int) {
+  require 0 <= i < j < profile.intervals.size
+  claim profile.intervals[i].span.bottom <= profile.intervals[j].span.top
+}
+
 spec fn repeats_a_label(place: Place, horizons: [Horizon]) -> Bool {
   any at, horizon in horizons {
     horizon.label_place == place
