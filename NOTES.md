@@ -21,6 +21,7 @@ REVIEWS.md lists some smaller choices for the owner.
 6. Every rejected card is reported, with the line and column of what's wrong.
 7. No meaning from my glossary has `=` in it.
 8. A card with an empty or blank quotation in a color, texture or notes never converts.
+9. In a converted profile, no two shared intervals have any thickness in common.
 
 ## Other rules
 - One malformed line in the glossary stops the whole run, since it may have been a word's second meaning. An ambiguous entry only rejects the cards that use it.
@@ -36,5 +37,6 @@ REVIEWS.md lists some smaller choices for the owner.
 - A horizon whose label is `card`, `end` or `shared`, or begins with `#`, needs it in quotes.
 - Profiles come out in the order of their cards, and two cards may have the same name.
 - A card's gaps and overlaps are reported only once all its lines can be read and its labels are distinct.
+- Depths that are declared twice are reported on the `shared` line that starts deeper, or on the later line if they start together. That's so even if either line is also untrue.
 - A line that can't be read reports only its first problem, and so does a shared interval that's untrue. An ambiguous Munsell code is reported without the other words in its field, though its ditto marks are still reported.
 - Files are UTF-8, and lines may end in LF, CR LF or CR. A line with only white space, such as a form feed, is blank. Any other kind of line break (a vertical tab, a form feed, U+0085, U+2028 or U+2029) is an error, even inside a comment. Outside blank lines and comments, a bad byte, U+FFFD or an ASCII control character other than a tab is an error. Columns count characters from 1, and a tab is one.

@@ -22,7 +22,7 @@ Name any number of card files, or none to read standard input. Profiles go to st
 - Each horizon on a card has its own label, which is one word, or is in quotes, as `"E and Bt"`.
 - In the color, texture and notes, every bare word is looked up in the glossary. Put plain text in quotes, where `""` stands for a quote. A quote can't open right after a word, so two inches is `"2"""`, and not `2"`. Commas and semicolons are kept, and so are Munsell codes in a color, such as `10YR 3/3`, `2.5Y6/4` and `N 4/`.
 - Write ditto marks out, since nothing is copied from the line above. An empty or blank quotation in a color, texture or notes, such as `""` or `" "`, is taken for one and rejects the card. But two ditto marks with other text between them, as in `" br "`, read as a quotation, and that text is kept as it's typed.
-- `shared TOP-BOTTOM LABEL LABEL ...` declares that those horizons interfinger. Each has to run through the whole interval, and no other may reach into it. So for A at 0-30, B at 20-50 and C at 25-60, write `shared 20-25 A B`, `shared 25-30 A B C` and `shared 30-50 B C`, each on a line.
+- `shared TOP-BOTTOM LABEL LABEL ...` declares that those horizons interfinger. Each has to run through the whole interval, and no other may reach into it. So for A at 0-30, B at 20-50 and C at 25-60, write `shared 20-25 A B`, `shared 25-30 A B C` and `shared 30-50 B C`, each on a line. No depth may be declared twice, though intervals may touch, as these do.
 
 ## The glossary
 
@@ -57,7 +57,7 @@ Each problem gives its file, line and column. The second card in examples/cards.
 ## What's proved, and what's tested
 
 Proved, for every input:
-- A profile runs from the surface down with no gap. Each horizon starts just where those above it end, unless it starts in a shared interval that names it. Two horizons are at one depth only in a shared interval that names both, and each interval names two or more horizons that run through all of it, with no other reaching in.
+- A profile runs from the surface down with no gap. Each horizon starts just where those above it end, unless it starts in a shared interval that names it. Two horizons are at one depth only in a shared interval that names both, and each interval names two or more horizons that run through all of it, with no other reaching in. No two intervals have any thickness in common.
 - The depth check accepts every set of horizons and intervals that keeps those rules and repeats no label. It only sorts them, and changes, adds and drops nothing.
 - A converted card has one horizon or shared interval for each line that gives one, with that line's labels, and with depths worth exactly the digits that were typed. The tokens that these are read from are just what's on the line, at the columns that they name.
 - A horizon's color, texture and notes are that field's own words, each replaced by its one meaning there, with quoted text, punctuation and Munsell codes kept. A card with an unknown or ambiguous abbreviation is rejected. The glossary gives a word a meaning in a field just when one of its lines does, for a word that's typed with exactly the same characters.
@@ -68,7 +68,7 @@ Proved, for every input:
 - The JSON that's printed, with or without `--pretty`, reads back with the card's name and all its labels, depths, descriptions and intervals.
 - Only blank lines and comments are left out of a file. Dividing the rest into cards loses none, cuts no card in two, and lets none run past an `end` or into the next `card`.
 - Unless the output can't be written, every card in a file that has been read is tried. It's printed once if it converts, and otherwise all its problems are handed on to be reported. No file of cards can cause a panic, though one could use up the memory, and converting a card always ends.
-- A problem that the depth check finds points to a repeated label, to the depths of a horizon that's just below a gap or in an undeclared overlap, or into a declaration that's untrue. The step that looks up a field's words reports just its ditto marks and the words that it can't expand, each where it stands.
+- A problem that the depth check finds points to a repeated label, to the depths of a horizon that's just below a gap or in an undeclared overlap, to a shared interval with depths that are declared twice, or into a declaration that's untrue. The step that looks up a field's words reports just its ditto marks and the words that it can't expand, each where it stands.
 
 The proofs take these steps as given, so they're only tested: decoding a file and finding its line breaks; telling what kind a line is by its first word; reading a card's name; and recognizing a Munsell code.
 

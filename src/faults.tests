@@ -15,6 +15,8 @@ pub fn in_card(pit: Pit, typed: TypedCard, glossary: [Definition]) -> List<Fault
     for at, declaration in pit.declarations {
       if untruth(pit, declaration, typed.declarations[at]) is some(fault) { found.push(fault) }
     }
+
+    found += repeated_depths(pit, typed)
   }
 
   for at, layer in pit.layers {
@@ -126,6 +128,23 @@ fn overlaps(pit: Pit, typed: TypedCard) -> List<Fault> {
     }) else continue
 
     found.push(Fault { place: typed.layers[at].span.top, phrase: "both cover {depths}" })
+  }
+
+  found
+}
+
+// Depths that are declared twice are reported on the declaration that comes later in the profile.
+fn repeated_depths(pit: Pit, typed: TypedCard) -> List<Fault> {
+  var found = List<Fault>()
+  for at, declaration in pit.declarations {
+    above = pit.declarations[..at].filter(other => other.top <= declaration.top)
+      + pit.declarations[at..].filter(other => other.top < declaration.top)
+    depths = run_of(pit, declaration.top, level => {
+      level < declaration.bottom and above.any(other => level < other.bottom)
+    }) else continue
+
+    phrase = "{depths} is declared twice"
+    found.push(Fault { place: typed.declarations[at].span.top, phrase })
   }
 
   found

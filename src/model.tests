@@ -60,6 +60,7 @@ fn Pit.is_acceptable(self, glossary: [Definition]) -> Bool {
     declared = @declarations.filter(it => it.top <= level < it.bottom)
     if here.is_empty() and @layers.any(layer => layer.bottom > level) { return false }
     if here.size > 1 and declared.is_empty() { return false }
+    if declared.size > 1 { return false }
     if declared.any(it => it.names.sorted_by(name => Int(name)) != here) { return false }
   }
 
@@ -217,11 +218,12 @@ fn variations(pit: Pit) -> List<Pit> {
   }
 
   for at in 0..pit.declarations.size {
-    var dropped = pit, widened = pit, renamed = pit
+    var dropped = pit, widened = pit, renamed = pit, repeated = pit
     _ = dropped.declarations.remove(at)
     widened.declarations[at].bottom = 4
     renamed.declarations[at].names = [:plain, :numbered]
-    varied += [dropped, widened, renamed]
+    repeated.declarations.push(pit.declarations[at])
+    varied += [dropped, widened, renamed, repeated]
   }
 
   varied

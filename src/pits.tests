@@ -356,11 +356,12 @@ pub fn Pit.spoil(edit self, edit rng: Rng) {
   }
 
   at = rng.below(@declarations.size)
-  match rng.below(5) {
+  match rng.below(6) {
     0 => @declarations[at].top = level
     1 => @declarations[at].bottom = level
     2 => @declarations[at].names.push(name)
     3 => _ = @declarations[at].names.pop()
+    4 => @declarations.insert(rng.below(@declarations.size + 1), @declarations[at])
     else => _ = @declarations.remove(at)
   }
 }

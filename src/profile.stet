@@ -55,6 +55,14 @@ pub spec fn is_declared(intervals: [SharedInterval], depth: Depth) -> Bool {
   any interval in intervals { interval.span.covers(depth) }
 }
 
+spec fn times_declared(intervals: [SharedInterval], depth: Depth) -> Int {
+  intervals.count(interval => interval.span.covers(depth))
+}
+
+pub spec fn declares_no_depth_twice(intervals: [SharedInterval]) -> Bool {
+  every depth: Depth { times_declared(intervals, depth) <= 1 }
+}
+
 // Any depth that's in two horizons is in a shared interval.
 pub spec fn overlaps_are_declared(horizons: [Horizon], intervals: [SharedInterval]) -> Bool {
   every a in horizons {
@@ -96,6 +104,7 @@ pub spec fn keeps_the_rules(horizons: [Horizon], intervals: [SharedInterval]) ->
   has_distinct_labels(horizons)
     and has_no_gap(horizons)
     and overlaps_are_declared(horizons, intervals)
+    and declares_no_depth_twice(intervals)
     and every interval in intervals { is_accurate(interval, horizons) }
 }
 
@@ -147,6 +156,9 @@ pub proof fn layers_meet_exactly(profile: Profile) {
 pub proof fn no_thickness_is_shared_twice(profile: Profile, i: Int, j: Int) {
   require 0 <= i < j < profile.intervals.size
   claim profile.intervals[i].span.bottom <= profile.intervals[j].span.top
+
+  spec top = profile.intervals[j].span.top
+  prove times_declared(profile.intervals, top) <= 1
 }
 
 spec fn repeats_a_label(place: Place, horizons: [Horizon]) -> Bool {
@@ -178,16 +190,24 @@ spec fn overlaps_undeclared(
   }
 }
 
+spec fn is_declared_twice(place: Place, intervals: [SharedInterval]) -> Bool {
+  any interval in intervals {
+    interval.place == place and times_declared(intervals, interval.span.top) > 1
+  }
+}
+
 spec fn SharedInterval.has_place(self, place: Place) -> Bool {
   @place == place or any member in @members { member.place == place }
 }
 
 // What's typed at this place is a repeated label, the depths of a horizon that's just below a gap
-// or in an undeclared overlap, or a part of a declaration that's untrue.
+// or in an undeclared overlap, depths that are declared twice, or a part of a declaration that's
+// untrue.
 spec fn is_at_fault(place: Place, horizons: [Horizon], intervals: [SharedInterval]) -> Bool {
   repeats_a_label(place, horizons)
     or is_below_a_gap(place, horizons)
     or overlaps_undeclared(place, horizons, intervals)
+    or is_declared_twice(place, intervals)
     or any interval in intervals {
       interval.has_place(place) and not is_accurate(interval, horizons)
     }
@@ -209,9 +229,11 @@ pub fn Profile.new(written: [Horizon], declared: [SharedInterval]) -> Profile {
 
   horizons = written.sorted_by(horizon => horizon.span.top)
   intervals = declared.sorted_by(interval => interval.span.top)
+  proof order_is_ignored(intervals, declared)
   problems = find_gaps(horizons)
     + find_overlaps(horizons, intervals)
     + declared.filter_map(interval => find_inaccuracy(interval, written))
+    + find_repeated_depths(intervals)
   if not problems.is_empty() { fail Rejected { problems } }
   Profile { horizons, intervals }
 }
@@ -328,6 +350,34 @@ fn first_undeclared(overlap: Span, intervals: [SharedInterval]) -> Span? {
   }
 
   Span { top: reached, bottom: overlap.bottom }
+}
+
+fn find_repeated_depths(intervals: [SharedInterval]) -> List<Problem> {
+  proved require intervals_run_down(intervals)
+  claim result.is_empty() == declares_no_depth_twice(intervals)
+  claim every problem in result { is_declared_twice(problem.place, intervals) }
+
+  if intervals.is_empty() { return [] }
+
+  // Whatever an interval repeats of those before it, it repeats of the one that reaches deepest.
+  var problems = List<Problem>(), deepest = 0
+  for at in 1..intervals.size {
+    invariant 0 <= deepest < at
+    invariant every i in 0..at { intervals[i].span.bottom <= intervals[deepest].span.bottom }
+    invariant if problems.is_empty() { declares_no_depth_twice(intervals[..at]) }
+
+    above = intervals[deepest]
+    span = intervals[at].span
+    if span.top < above.span.bottom {
+      repeated = Span { top: span.top, bottom: min(span.bottom, above.span.bottom) }
+      message = "{repeated} cm is declared twice as shared, here and on line {above.place.line}"
+      problems.push(Problem { place: intervals[at].place, message })
+    }
+
+    if span.bottom > above.span.bottom { deepest = at }
+  }
+
+  problems
 }
 
 // Returns the first thing that's untrue in a declaration.

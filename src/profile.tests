@@ -93,3 +93,16 @@ test "three horizons overlap by stages" {
   ]
   expect Profile(horizons, stages).intervals == [stages[1], stages[2], stages[0]]
 }
+
+test "each interval that repeats a depth is reported, even past one that ends above it" {
+  horizons = [horizon(1, "A", 0, 30), horizon(2, "B", 20, 50)]
+  intervals = [
+    interval(3, 26, 28, ["A", "B"]),
+    interval(4, 21, 22, ["B", "A"]),
+    interval(5, 20, 30, ["A", "B"]),
+  ]
+  expect complaints(horizons, intervals) == [
+    "4:8: 21-22 cm is declared twice as shared, here and on line 5",
+    "3:8: 26-28 cm is declared twice as shared, here and on line 5",
+  ]
+}

@@ -1,5 +1,17 @@
-// The lemmas behind `layers_meet_exactly`.
+// The lemmas behind `Profile.new` and `layers_meet_exactly`.
 part of profile
+
+proof fn order_is_ignored(sorted: [SharedInterval], declared: [SharedInterval]) {
+  require is_permutation(sorted, declared)
+  claim declares_no_depth_twice(sorted) == declares_no_depth_twice(declared)
+  claim every place: Place {
+    if is_declared_twice(place, sorted) { is_declared_twice(place, declared) }
+  }
+
+  prove every depth: Depth {
+    times_declared(sorted, depth) == times_declared(declared, depth)
+  }
+}
 
 proof fn both_are_named(profile: Profile, i: Int, j: Int, depth: Depth) {
   require 0 <= j < i < profile.horizons.size
