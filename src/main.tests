@@ -257,3 +257,24 @@ test "depths that are declared as shared twice reject their card" with scenarios
     }
   })
 }
+
+test "a chroma above 8 isn't kept as a color, unless it's quoted" with scenarios {
+  with_tool(() => {
+    input = "card Slip\nA | 0-20 | 10YR 3/44 | |\nend\n"
+      + "card Just over\nA | 0-20 | 5YR5/8.1 | |\nend\n"
+      + "card Bright\nA | 0-20 | 7.5YR 5/8 | |\nB | 20-40 | \"2.5YR 5/10\" | |\nend\n"
+    expect run_command("-g g", input: input) == CommandResult {
+      exit_code: 1,
+      stdout: `{"card":"Bright","horizons":[{"label":"A","top_cm":0.00,"bottom_cm":20.00,`
+        + `"color":"7.5YR 5/8","texture":null,"notes":null},`
+        + `{"label":"B","top_cm":20.00,"bottom_cm":40.00,`
+        + `"color":"2.5YR 5/10","texture":null,"notes":null}],"shared_intervals":[]}`
+        + "\n",
+      stderr: "<stdin>:2:12: unknown color abbreviation \"10YR\"\n"
+        + "<stdin>:2:17: unknown color abbreviation \"3/44\"\n"
+        + "<stdin>:1:1: card \"Slip\" is rejected\n"
+        + "<stdin>:5:12: unknown color abbreviation \"5YR5/8.1\"\n"
+        + "<stdin>:4:1: card \"Just over\" is rejected\n",
+    }
+  })
+}
