@@ -46,3 +46,22 @@ test "a Munsell code that the glossary also explains is ambiguous" {
       + "Put the code in quotes"
   expect outcome(`"N 4/" N`, :color) == "N 4/ north"
 }
+
+test "a code is kept just when its hue, value and chroma are each in range" {
+  // Each is in tenths. One at a time runs up to 100, while the others stay in range.
+  part = each(0..3)
+  space = each("", " ")
+  for tenths in 0..=1000 {
+    var parts = [75, 25, 40]
+    parts[part] = tenths
+    [hue, value, chroma] = parts
+    code = "{typed_tenths(hue)}YR{space}{typed_tenths(value)}/{typed_tenths(chroma)}"
+    if 0 < hue <= 100 and value <= 100 and chroma <= 80 {
+      expect outcome(code, :color) == code
+    } else {
+      expect (outcome(code, :color) else "").starts_with("1:1: unknown color abbreviation")
+    }
+  }
+}
+
+fn typed_tenths(tenths: Int) -> Text { copy "{tenths / 10}.{tenths % 10}".trim_suffix(".0") }
