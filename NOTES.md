@@ -29,6 +29,7 @@ REVIEWS.md lists some smaller choices for the owner.
 - A glossary entry with more than one `=` is reported at the second, even if its abbreviation or its meaning is malformed too.
 - A meaning is used as it's written, and isn't expanded again. The same meaning given twice isn't ambiguous.
 - A Munsell code is ambiguous if the glossary also gives one of its words a meaning in colors, as `N = north` would. Quoting the code settles it.
+- A code with a chroma above 8, or a value above 10, isn't a Munsell code, so its words are looked up as abbreviations.
 - A quotation is blank if it holds only white space of any kind, such as tabs, no-break spaces or zero-width spaces.
 - A comment takes a whole line. A `#` later in a line is ordinary text.
 - Only spaces and tabs separate words, so a no-break space is part of a word, in a glossary too.

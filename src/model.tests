@@ -21,6 +21,7 @@ fn plain_words(glossary: [Definition], piece: Piece, column: Column) -> Text? {
     }
     :code(code) => {
       is_kept = column is :color
+        and code.is_on_chart()
         and code.text.words().all(word => meanings(glossary, word, column).is_empty())
       if is_kept { copy code.text } else { none }
     }

@@ -2,6 +2,7 @@
 
 const hue_letters: List<Text> = ["R", "YR", "Y", "GY", "G", "BG", "B", "PB", "P", "RP"]
 const number_chars = ascii_set("0123456789.")
+const max_chroma: Step = 8  // Soil charts stop here.
 
 type Step = Decimal(1)
 
@@ -23,9 +24,14 @@ pub fn is_code(text: Str) -> Bool {
   if hue == "N" { return chroma == "" or chroma == "0" }
   letters = hue.trim_start_chars(number_chars)
   step = parse_step(hue[..hue.size - letters.size]) else return false
-  0 < step <= 10 and hue_letters.has(letters) and parse_step(chroma) is not none
+  0 < step <= 10
+    and hue_letters.has(letters)
+    and parse_step(chroma) is some(strength)
+    and strength <= max_chroma
 }
 
 expect is_code(each("10YR 3/2", "7.5YR2.5/1", "5GY 6/1", "N 4/", "N2.5/0"))
 expect not is_code(each("10YR", "3/2", "YR 3/2", "10YR 3/", "10YT 3/2", "10yr 3/2", "N 4/2"))
 expect not is_code(each("75YR 3/2", "0YR 3/2", "10YR 25/1", "10YR 3/2x", "10YR .5/1", "10 YR3/2"))
+expect is_code(each("10YR 3/8", "10YR 3/8.0", "10YR 3/08"))
+expect not is_code(each("10YR 3/8.1", "10YR 3/8.01", "10YR 3/10", "10YR 3/99999999999999999999"))

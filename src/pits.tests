@@ -51,7 +51,12 @@ pub table Code | text: Str {
   spaced       | "10YR 3/2"
   joined       | "2.5Y6/4"
   neutral      | "N 4/"
+  brightest    | "7.5YR 5/8"
+  too_bright   | "10YR 3/44"
 }
+
+// One that's off the chart is just its words, and no glossary here has 3/44.
+pub fn Code.is_on_chart(self) -> Bool { self is not :too_bright }
 
 pub type Piece = word(Word) | quote(Quote) | code(Code) | comma | semicolon
 
@@ -223,8 +228,12 @@ fn Typist.piece(
       ]
     }
     :code(code) => {
-      return code.text.words()
-        .map(text => TypedWord { text, column, is_in_code: true, place: @put_apart(text) })
+      return code.text.words().map(text => TypedWord {
+        text,
+        column,
+        is_in_code: code.is_on_chart(),
+        place: @put_apart(text),
+      })
     }
     :quote(quote) => {
       place = @put_apart(quote.typed)
