@@ -1,16 +1,7 @@
 # Notes
 
 ## Open questions
-SPEC.md leaves these open. Each says what the program does today.
-
-- **May a shared interval be wider than the overlap?** No. Every horizon that it names has to run through all of it, and every horizon that reaches into it has to be named. A loose interval could hide a mistyped depth. So where three horizons overlap by stages, the card declares each stage.
-- **Which horizon is "the one above" after a lens,** a horizon that lies wholly inside another? The one that reaches deepest. With A at 0-50 and B shared with it at 20-30, the next starts at 50.
-- **Must a profile start at the surface?** Yes. A first horizon that starts below 0 leaves a gap, and there are no depths above 0, so litter is measured from its own top.
-- **Is a card wrong if its horizons are typed out of order?** No. They're sorted by their tops, and then checked.
-- **Are labels such as Bt abbreviations?** No. They're names, and are kept as they're typed.
-- **Is `#2 | 20-90 | | |` a comment or a horizon?** A comment, so that a horizon can be struck out. If it was the deepest, the card converts without it, and nothing is reported.
-
-REVIEWS.md lists some smaller choices for the owner.
+None.
 
 ## Rules that always hold
 1. A converted profile runs from the surface down, with no gap.
@@ -24,6 +15,12 @@ REVIEWS.md lists some smaller choices for the owner.
 9. In a converted profile, no two shared intervals have any thickness in common.
 
 ## Other rules
+- A shared interval can't be wider than the overlap. Every horizon that it names has to run through all of it, and every horizon that reaches into it has to be named. So where three horizons overlap by stages, the card declares each stage.
+- After a lens, a horizon that lies wholly inside another, "the one above" is the one that reaches deepest. With A at 0-50 and B shared with it at 20-30, the next starts at 50.
+- A profile starts at the surface. A first horizon that starts below 0 leaves a gap, and there are no depths above 0, so litter is measured from its own top.
+- Horizons may be typed in any order. They're sorted by their tops, and then checked.
+- Labels such as Bt are names and not abbreviations, and are kept as they're typed.
+- `#2 | 20-90 | | |` is a comment, so that a horizon can be struck out. If it was the deepest, the card converts without it, and nothing is reported.
 - One malformed line in the glossary stops the whole run, since it may have been a word's second meaning. An ambiguous entry only rejects the cards that use it.
 - A glossary line is malformed if its abbreviation differs from an earlier one only by no-break spaces, invisible characters or how an accent is typed.
 - A glossary entry with more than one `=` is reported at the second, even if its abbreviation or its meaning is malformed too.
@@ -32,12 +29,14 @@ REVIEWS.md lists some smaller choices for the owner.
 - A code with a chroma above 8, or a value above 10, isn't a Munsell code, so its words are looked up as abbreviations.
 - A quotation is blank if it holds only white space of any kind, such as tabs, no-break spaces or zero-width spaces.
 - A comment takes a whole line. A `#` later in a line is ordinary text.
-- Only spaces and tabs separate words, so a no-break space is part of a word, in a glossary too.
+- Only spaces and tabs separate words, so a no-break space is part of a word, in a label or a glossary too.
+- Letters from different alphabets are different, so a Cyrillic `с` isn't a second meaning of a Latin `c`.
 - A card needs a name that isn't blank, a horizon and its `end`. Text outside any card, or under a `card` with no name, is rejected as a card is, with one problem on its first line. A file with no cards isn't an error.
 - A horizon's bottom is a number deeper than its top. An open bottom such as `90-150+` is refused.
 - A horizon whose label is `card`, `end` or `shared`, or begins with `#`, needs it in quotes.
 - Profiles come out in the order of their cards, and two cards may have the same name.
-- A card's gaps and overlaps are reported only once all its lines can be read and its labels are distinct.
+- Control characters outside ASCII, and direction marks, reach the JSON unescaped. Error messages replace them.
+- A card's gaps, overlaps and depths that are declared twice are reported only once all its lines can be read and its labels are distinct.
 - Depths that are declared twice are reported on the `shared` line that starts deeper, or on the later line if they start together. That's so even if either line is also untrue.
 - A line that can't be read reports only its first problem, and so does a shared interval that's untrue. An ambiguous Munsell code is reported without the other words in its field, though its ditto marks are still reported.
 - Files are UTF-8, and lines may end in LF, CR LF or CR. A line with only white space, such as a form feed, is blank. Any other kind of line break (a vertical tab, a form feed, U+0085, U+2028 or U+2029) is an error, even inside a comment. Outside blank lines and comments, a bad byte, U+FFFD or an ASCII control character other than a tab is an error. Columns count characters from 1, and a tab is one.

@@ -17,6 +17,7 @@ Name any number of card files, or none to read standard input. Profiles go to st
     end
 
 - A card runs from `card NAME` to `end`. Blank lines, and lines that begin with `#`, are ignored, so put a label such as `"#2"` in quotes.
+- Take care not to type `end` too early. The horizons above it are then printed as a profile, with nothing to mark it as cut short, while the leftover lines are reported and the exit code is 1.
 - A horizon is `LABEL | TOP-BOTTOM | COLOR | TEXTURE | NOTES`. The last three may be empty, but all four bars have to be there.
 - Depths are centimeters below the surface, with up to two decimal places.
 - Each horizon on a card has its own label, which is one word, or is in quotes, as `"E and Bt"`.

@@ -11,8 +11,10 @@ Each gave a wrong profile, with no message and exit code 0. All four are fixed.
 3. **Two inch marks are read as a quotation.** With `2 = moderate` in the glossary, as structure grades usually are, the notes `2 sbk, 2" gr, 5" cb` should be rejected. They came out as "moderate subangular blocky, moderate  gr, 5 cobbles", and `gr` was never looked up.
 4. **An abbreviation with `=` in it defines another word.** The glossary line `<= = at most` gives `<` no meaning, so a card that uses `<` should be rejected. It came out as "= at most". `>=2mm = gravel` likewise made `>` mean "2mm = gravel".
 
-### For the owner to decide
-Each was tried, and is left as it was, since the spec allows either answer. The first four can lose or change data.
+### Choices that were put to the owner
+Each was tried, and is described as the review found it, since the spec allows either answer. The first four could lose or change data.
+
+The owner has since settled them all. Two entries on one glossary line, ditto marks, a chroma above 8 and an interval that's declared twice are now refused. The rest stay as they are. README.md and NOTES.md have today's rules.
 
 - **A label that begins with `#` makes its line a comment.** If `#2 | 20-90 | | |` is the deepest horizon, the card converts without it, and with no message. Refusing comments that look like horizons would stop that, but then a horizon couldn't be struck out.
 - **An `end` that's typed too early prints a shallower profile.** The lines after it are reported and the exit code is 1, but the profile isn't marked. Rejecting that card too would let a mistyped `card` line spoil the good card above it.
