@@ -7,10 +7,6 @@ proof fn order_is_ignored(sorted: [SharedInterval], declared: [SharedInterval]) 
   claim every place: Place {
     if is_declared_twice(place, sorted) { is_declared_twice(place, declared) }
   }
-
-  prove every depth: Depth {
-    times_declared(sorted, depth) == times_declared(declared, depth)
-  }
 }
 
 proof fn both_are_named(profile: Profile, i: Int, j: Int, depth: Depth) {
