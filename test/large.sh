@@ -37,3 +37,10 @@ awk 'BEGIN {
   print " | |\nend"
 }' > cards
 check "one line with many mistakes" "1 0 50001"
+
+awk 'BEGIN {
+  print "card repeated\nA | 0-30 | | |\nB | 20-50 | | |"
+  for (i = 0; i < 50000; i++) print "shared 20-30 A B"
+  print "end"
+}' > cards
+check "one interval that's declared many times" "1 0 50000"
