@@ -65,7 +65,7 @@ Proved, for every input:
 - No meaning in a glossary has `=` in it.
 - A card with an empty or blank quotation in a color, texture or notes is rejected.
 - An inch mark on the end of a bare word never opens a quotation.
-- A card converts just when it keeps the grammar, needs no guess and keeps the rules on depths.
+- A card converts just when it keeps the grammar, has no ditto mark, needs no guess and keeps the rules on depths.
 - The JSON that's printed, with or without `--pretty`, reads back with the card's name and all its labels, depths, descriptions and intervals.
 - Only blank lines and comments are left out of a file. Dividing the rest into cards loses none, cuts no card in two, and lets none run past an `end` or into the next `card`.
 - Unless the output can't be written, every card in a file that has been read is tried. It's printed once if it converts, and otherwise all its problems are handed on to be reported. No file of cards can cause a panic, though one could use up the memory, and converting a card always ends.
