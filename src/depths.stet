@@ -8,7 +8,7 @@ pub data Span { top: Depth, bottom: Depth } where 0 <= top < bottom
 
 pub spec fn Span.covers(self, depth: Depth) -> Bool { @top <= depth < @bottom }
 
-spec fn is_numeral(text: [u8]) -> Bool {
+pub spec fn is_numeral(text: [u8]) -> Bool {
   text.size > 0 and every byte in text { '0' <= byte <= '9' }
 }
 

@@ -61,7 +61,7 @@ fn guesses(words: [TypedWord], glossary: [Definition]) -> List<Fault> {
   var found = List<Fault>()
   for word in words {
     count = meanings(glossary, word.text, word.column).size
-    if word.is_in_code and word.column is :color {
+    if word.is_kept {
       if count > 0 {
         return [Fault { place: word.place, phrase: "also has \"{word.text}\"" }]
       }

@@ -14,14 +14,16 @@ import ./problems { Place, Problem, Rejected }
 // Returns none if the piece would have to be guessed at.
 fn plain_words(glossary: [Definition], piece: Piece, column: Column) -> Text? {
   match piece {
+    :word(word) if word.is_measurement() => {
+      if meanings(glossary, word.typed, column).is_empty() { copy word.typed } else { none }
+    }
     :word(word) => if meanings(glossary, word.typed, column) is [only] {
       copy only.text
     } else {
       none
     }
     :code(code) => {
-      is_kept = column is :color
-        and code.is_on_chart()
+      is_kept = code.is_kept_in(column)
         and code.text.words().all(word => meanings(glossary, word, column).is_empty())
       if is_kept { copy code.text } else { none }
     }

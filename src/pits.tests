@@ -20,6 +20,7 @@ pub table Name | typed: Str   | label: Str {
 
 pub type Column = color | texture | notes
 
+// A card may use any of these, and a glossary may give it a meaning.
 pub table Word | typed: Str {
   l            | "l"
   gr           | "gr"
@@ -27,7 +28,12 @@ pub table Word | typed: Str {
   accented     | "é/#"
   neutral      | "N"
   hue          | "10YR"
+  grade        | "2-3"
+  size         | "<2mm"
+  acidity      | "5.50-6"
 }
+
+pub fn Word.is_measurement(self) -> Bool { self is :size | :acidity }
 
 // One meaning is itself an abbreviation, which mustn't be expanded again.
 pub table Meaning | text: Str {
@@ -56,7 +62,9 @@ pub table Code | text: Str {
 }
 
 // One that's off the chart is just its words, and no glossary here has 3/44.
-pub fn Code.is_on_chart(self) -> Bool { self is not :too_bright }
+pub fn Code.is_kept_in(self, column: Column) -> Bool {
+  self is not :too_bright and column is :color
+}
 
 pub type Piece = word(Word) | quote(Quote) | code(Code) | comma | semicolon
 
@@ -136,7 +144,7 @@ pub data TypedLayer {
 
 pub data TypedDeclaration { span: TypedSpan, names: List<Place> }
 pub data TypedSpan { top: Place, bottom: Place }
-pub data TypedWord { text: Text, column: Column, is_in_code: Bool, place: Place }
+pub data TypedWord { text: Text, column: Column, is_kept: Bool, place: Place }
 
 // Types a file, with any of the spacing, comments and line endings that mean nothing.
 pub type Typist {
@@ -223,15 +231,14 @@ fn Typist.piece(
 ) -> List<TypedWord> {
   match piece {
     :word(word) => {
-      return [
-        TypedWord { text: word.typed, column, is_in_code: false, place: @put_apart(word.typed) },
-      ]
+      place = @put_apart(word.typed)
+      return [TypedWord { text: word.typed, column, is_kept: word.is_measurement(), place }]
     }
     :code(code) => {
       return code.text.words().map(text => TypedWord {
         text,
         column,
-        is_in_code: code.is_on_chart(),
+        is_kept: code.is_kept_in(column),
         place: @put_apart(text),
       })
     }
@@ -302,7 +309,7 @@ pub fn Typist.card(edit self, name: Str, pit: Pit) -> TypedCard {
 
 // A few of its words are unknown in some column, and a few are ambiguous.
 pub fn draw_glossary(edit rng: Rng) -> List<Definition> {
-  List.filled_by(4 + rng.below(10), _ => Definition {
+  List.filled_by(4 + rng.below(15), _ => Definition {
     column: if rng.below(3) == 0 { none } else { pick(edit rng, Column.all) },
     word: pick(edit rng, Word.all),
     meaning: pick(edit rng, Meaning.all),

@@ -1,8 +1,10 @@
-// Turns the shorthand in a horizon's color, texture or notes into plain words.
+// Turns the shorthand in a horizon's color, texture or notes into plain words. A literal, which is
+// a measurement or a Munsell code, is kept as it's typed.
 part proofs/shorthand
 
 import ./glossary { Field, Glossary }
 import ./lines { Kind, Token }
+import ./measurements
 import ./munsell
 import ./problems { Problem, Rejected }
 
@@ -25,10 +27,10 @@ pub spec fn expansion(before: [u8], tokens: [Token], field: Field, glossary: Glo
   decreases tokens.size
 
   first = tokens.first() else return before
-  if field is :color and munsell_size(tokens) is some(size) {
-    if any word in tokens[..size] { glossary.knows(:color, word.text) } { return none }
-    code = tokens[..size].map(word => word.text.bytes).join(" ")
-    return expansion(followed_by(before, code, :word), tokens[size..], field, glossary)
+  if literal_size(tokens, field) is some(size) {
+    if any word in tokens[..size] { glossary.knows(field, word.text) } { return none }
+    literal = tokens[..size].map(word => word.text.bytes).join(" ")
+    return expansion(followed_by(before, literal, :word), tokens[size..], field, glossary)
   }
 
   meaning = try meaning_of(first, field, glossary)
@@ -41,12 +43,11 @@ pub spec fn expands_to(tokens: [Token], field: Field, glossary: Glossary, text: 
     and if text is some(words) { words == plain and not plain.is_empty() } else { plain.is_empty() }
 }
 
-// The token is a bare word that isn't a color's Munsell code, or a half of one.
+// The token is a bare word that isn't a literal, or a half of one.
 pub spec fn is_abbreviation(tokens: [Token], at: Int, field: Field) -> Bool {
   tokens.get(at)?.kind == :word
-    and not (field is :color
-      and (munsell_size(tokens[at..]) is not none
-        or at > 0 and munsell_size(tokens[at - 1..]) == 2))
+    and literal_size(tokens[at..], field) is none
+    and not (at > 0 and literal_size(tokens[at - 1..], field) == 2)
 }
 
 // The harm, in the words of SPEC.md: an unknown or ambiguous abbreviation is never guessed at. Nor
@@ -61,9 +62,9 @@ pub proof fn nothing_is_guessed(before: [u8], tokens: [Token], field: Field, glo
   claim every token in tokens { not is_ditto(token) }
 
   if tokens.first() is some(first) {
-    if field is :color and munsell_size(tokens) is some(size) {
-      code = tokens[..size].map(word => word.text.bytes).join(" ")
-      nothing_is_guessed(followed_by(before, code, :word), tokens[size..], field, glossary)
+    if literal_size(tokens, field) is some(size) {
+      literal = tokens[..size].map(word => word.text.bytes).join(" ")
+      nothing_is_guessed(followed_by(before, literal, :word), tokens[size..], field, glossary)
     } else if meaning_of(first, field, glossary) is some(meaning) {
       nothing_is_guessed(followed_by(before, meaning, first.kind), tokens[1..], field, glossary)
     }
@@ -75,10 +76,9 @@ pub fn expand(typed: [Token], field: Field, glossary: Glossary) -> Text? {
   claim succeeds == (expansion("", typed, field, glossary) is not none)
   claim if succeeds { expands_to(typed, field, glossary, result) }
 
-  tokens = if field is :color { quote_munsell_codes(typed, glossary) } else { copy typed }
-  proof if field is not :color { has_no_codes(typed, typed.size, field, glossary) }
+  tokens = quote_literals(typed, field, glossary)
 
-  // With the codes in quotes, each token can be expanded by itself.
+  // With the literals in quotes, each token can be expanded by itself.
   prove expansion("", typed, field, glossary) == word_by_word(tokens, field, glossary)
   var text = ""
   for at, piece in expand_each(tokens, field, glossary) {
@@ -91,56 +91,71 @@ pub fn expand(typed: [Token], field: Field, glossary: Glossary) -> Text? {
   if text.is_empty() { none } else { text }
 }
 
-// A Munsell code isn't an abbreviation, so it's kept as if it were in quotes.
-fn quote_munsell_codes(typed: [Token], glossary: Glossary) -> List<Token> {
+// A literal isn't an abbreviation, so it's kept as if it were in quotes.
+fn quote_literals(typed: [Token], field: Field, glossary: Glossary) -> List<Token> {
   claim if succeeds {
-    word_by_word(result, :color, glossary) == expansion("", typed, :color, glossary)
+    word_by_word(result, field, glossary) == expansion("", typed, field, glossary)
   } else {
-    expansion("", typed, :color, glossary) is none
+    expansion("", typed, field, glossary) is none
   }
 
   var tokens = List<Token>(), at = 0
   while at < typed.size {
     invariant 0 <= at <= typed.size
-    invariant agrees(typed, tokens, typed[at..], :color, glossary)
+    invariant agrees(typed, tokens, typed[at..], field, glossary)
 
-    size = munsell_size(typed[at..]) else {
+    size = literal_size(typed[at..], field) else {
       tokens.push(typed[at])
       at += 1
       continue
     }
 
     words = typed[at..at + size]
-    code = joined(words)
-    if words.first_where(word => glossary.look_up(:color, word.text) is not :unknown)
-        is some(word) {
-      message = "ambiguous color: {code} is a Munsell code, but the glossary also has "
-        + "\"{word.text}\". Put the code in quotes"
+    literal = joined(words)
+    if words.first_where(word => glossary.look_up(field, word.text) is not :unknown) is some(word) {
       dittos = typed.filter(is_ditto).map(ditto_problem)
-      fail Rejected { problems: [Problem { place: word.place, message }] + dittos }
+      fail Rejected { problems: [ambiguous_literal(literal, word, field)] + dittos }
     }
 
-    tokens.push(Token { kind: :quoted, text: code, place: words[0].place })
+    tokens.push(Token { kind: :quoted, text: literal, place: words[0].place })
     at += size
   }
 
   tokens
 }
 
-// The number of words in the Munsell code that the tokens begin with, if they do.
-fn munsell_size(tokens: [Token]) -> Int? {
+// The number of words in the literal that the tokens begin with, if they do.
+fn literal_size(tokens: [Token], field: Field) -> Int? {
   claim if result is some(size) {
     1 <= size <= min(2, tokens.size)
-      and munsell.is_code(joined(tokens[..size]))
+      and is_literal(joined(tokens[..size]), field)
       and every word in tokens[..size] { word.kind is :word }
   }
 
-  for size in 1..=min(2, tokens.size) {
-    words = tokens[..size]
-    if words.all(word => word.kind is :word) and munsell.is_code(joined(words)) { return size }
+  first = try tokens.first()
+  if first.kind is not :word { return none }
+  if is_literal(first.text, field) { return 1 }
+
+  // Only a code has a second word, and that has its slash. Most words needn't be joined to tell.
+  second = try tokens.get(1)
+  if second.kind is not :word or not second.text.has('/') { return none }
+  if is_literal(joined(tokens[..2]), field) { 2 } else { none }
+}
+
+fn is_literal(text: Str, field: Field) -> Bool {
+  measurements.is_measurement(text) or field is :color and munsell.is_code(text)
+}
+
+fn ambiguous_literal(literal: Str, word: Token, field: Field) -> Problem {
+  (kind, short) = if measurements.is_measurement(literal) {
+    ("measurement", "measurement")
+  } else {
+    ("Munsell code", "code")
   }
 
-  none
+  message = "ambiguous {field.name}: {literal} is a {kind}, but the glossary also has "
+    + "\"{word.text}\". Put the {short} in quotes"
+  Problem { place: word.place, message }
 }
 
 fn joined(words: [Token]) -> Text { words.map(word => word.text).join(" ") }

@@ -3,8 +3,10 @@ import ./lines
 
 // Returns the expanded field, or their problems.
 fn outcome(text: Str, field: Field = :notes) -> Text? {
-  glossary =
-    glossaries.parse("m = many\nf = fine\nrts = f roots\nc = common\nc = coarse\nN = north")
+  glossary = glossaries.parse(
+    "m = many\nf = fine\nrts = f roots\nc = common\nc = coarse\nN = north\n"
+      + "[notes]\n2 = moderate\n<2mm = fine earth"
+  )
   tokens = lines.split(text)[0].tokens()
   expand(tokens, field, glossary) catch rejected {
     rejected.problems.map(problem => "{problem}").join("\n")
@@ -65,3 +67,22 @@ test "a code is kept just when its hue, value and chroma are each in range" {
 }
 
 fn typed_tenths(tenths: Int) -> Text { copy "{tenths / 10}.{tenths % 10}".trim_suffix(".0") }
+
+test "a measurement is kept as it's typed, in any field" {
+  expect outcome("06.50 f, 5.5-6;15% m >0.50cm", each(Field.all))
+    == "06.50 fine, 5.5-6; 15% many >0.50cm"
+}
+
+test "a number with no unit or point is looked up" {
+  expect outcome("2 2.0 2cm") == "moderate 2.0 2cm"
+  expect outcome("2-3") == `1:1: unknown notes abbreviation "2-3"`
+  expect outcome("2 cm") == `1:3: unknown notes abbreviation "cm"`
+}
+
+test "a measurement that the glossary also explains in its field is ambiguous" {
+  expect outcome("m <2mm")
+    == `1:3: ambiguous notes: <2mm is a measurement, but the glossary also has "<2mm". `
+      + "Put the measurement in quotes"
+  expect outcome(`"<2mm" 2mm`) == "<2mm 2mm"
+  expect outcome("<2mm", :texture) == "<2mm"
+}

@@ -1,7 +1,7 @@
 // The steps from `expansion`, which reads a field in one pass, to the code, which takes two.
 part of shorthand
 
-// The expansion of tokens whose Munsell codes are already in quotes.
+// The expansion of tokens whose literals are already in quotes.
 spec fn word_by_word(tokens: [Token], field: Field, glossary: Glossary) -> [u8]? {
   claim (result is not none)
     == every token in tokens { meaning_of(token, field, glossary) is not none }
@@ -25,11 +25,4 @@ spec fn agrees(
     } else {
       none
     }
-}
-
-proof fn has_no_codes(typed: [Token], at: Int, field: Field, glossary: Glossary) {
-  require field is not :color, 0 <= at <= typed.size
-  claim agrees(typed, typed[..at], typed[at..], field, glossary)
-
-  if at > 0 { has_no_codes(typed, at - 1, field, glossary) }
 }
