@@ -278,3 +278,78 @@ test "a chroma above 8 isn't kept as a color, unless it's quoted" with scenarios
     }
   })
 }
+
+const pit_words = """
+  dk = dark
+  [color]
+  br = brown
+  yl = yellowish
+  [texture]
+  sil = silt loam
+  l = loam
+  cl = clay loam
+  gr = gravelly
+  [notes]
+  2 = moderate
+  sbk = subangular blocky
+  f = fine
+  m = many
+  rts = roots
+  gr = gravel
+  pH = pH
+  mot = mottles
+  """
+
+fn convert_cards(input: Str, glossary: Str = pit_words) -> CommandResult {
+  scenarios.write_file("words", glossary)
+  run_command("-g words", input: input)
+}
+
+test "measurements and codes are kept, and what only looks like one is looked up" with scenarios {
+  input = """
+    card Kept
+    A | 0-20 | (N 4/) | l (<15%) | pH 5.5-6; gr 2-75mm, >0.50cm (5YR5/8)
+    end
+    card No unit
+    A | 0-20 | | | pH 7
+    end
+    card Code in texture
+    A | 0-20 | | 10YR 3/3 |
+    end
+    card Half bracket
+    A | 0-20 | | | (15% gr)
+    end
+    """
+  with_tool(() => {
+    expect convert_cards(input) == CommandResult {
+      exit_code: 1,
+      stdout: `{"card":"Kept","horizons":[{"label":"A","top_cm":0.00,"bottom_cm":20.00,`
+        + `"color":"(N 4/)","texture":"loam (<15%)",`
+        + `"notes":"pH 5.5-6; gravel 2-75mm, >0.50cm (5YR5/8)"}],"shared_intervals":[]}`
+        + "\n",
+      stderr: "<stdin>:5:19: unknown notes abbreviation \"7\"\n"
+        + "<stdin>:4:1: card \"No unit\" is rejected\n"
+        + "<stdin>:8:14: unknown texture abbreviation \"10YR\"\n"
+        + "<stdin>:8:19: unknown texture abbreviation \"3/3\"\n"
+        + "<stdin>:7:1: card \"Code in texture\" is rejected\n"
+        + "<stdin>:11:16: unknown notes abbreviation \"(15%\"\n"
+        + "<stdin>:11:21: unknown notes abbreviation \"gr)\"\n"
+        + "<stdin>:10:1: card \"Half bracket\" is rejected\n",
+    }
+  })
+}
+
+test "quoting settles an ambiguous measurement" with scenarios {
+  input = "card Either\nA | 0-20 | | | <2mm\nend\ncard Settled\nA | 0-20 | | <2mm | \"<2mm\"\nend\n"
+  with_tool(() => {
+    expect convert_cards(input, "[notes]\n<2mm = fine earth\n") == CommandResult {
+      exit_code: 1,
+      stdout: `{"card":"Settled","horizons":[{"label":"A","top_cm":0.00,"bottom_cm":20.00,`
+        + `"color":null,"texture":"<2mm","notes":"<2mm"}],"shared_intervals":[]}`
+        + "\n",
+      stderr: "<stdin>:2:16: ambiguous notes: <2mm is a measurement, "
+        + "but the glossary also has \"<2mm\". Put the measurement in quotes\n"
+        + "<stdin>:1:1: card \"Either\" is rejected\n",
+    }
+  })
+}

@@ -31,9 +31,11 @@ pub table Word | typed: Str {
   grade        | "2-3"
   size         | "<2mm"
   acidity      | "5.50-6"
+  share        | "(60%)"
+  half_code    | "(10YR"
 }
 
-pub fn Word.is_measurement(self) -> Bool { self is :size | :acidity }
+pub fn Word.is_measurement(self) -> Bool { self is :size | :acidity | :share }
 
 // One meaning is itself an abbreviation, which mustn't be expanded again.
 pub table Meaning | text: Str {
@@ -59,11 +61,12 @@ pub table Code | text: Str {
   neutral      | "N 4/"
   brightest    | "7.5YR 5/8"
   too_bright   | "10YR 3/44"
+  bracketed    | "(10YR 3/2)"
 }
 
 // One that's off the chart is just its words, and no glossary here has 3/44.
 pub fn Code.is_kept_in(self, column: Column) -> Bool {
-  self is not :too_bright and column is :color
+  self is not :too_bright and column is not :texture
 }
 
 pub type Piece = word(Word) | quote(Quote) | code(Code) | comma | semicolon
@@ -309,7 +312,7 @@ pub fn Typist.card(edit self, name: Str, pit: Pit) -> TypedCard {
 
 // A few of its words are unknown in some column, and a few are ambiguous.
 pub fn draw_glossary(edit rng: Rng) -> List<Definition> {
-  List.filled_by(4 + rng.below(15), _ => Definition {
+  List.filled_by(4 + rng.below(18), _ => Definition {
     column: if rng.below(3) == 0 { none } else { pick(edit rng, Column.all) },
     word: pick(edit rng, Word.all),
     meaning: pick(edit rng, Meaning.all),

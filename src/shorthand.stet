@@ -143,11 +143,15 @@ fn literal_size(tokens: [Token], field: Field) -> Int? {
 }
 
 fn is_literal(text: Str, field: Field) -> Bool {
-  measurements.is_measurement(text) or field is :color and munsell.is_code(text)
+  inside = without_brackets(text)
+  measurements.is_measurement(inside) or field is not :texture and munsell.is_code(inside)
 }
 
+// Takes off one pair of round brackets, if they stand around the whole text.
+fn without_brackets(text: Str) -> Str { text.strip_prefix("(")?.strip_suffix(")") else text }
+
 fn ambiguous_literal(literal: Str, word: Token, field: Field) -> Problem {
-  (kind, short) = if measurements.is_measurement(literal) {
+  (kind, short) = if measurements.is_measurement(without_brackets(literal)) {
     ("measurement", "measurement")
   } else {
     ("Munsell code", "code")

@@ -5,7 +5,7 @@ import ./lines
 fn outcome(text: Str, field: Field = :notes) -> Text? {
   glossary = glossaries.parse(
     "m = many\nf = fine\nrts = f roots\nc = common\nc = coarse\nN = north\n"
-      + "[notes]\n2 = moderate\n<2mm = fine earth"
+      + "[notes]\n2 = moderate\n<2mm = fine earth\n(5%) = few"
   )
   tokens = lines.split(text)[0].tokens()
   expand(tokens, field, glossary) catch rejected {
@@ -36,10 +36,11 @@ test "each unknown or ambiguous word is reported where it stands" {
     """
 }
 
-test "Munsell codes are kept in a color, and nowhere else" {
-  expect outcome("10YR  3/2, m 2.5Y6/4 f", :color) == "10YR 3/2, many 2.5Y6/4 fine"
+test "Munsell codes are kept in a color and in notes, but not in a texture" {
+  expect outcome("10YR  3/2, m 2.5Y6/4 f", each(Field.color, :notes))
+    == "10YR 3/2, many 2.5Y6/4 fine"
   expect outcome("m 10YR", :color) == `1:3: unknown color abbreviation "10YR"`
-  expect outcome("10YR3/2") == `1:1: unknown notes abbreviation "10YR3/2"`
+  expect outcome("10YR3/2", :texture) == `1:1: unknown texture abbreviation "10YR3/2"`
 }
 
 test "a Munsell code that the glossary also explains is ambiguous" {
@@ -85,4 +86,45 @@ test "a measurement that the glossary also explains in its field is ambiguous" {
       + "Put the measurement in quotes"
   expect outcome(`"<2mm" 2mm`) == "<2mm 2mm"
   expect outcome("<2mm", :texture) == "<2mm"
+}
+
+test "one measurement or one code may stand in round brackets" {
+  literal = each("(60%)", "(<2-5.0mm)", "(10YR 3/3)", "(5YR5/8)", "(N 4/)")
+  expect outcome("m {literal}, f", each(Field.color, :notes)) == "many {literal}, fine"
+}
+
+test "other brackets are part of their words" {
+  typed = each(
+    "(60%",
+    "60%)",
+    "( 60%)",
+    "(60% )",
+    "((60%))",
+    "[60%]",
+    "(60%)f",
+    "(60%)(40%)",
+    "(60% 40%)",
+    "(15% f)",
+    "(2)",
+    "()",
+    "(",
+    "(m)",
+    "(10YR 3/3",
+    "10YR 3/3)",
+    "( 10YR3/3)",
+    "(10YR3/3 )",
+    "(10YR) 3/3",
+    "10YR (3/3)",
+    "(10YR 3/3 60%)",
+    "(10YR, 3/3)",
+    `(10YR "3/3)"`,
+  )
+  expect (outcome(typed) else "").starts_with("1:1: unknown notes abbreviation")
+}
+
+test "a bracket is part of the word that makes a literal ambiguous" {
+  expect outcome("5% (<2mm)") == "5% (<2mm)"
+  expect outcome("(5%)")
+    == `1:1: ambiguous notes: (5%) is a measurement, but the glossary also has "(5%)". `
+      + "Put the measurement in quotes"
 }
