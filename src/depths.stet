@@ -3,8 +3,9 @@
 pub type Depth = Decimal(2)
 
 // The depths from `top` down to `bottom`. It includes its top and not its bottom, so two spans that
-// meet have no depth in common.
-pub data Span { top: Depth, bottom: Depth } where 0 <= top < bottom
+// meet have no depth in common. One that continues has an open bottom: it was seen that far, and
+// goes on.
+pub data Span { top: Depth, bottom: Depth, continues: Bool = false } where 0 <= top < bottom
 
 pub spec fn Span.covers(self, depth: Depth) -> Bool { @top <= depth < @bottom }
 
@@ -23,17 +24,22 @@ spec fn hundredths(text: [u8]) -> Int? {
   value_of_digits(whole, 10) * 100 + digit_of(fraction[0]) * 10 + second
 }
 
-// The text is TOP-BOTTOM, with a top that's above the bottom, and a bottom that fits in a Depth.
+spec fn without_plus(text: [u8]) -> [u8] { text.strip_suffix("+") else text }
+
+// The text is TOP-BOTTOM or TOP-BOTTOM+, with a top that's above the bottom, and a bottom that fits
+// in a Depth.
 pub spec fn is_span(text: [u8]) -> Bool {
-  text.cut('-') is (top_text, some(bottom_text))
+  without_plus(text).cut('-') is (top_text, some(bottom_text))
     and hundredths(top_text) is some(top)
     and hundredths(bottom_text) is some(bottom)
     and top < bottom <= Int.max_value()
 }
 
-// The text's two numbers are worth exactly the span's depths.
+// The text's two numbers are worth exactly the span's depths, and it has a + just if that
+// continues.
 pub spec fn Span.is_typed_as(self, text: [u8]) -> Bool {
-  text.cut('-') is (top_text, some(bottom_text))
+  @continues == text.ends_with("+")
+    and without_plus(text).cut('-') is (top_text, some(bottom_text))
     and hundredths(top_text) == @top.units
     and hundredths(bottom_text) == @bottom.units
 }
@@ -67,7 +73,9 @@ pub fn parse(text: Str) -> Depth? {
 pub fn show(depth: Depth) -> Text { depth.text().without_trailing_zeros() }
 
 pub Span is Shown {
-  fn text(self) -> Text { "{show(@top)}-{show(@bottom)}" }
+  fn text(self) -> Text {
+    "{show(@top)}-{show(@bottom)}{if @continues { "+" } else { "" }}"
+  }
 }
 
 test parse {
@@ -83,3 +91,4 @@ test parse {
 expect parse(each("", ".", "1.", ".5", "+1", "-1", "1e2", "1.2.3", " 1")) is none
 expect "{Span { top: 0, bottom: 10.5 }}" == "0-10.5"
 expect "{Span { top: 0.25, bottom: 100 }}" == "0.25-100"
+expect "{Span { top: 60, bottom: 150, continues: true }}" == "60-150+"

@@ -11,7 +11,7 @@ pub fn in_card(pit: Pit, typed: TypedCard, glossary: [Definition]) -> List<Fault
   var found = unreadable_lines(pit, typed)
   if found.is_empty() { found = repeated_labels(pit, typed) }
   if found.is_empty() {
-    found = gaps(pit, typed) + overlaps(pit, typed)
+    found = gaps(pit, typed) + open_bottoms(pit, typed) + overlaps(pit, typed)
     for at, declaration in pit.declarations {
       if untruth(pit, declaration, typed.declarations[at]) is some(fault) { found.push(fault) }
     }
@@ -44,6 +44,8 @@ fn unreadable_lines(pit: Pit, typed: TypedCard) -> List<Fault> {
   for at, declaration in pit.declarations {
     if declaration.top >= declaration.bottom {
       found.push(Fault { place: typed.declarations[at].span.bottom, phrase: "has to be deeper" })
+    } else if declaration.is_open {
+      found.push(Fault { place: typed.declarations[at].span.top, phrase: "with no +" })
     }
   }
 
@@ -110,6 +112,19 @@ fn gaps(pit: Pit, typed: TypedCard) -> List<Fault> {
     }
 
     gap_top = level + 1
+  }
+
+  found
+}
+
+// An open bottom with anything below it is reported at its own depths.
+fn open_bottoms(pit: Pit, typed: TypedCard) -> List<Fault> {
+  var found = List<Fault>()
+  for at, layer in pit.layers {
+    if layer.is_open and pit.layers.any(other => other.bottom > layer.bottom) {
+      phrase = "open bottom: {layer.name.label} is at "
+      found.push(Fault { place: typed.layers[at].span.top, phrase })
+    }
   }
 
   found

@@ -51,13 +51,17 @@ fn Pit.is_acceptable(self, glossary: [Definition]) -> Bool {
 
   for layer in @layers {
     if layer.top >= layer.bottom or layer.slip is not none { return false }
+    if layer.is_open and @layers.any(other => other.bottom > layer.bottom) { return false }
     for column in Column.all {
       pieces = layer.fields[Int(column)]
       if pieces.any(piece => plain_words(glossary, piece, column) is none) { return false }
     }
   }
 
-  if @declarations.any(it => it.top >= it.bottom or it.names.size < 2) { return false }
+  if @declarations.any(it => it.top >= it.bottom or it.is_open or it.names.size < 2) {
+    return false
+  }
+
   for level in 0..last_level {
     here = @names_at(level).sorted_by(name => Int(name))
     declared = @declarations.filter(it => it.top <= level < it.bottom)
@@ -80,6 +84,7 @@ fn Pit.expected(self, name: Str, glossary: [Definition]) -> output.Record? {
       label: layer.name.label,
       top_cm: @depth(layer.top),
       bottom_cm: @depth(layer.bottom),
+      continues: layer.is_open,
       color: description(glossary, layer, :color),
       texture: description(glossary, layer, :texture),
       notes: description(glossary, layer, :notes),
@@ -218,6 +223,12 @@ fn variations(pit: Pit) -> List<Pit> {
     var reworded = pit
     reworded.layers[1].fields[1] = [texture]
     varied.push(reworded)
+  }
+
+  for at in 0..pit.layers.size {
+    var opened = pit
+    opened.layers[at].is_open = true
+    varied.push(opened)
   }
 
   for at in 0..pit.declarations.size {

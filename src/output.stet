@@ -13,6 +13,7 @@ pub data HorizonRecord {
   label: Text,
   top_cm: Depth,
   bottom_cm: Depth,
+  continues: Bool = false,  // This is only written when it's true.
   color: Text?,
   texture: Text?,
   notes: Text?,
@@ -21,7 +22,12 @@ pub data HorizonRecord {
 pub data IntervalRecord { top_cm: Depth, bottom_cm: Depth, horizons: List<Text> }
 
 Record is Json
-HorizonRecord is Json { writes_null = true }
+
+HorizonRecord is Json {
+  writes_null = true
+  omits_defaults = true
+}
+
 IntervalRecord is Json
 
 // The record has the card's name, and all of each horizon and interval, in the profile's order.
@@ -33,6 +39,7 @@ pub spec fn Record.tells(self, converted: Converted) -> Bool {
       @horizons[at].label == horizon.label
         and @horizons[at].top_cm == horizon.span.top
         and @horizons[at].bottom_cm == horizon.span.bottom
+        and @horizons[at].continues == horizon.span.continues
         and @horizons[at].color == horizon.description.color
         and @horizons[at].texture == horizon.description.texture
         and @horizons[at].notes == horizon.description.notes
@@ -66,6 +73,7 @@ fn to_record(converted: Converted) -> Record {
       label: horizon.label,
       top_cm: horizon.span.top,
       bottom_cm: horizon.span.bottom,
+      continues: horizon.span.continues,
       color: horizon.description.color,
       texture: horizon.description.texture,
       notes: horizon.description.notes,

@@ -86,7 +86,7 @@ pub fn meanings(glossary: [Definition], word: Str, column: Column) -> List<Meani
 pub table Slip  | phrase: Str {
   second_label  | "expected one label"
   third_decimal | "never rounded"
-  open_bottom   | "expected depths"
+  second_plus   | "expected depths"
   missing_bar   | "found 4 fields"
   extra_bar     | "found 6 fields"
   open_quote    | "isn't closed"
@@ -97,11 +97,12 @@ pub data Layer {
   name: Name,
   top: Level,
   bottom: Level,
+  is_open: Bool = false,
   fields: [List<Piece>; 3] = [[], [], []],
   slip: Slip? = none,
 }
 
-pub data Declaration { top: Level, bottom: Level, names: List<Name> }
+pub data Declaration { top: Level, bottom: Level, names: List<Name>, is_open: Bool = false }
 
 pub data Pit {
   layers: List<Layer>,
@@ -201,14 +202,22 @@ pub fn shortest(hundredths: Int) -> Text {
   copy two_places(hundredths).trim_end_chars("0").trim_suffix(".")
 }
 
-fn Typist.span(edit self, pit: Pit, top: Level, bottom: Level, slip: Slip? = none) -> TypedSpan {
+fn Typist.span(
+  edit self,
+  pit: Pit,
+  top: Level,
+  bottom: Level,
+  is_open: Bool,
+  slip: Slip? = none,
+) -> TypedSpan {
   top_place = @put("{@number(pit.hundredths(top))}-")
   bottom_place = @put_next(match slip {
     some(:third_decimal) => "{two_places(pit.hundredths(bottom))}5"
-    some(:open_bottom) => "{@number(pit.hundredths(bottom))}+"
+    some(:second_plus) => "{@number(pit.hundredths(bottom))}++"
     else => @number(pit.hundredths(bottom))
   })
 
+  if is_open { _ = @put_next("+") }
   TypedSpan { top: top_place, bottom: bottom_place }
 }
 
@@ -260,7 +269,7 @@ fn Typist.layer(edit self, pit: Pit, layer: Layer) -> TypedLayer {
   label = @put(layer.name.typed)
   after_label: Place? = if layer.slip == :second_label { @put_apart("x") } else { none }
   _ = @put("|")
-  span = @span(pit, layer.top, layer.bottom, layer.slip)
+  span = @span(pit, layer.top, layer.bottom, layer.is_open, layer.slip)
   var words = List<TypedWord>(), dittos = List<Place>()
   for column in Column.all {
     if column is not :notes or layer.slip != :missing_bar { _ = @put("|") }
@@ -271,7 +280,7 @@ fn Typist.layer(edit self, pit: Pit, layer: Layer) -> TypedLayer {
     none => none
     some(:second_label) => after_label
     some(:third_decimal) => span.bottom
-    some(:open_bottom) => span.top
+    some(:second_plus) => span.top
     some(:missing_bar) => @cursor
     some(:extra_bar) => @put("|")
     some(:open_quote) => @put_apart(`"x`)
@@ -283,7 +292,7 @@ fn Typist.layer(edit self, pit: Pit, layer: Layer) -> TypedLayer {
 
 fn Typist.declaration(edit self, pit: Pit, declaration: Declaration) -> TypedDeclaration {
   _ = @put("shared ")
-  span = @span(pit, declaration.top, declaration.bottom)
+  span = @span(pit, declaration.top, declaration.bottom, declaration.is_open)
   TypedDeclaration { span, names: declaration.names.map(name => @put_apart(name.typed)) }
 }
 
@@ -350,6 +359,10 @@ pub fn draw_pit(edit rng: Rng, is_allowed: fn(Piece, Column) -> Bool) -> Pit {
     pit.layers.push(layer)
   }
 
+  for edit layer in pit.layers {
+    layer.is_open = layer.bottom == reached and rng.below(3) == 0
+  }
+
   rng.shuffle(edit pit.layers)
   pit.declare_overlaps()
   rng.shuffle(edit pit.declarations)
@@ -362,12 +375,13 @@ pub fn Pit.spoil(edit self, edit rng: Rng) {
   name = pick(edit rng, Name.all)
   if @declarations.is_empty() or rng.below(3) > 0 {
     edit layer = @layers[rng.below(@layers.size)]
-    match rng.below(12) {
+    match rng.below(14) {
       0..=2 => layer.top = level
       3..=5 => layer.bottom = level
       6 => layer.name = name
       7 => layer.slip = pick(edit rng, Slip.all)
       8 => @has_end = false
+      9..=10 => layer.is_open = not layer.is_open
       else => layer.fields[rng.below(3)].push(pick(edit rng, all_pieces()))
     }
 
@@ -375,12 +389,13 @@ pub fn Pit.spoil(edit self, edit rng: Rng) {
   }
 
   at = rng.below(@declarations.size)
-  match rng.below(6) {
+  match rng.below(7) {
     0 => @declarations[at].top = level
     1 => @declarations[at].bottom = level
     2 => @declarations[at].names.push(name)
     3 => _ = @declarations[at].names.pop()
     4 => @declarations.insert(rng.below(@declarations.size + 1), @declarations[at])
+    5 => @declarations[at].is_open = true
     else => _ = @declarations.remove(at)
   }
 }

@@ -18,7 +18,7 @@ pub data Horizon {
 pub data Member { label: Text, place: Place }
 
 // A card's declaration that these horizons interfinger across these depths.
-pub data SharedInterval { span: Span, members: List<Member>, place: Place }
+pub data SharedInterval { span: Span, members: List<Member>, place: Place } where not span.continues
 
 pub spec fn runs_down(horizons: [Horizon]) -> Bool {
   every i in 0..horizons.size {
@@ -43,6 +43,15 @@ pub spec fn has_no_gap(horizons: [Horizon]) -> Bool {
       if 0 <= depth < horizon.span.bottom { is_described(horizons, depth) }
     }
   }
+}
+
+// The horizon has an open bottom, and another reaches deeper.
+spec fn is_open_too_high(horizon: Horizon, horizons: [Horizon]) -> Bool {
+  horizon.span.continues and any other in horizons { other.span.bottom > horizon.span.bottom }
+}
+
+pub spec fn is_open_only_at_the_floor(horizons: [Horizon]) -> Bool {
+  every horizon in horizons { not is_open_too_high(horizon, horizons) }
 }
 
 pub spec fn has_distinct_labels(horizons: [Horizon]) -> Bool {
@@ -103,6 +112,7 @@ pub spec fn is_accurate(interval: SharedInterval, horizons: [Horizon]) -> Bool {
 pub spec fn keeps_the_rules(horizons: [Horizon], intervals: [SharedInterval]) -> Bool {
   has_distinct_labels(horizons)
     and has_no_gap(horizons)
+    and is_open_only_at_the_floor(horizons)
     and overlaps_are_declared(horizons, intervals)
     and declares_no_depth_twice(intervals)
     and every interval in intervals { is_accurate(interval, horizons) }
@@ -152,6 +162,18 @@ pub proof fn layers_meet_exactly(profile: Profile) {
   }
 }
 
+// The surveyor never saw what's under an open bottom, so a profile can't describe any depth there.
+pub proof fn nothing_is_below_an_open_bottom(profile: Profile, at: Int) {
+  require 0 <= at < profile.horizons.size, profile.horizons[at].span.continues
+
+  spec floor = profile.horizons[at].span.bottom
+  claim every i, other in profile.horizons {
+    i == at or other.span.top < floor and other.span.bottom <= floor
+  }
+
+  claim every interval in profile.intervals { interval.span.bottom <= floor }
+}
+
 // Whoever adds up a profile's shared intervals counts no depth twice.
 pub proof fn no_thickness_is_shared_twice(profile: Profile, i: Int, j: Int) {
   require 0 <= i < j < profile.intervals.size
@@ -173,6 +195,12 @@ spec fn is_below_a_gap(place: Place, horizons: [Horizon]) -> Bool {
     horizon.span_place == place
       and horizon.span.top > 0
       and not is_described(horizons, horizon.span.top - 0.01)
+  }
+}
+
+spec fn is_a_false_floor(place: Place, horizons: [Horizon]) -> Bool {
+  any horizon in horizons {
+    horizon.span_place == place and is_open_too_high(horizon, horizons)
   }
 }
 
@@ -200,12 +228,13 @@ spec fn SharedInterval.has_place(self, place: Place) -> Bool {
   @place == place or any member in @members { member.place == place }
 }
 
-// What's typed at this place is a repeated label, the depths of a horizon that's just below a gap
-// or in an undeclared overlap, depths that are declared twice, or a part of a declaration that's
-// untrue.
+// What's typed at this place is a repeated label, the depths of a horizon that's just below a gap,
+// open above the pit's floor or in an undeclared overlap, depths that are declared twice, or a part
+// of a declaration that's untrue.
 spec fn is_at_fault(place: Place, horizons: [Horizon], intervals: [SharedInterval]) -> Bool {
   repeats_a_label(place, horizons)
     or is_below_a_gap(place, horizons)
+    or is_a_false_floor(place, horizons)
     or overlaps_undeclared(place, horizons, intervals)
     or is_declared_twice(place, intervals)
     or any interval in intervals {
@@ -231,6 +260,7 @@ pub fn Profile.new(written: [Horizon], declared: [SharedInterval]) -> Profile {
   intervals = declared.sorted_by(interval => interval.span.top)
   proof order_is_ignored(intervals, declared)
   problems = find_gaps(horizons)
+    + find_false_floors(written)
     + find_overlaps(horizons, intervals)
     + declared.filter_map(interval => find_inaccuracy(interval, written))
     + find_repeated_depths(intervals)
@@ -289,6 +319,24 @@ fn find_gaps(horizons: [Horizon]) -> List<Problem> {
     }
 
     reached = max(reached, horizon.span.bottom)
+  }
+
+  problems
+}
+
+// Finds each open bottom that has something below it.
+fn find_false_floors(horizons: [Horizon]) -> List<Problem> {
+  claim result.is_empty() == is_open_only_at_the_floor(horizons)
+  claim every problem in result { is_a_false_floor(problem.place, horizons) }
+
+  deepest = horizons.max_by(horizon => horizon.span.bottom) else return []
+  var problems = List<Problem>()
+  for horizon in horizons {
+    if horizon.span.continues and deepest.span.bottom > horizon.span.bottom {
+      message = "open bottom: {horizon.label} is at {horizon.span} cm, "
+        + "so {deepest.label}, at {deepest.span} cm, can't lie below it"
+      problems.push(Problem { place: horizon.span_place, message })
+    }
   }
 
   problems

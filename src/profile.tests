@@ -9,6 +9,8 @@ fn horizon(line: Int, label: Str, top: Depth, bottom: Depth) -> Horizon {
   }
 }
 
+fn Horizon.opened(self) -> Horizon { Horizon { ..self, span: Span { ..@span, continues: true } } }
+
 fn interval(line: Int, top: Depth, bottom: Depth, labels: [Str]) -> SharedInterval {
   var members = List<Member>()
   for at, label in labels {
@@ -105,4 +107,19 @@ test "each interval that repeats a depth is reported, even past one that ends ab
     "4:8: 21-22 cm is declared twice as shared, here and on line 5",
     "3:8: 26-28 cm is declared twice as shared, here and on line 5",
   ]
+}
+
+test "no horizon reaches below an open bottom, even one that's shared with it" {
+  expect complaints([horizon(1, "A", 0, 20).opened(), horizon(2, "B", 20, 50)])
+    == ["1:5: open bottom: A is at 0-20+ cm, so B, at 20-50 cm, can't lie below it"]
+  lens = [horizon(1, "A", 0, 30.01), horizon(2, "B", 20, 30).opened()]
+  expect complaints(lens, [interval(3, 20, 30, ["A", "B"])])
+    == ["2:5: open bottom: B is at 20-30+ cm, so A, at 0-30.01 cm, can't lie below it"]
+}
+
+test "horizons that interfinger down to the floor may each be open or not" {
+  b = horizon(1, "B", 0, 100)
+  c = horizon(2, "C", 80, 100)
+  horizons = [each(b, b.opened()), each(c, c.opened())]
+  expect Profile(horizons, [interval(3, 80, 100, ["B", "C"])]).horizons == horizons
 }

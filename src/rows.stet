@@ -2,6 +2,8 @@
 //
 //     LABEL | TOP-BOTTOM | COLOR | TEXTURE | NOTES
 //     shared TOP-BOTTOM LABEL LABEL ...
+//
+// A horizon's depths may end in +, for an open bottom.
 import ./depths { Depth, Span, is_plain_number }
 import ./glossary { Field, Glossary }
 import ./lines { Line, Token }
@@ -99,7 +101,10 @@ pub fn parse_horizon(line: Line, glossary: Glossary, edit problems: List<Problem
 
 pub spec fn is_interval(line: Line) -> Bool {
   tokens = line.tokens() catch _ { return false }
-  tokens.size >= 2 and is_span(tokens[1]) and every token in tokens[2..] { is_label(token) }
+  tokens.size >= 2
+    and is_span(tokens[1])
+    and not tokens[1].text.ends_with("+")
+    and every token in tokens[2..] { is_label(token) }
 }
 
 // The interval has the line's depths and labels, and knows where on the line they are.
@@ -118,12 +123,18 @@ pub fn parse_interval(line: Line) -> SharedInterval {
   claim if succeeds { is_interval_on(result, line) }
 
   tokens = line.tokens()
-  span = tokens.get(1)
+  span_token = tokens.get(1)
     else fail Problem { place: line.end(), message: "expected shared TOP-BOTTOM LABEL LABEL" }
+  span = parse_span(span_token)
+  if span.continues {
+    message = "expected depths with no +, since a shared interval can't have an open bottom"
+    fail Problem { place: span_token.place, message }
+  }
+
   SharedInterval {
-    span: parse_span(span),
+    span,
     members: tokens[2..].map(token => Member { label: parse_label(token), place: token.place }),
-    place: span.place,
+    place: span_token.place,
   }
 }
 
@@ -164,7 +175,8 @@ fn parse_span(token: Token) -> Span {
   claim succeeds == is_span(token)
   claim if succeeds { result.is_typed_as(token.text) }
 
-  (top_text, some(bottom_text)) = token.text.cut('-') else fail not_a_span(token)
+  continues = token.text.ends_with("+")
+  (top_text, some(bottom_text)) = token.text.trim_suffix("+").cut('-') else fail not_a_span(token)
   if token.kind is not :word or not is_plain_number(top_text) or not is_plain_number(bottom_text) {
     fail not_a_span(token)
   }
@@ -177,7 +189,7 @@ fn parse_span(token: Token) -> Span {
     fail Problem { place: bottom_place, message }
   }
 
-  Span { top, bottom }
+  Span { top, bottom, continues }
 }
 
 fn not_a_span(token: Token) -> Problem {

@@ -46,9 +46,32 @@ test "depths are read exactly" (top: u32, thickness: u32) {
 }
 
 test "a depth that isn't a plain number is refused" {
-  span =
-    each("5", "5-", "-5", "-5-0", "0-5+", "0-+5", "0-1e2", "0-5.", ".5-1", "0–5", "0-5cm", `"0-5"`)
+  span = each(
+    "5",
+    "5-",
+    "-5",
+    "-5-0",
+    "0-5++",
+    "0+-5",
+    "0-+",
+    "+",
+    "0-+5",
+    "0-1e2",
+    "0-5.",
+    ".5-1",
+    "0–5",
+    "0-5cm",
+    `"0-5"`,
+  )
   expect complaint("A|{span}|||") == "1:3: expected depths in centimeters, such as 0-12.5"
+}
+
+test "a horizon's bottom may be open, but a shared interval's may not" {
+  expect horizon_of("C|60-150.5+|||").span == Span { top: 60, bottom: 150.5, continues: true }
+  expect complaint("C|85-85+|||") == "1:6: the bottom, 85, has to be deeper than the top, 85"
+  expect complaint("C|60-150 +|||") == "1:10: expected depths with no spaces, such as 0-12.5"
+  expect complaint("shared 80-100+ B C")
+    == "1:8: expected depths with no +, since a shared interval can't have an open bottom"
 }
 
 test "a depth is never rounded, swapped or cut short" {
