@@ -5,7 +5,11 @@ pub type Depth = Decimal(2)
 // The depths from `top` down to `bottom`. It includes its top and not its bottom, so two spans that
 // meet have no depth in common. One that continues has an open bottom: it was seen that far, and
 // goes on.
-pub data Span { top: Depth, bottom: Depth, continues: Bool = false } where 0 <= top < bottom
+pub data Span { top: Depth, bottom: Depth, continues: Bool = false }
+  where 0 <= top <= bottom and (top < bottom or continues)
+
+// The surveyor only struck its top, as with bedrock, and saw no thickness of it.
+pub fn Span.is_only_a_top(self) -> Bool { @top == @bottom }
 
 pub spec fn Span.covers(self, depth: Depth) -> Bool { @top <= depth < @bottom }
 
@@ -26,22 +30,27 @@ spec fn hundredths(text: [u8]) -> Int? {
 
 spec fn without_plus(text: [u8]) -> [u8] { text.strip_suffix("+") else text }
 
-// The text is TOP-BOTTOM or TOP-BOTTOM+, with a top that's above the bottom, and a bottom that fits
-// in a Depth.
-pub spec fn is_span(text: [u8]) -> Bool {
-  without_plus(text).cut('-') is (top_text, some(bottom_text))
-    and hundredths(top_text) is some(top)
-    and hundredths(bottom_text) is some(bottom)
-    and top < bottom <= Int.max_value()
+// What the two numbers in 60-150 or 60-150+ are worth. In 85+, the one number stands for both.
+spec fn numbers_in(text: [u8]) -> (Int, Int)? {
+  (first, second) = without_plus(text).cut('-')
+  (try hundredths(first), try hundredths(second else first))
 }
 
-// The text's two numbers are worth exactly the span's depths, and it has a + just if that
-// continues.
+// The text is TOP+, or else TOP-BOTTOM or TOP-BOTTOM+ with a top that's above the bottom. Its
+// numbers fit in a Depth.
+pub spec fn is_span(text: [u8]) -> Bool {
+  numbers_in(text) is some((top, bottom))
+    and bottom <= Int.max_value()
+    and if without_plus(text).has('-') { top < bottom } else { text.ends_with("+") }
+}
+
+// The text's numbers are worth exactly the span's depths, and it has a + just if that continues.
 pub spec fn Span.is_typed_as(self, text: [u8]) -> Bool {
   @continues == text.ends_with("+")
-    and without_plus(text).cut('-') is (top_text, some(bottom_text))
-    and hundredths(top_text) == @top.units
-    and hundredths(bottom_text) == @bottom.units
+    and @is_only_a_top() == not without_plus(text).has('-')
+    and numbers_in(text) is some((top, bottom))
+    and top == @top.units
+    and bottom == @bottom.units
 }
 
 // `Depth.read` would also take a sign or an exponent, which on a card can only be a slip.
@@ -74,7 +83,8 @@ pub fn show(depth: Depth) -> Text { depth.text().without_trailing_zeros() }
 
 pub Span is Shown {
   fn text(self) -> Text {
-    "{show(@top)}-{show(@bottom)}{if @continues { "+" } else { "" }}"
+    seen = if @is_only_a_top() { show(@top) } else { "{show(@top)}-{show(@bottom)}" }
+    if @continues { "{seen}+" } else { seen }
   }
 }
 
@@ -92,3 +102,4 @@ expect parse(each("", ".", "1.", ".5", "+1", "-1", "1e2", "1.2.3", " 1")) is non
 expect "{Span { top: 0, bottom: 10.5 }}" == "0-10.5"
 expect "{Span { top: 0.25, bottom: 100 }}" == "0.25-100"
 expect "{Span { top: 60, bottom: 150, continues: true }}" == "60-150+"
+expect "{Span { top: 85, bottom: 85, continues: true }}" == "85+"

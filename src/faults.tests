@@ -20,7 +20,7 @@ pub fn in_card(pit: Pit, typed: TypedCard, glossary: [Definition]) -> List<Fault
   }
 
   for at, layer in pit.layers {
-    if layer.slip is not none or layer.top >= layer.bottom { continue }
+    if layer.slip is not none or not layer.has_readable_depths() { continue }
     for column in pits.Column.all {
       found += guesses(typed.layers[at].words.filter(word => word.column == column), glossary)
     }
@@ -36,13 +36,14 @@ fn unreadable_lines(pit: Pit, typed: TypedCard) -> List<Fault> {
   for at, layer in pit.layers {
     if layer.slip is some(slip) and typed.layers[at].slip is some(place) {
       found.push(Fault { place, phrase: slip.phrase })
-    } else if layer.top >= layer.bottom {
+    } else if not layer.has_readable_depths() {
       found.push(Fault { place: typed.layers[at].span.bottom, phrase: "has to be deeper" })
     }
   }
 
   for at, declaration in pit.declarations {
-    if declaration.top >= declaration.bottom {
+    if declaration.top > declaration.bottom
+        or declaration.top == declaration.bottom and not declaration.is_open {
       found.push(Fault { place: typed.declarations[at].span.bottom, phrase: "has to be deeper" })
     } else if declaration.is_open {
       found.push(Fault { place: typed.declarations[at].span.top, phrase: "with no +" })
@@ -102,8 +103,9 @@ fn run_of(pit: Pit, from: Level, is_in_run: fn(Int) -> Bool) -> Text? {
 // A gap is reported at the depths of the first layer that starts just below it.
 fn gaps(pit: Pit, typed: TypedCard) -> List<Fault> {
   var found = List<Fault>(), gap_top = 0
-  for level in 0..last_level {
-    if pit.names_at(level).is_empty() { continue }
+  for level in 0..=last_level {
+    is_covered = not pit.names_at(level).is_empty()
+    if not is_covered and not pit.layers.any(layer => layer.top == level) { continue }
     if gap_top < level
         and pit.layers.find_where(layer => layer.top == level) is some(at)
         and run_of(pit, gap_top, each => each < level) is some(depths) {
@@ -111,7 +113,7 @@ fn gaps(pit: Pit, typed: TypedCard) -> List<Fault> {
       found.push(Fault { place: typed.layers[at].span.top, phrase })
     }
 
-    gap_top = level + 1
+    gap_top = if is_covered { level + 1 } else { level }
   }
 
   found
@@ -121,7 +123,7 @@ fn gaps(pit: Pit, typed: TypedCard) -> List<Fault> {
 fn open_bottoms(pit: Pit, typed: TypedCard) -> List<Fault> {
   var found = List<Fault>()
   for at, layer in pit.layers {
-    if layer.is_open and pit.layers.any(other => other.bottom > layer.bottom) {
+    if pit.is_open_too_high(layer) {
       phrase = "open bottom: {layer.name.label} is at "
       found.push(Fault { place: typed.layers[at].span.top, phrase })
     }

@@ -353,3 +353,71 @@ test "quoting settles an ambiguous measurement" with scenarios {
     }
   })
 }
+
+test "a pit may end in rock that was only struck, or in a horizon that goes on" with scenarios {
+  input = """
+    card Rock
+    R | 85+ | | |
+    A | 0-40 | | |
+    C | 30-85 | | |
+    shared 30-40 A C
+    end
+    card Outcrop
+    R | 0+ | | |
+    end
+    card Floor
+    B | 0-100 | | |
+    C | 80-100+ | | |
+    shared 80-100 B C
+    end
+    """
+  with_tool(() => {
+    expect convert_cards(input) == CommandResult {
+      stdout: `{"card":"Rock","horizons":[`
+        + `{"label":"A","top_cm":0.00,"bottom_cm":40.00,`
+        + `"color":null,"texture":null,"notes":null},`
+        + `{"label":"C","top_cm":30.00,"bottom_cm":85.00,`
+        + `"color":null,"texture":null,"notes":null},`
+        + `{"label":"R","top_cm":85.00,"bottom_cm":null,"continues":true,`
+        + `"color":null,"texture":null,"notes":null}],`
+        + `"shared_intervals":[{"top_cm":30.00,"bottom_cm":40.00,"horizons":["A","C"]}]}`
+        + "\n"
+        + `{"card":"Outcrop","horizons":[`
+        + `{"label":"R","top_cm":0.00,"bottom_cm":null,"continues":true,`
+        + `"color":null,"texture":null,"notes":null}],`
+        + `"shared_intervals":[]}`
+        + "\n"
+        + `{"card":"Floor","horizons":[`
+        + `{"label":"B","top_cm":0.00,"bottom_cm":100.00,`
+        + `"color":null,"texture":null,"notes":null},`
+        + `{"label":"C","top_cm":80.00,"bottom_cm":100.00,"continues":true,`
+        + `"color":null,"texture":null,"notes":null}],`
+        + `"shared_intervals":[{"top_cm":80.00,"bottom_cm":100.00,"horizons":["B","C"]}]}`
+        + "\n",
+    }
+  })
+}
+
+test "an open bottom with anything below it rejects its card" with scenarios {
+  input = "card Middle\nA | 0-20+ | | |\nB | 20-50 | | |\nend\n"
+    + "card Two open\nC | 0-85+ | | |\nR | 85+ | | |\nend\n"
+    + "card Too high\nC | 0-85 | | |\nR | 80+ | | |\nend\n"
+    + "card Good\nA | 0-20+ | | |\nend\n"
+  with_tool(() => {
+    expect convert_cards(input) == CommandResult {
+      exit_code: 1,
+      stdout: `{"card":"Good","horizons":[{"label":"A","top_cm":0.00,"bottom_cm":20.00,`
+        + `"continues":true,"color":null,"texture":null,"notes":null}],"shared_intervals":[]}`
+        + "\n",
+      stderr: """
+        <stdin>:2:5: open bottom: A is at 0-20+ cm, so B, at 20-50 cm, can't lie below it
+        <stdin>:1:1: card "Middle" is rejected
+        <stdin>:6:5: open bottom: C is at 0-85+ cm, so R, at 85+ cm, can't lie below it
+        <stdin>:5:1: card "Two open" is rejected
+        <stdin>:11:5: open bottom: R is at 80+ cm, so C, at 0-85 cm, can't lie below it
+        <stdin>:9:1: card "Too high" is rejected
+
+        """,
+    }
+  })
+}

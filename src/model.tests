@@ -50,8 +50,8 @@ fn Pit.is_acceptable(self, glossary: [Definition]) -> Bool {
   }
 
   for layer in @layers {
-    if layer.top >= layer.bottom or layer.slip is not none { return false }
-    if layer.is_open and @layers.any(other => other.bottom > layer.bottom) { return false }
+    if not layer.has_readable_depths() or layer.slip is not none { return false }
+    if @is_open_too_high(layer) { return false }
     for column in Column.all {
       pieces = layer.fields[Int(column)]
       if pieces.any(piece => plain_words(glossary, piece, column) is none) { return false }
@@ -83,7 +83,7 @@ fn Pit.expected(self, name: Str, glossary: [Definition]) -> output.Record? {
     horizons: @layers.sorted_by(layer => layer.top).map(layer => output.HorizonRecord {
       label: layer.name.label,
       top_cm: @depth(layer.top),
-      bottom_cm: @depth(layer.bottom),
+      bottom_cm: if layer.is_struck() { none } else { @depth(layer.bottom) },
       continues: layer.is_open,
       color: description(glossary, layer, :color),
       texture: description(glossary, layer, :texture),
@@ -223,6 +223,12 @@ fn variations(pit: Pit) -> List<Pit> {
     var reworded = pit
     reworded.layers[1].fields[1] = [texture]
     varied.push(reworded)
+  }
+
+  for level in 0..=4 {
+    var on_rock = pit
+    on_rock.layers.push(Layer { name: :rock, top: level, bottom: level, is_open: true })
+    varied.push(on_rock)
   }
 
   for at in 0..pit.layers.size {

@@ -12,7 +12,7 @@ pub data Record {
 pub data HorizonRecord {
   label: Text,
   top_cm: Depth,
-  bottom_cm: Depth,
+  bottom_cm: Depth?,
   continues: Bool = false,  // This is only written when it's true.
   color: Text?,
   texture: Text?,
@@ -38,7 +38,11 @@ pub spec fn Record.tells(self, converted: Converted) -> Bool {
     and (every at, horizon in profile.horizons {
       @horizons[at].label == horizon.label
         and @horizons[at].top_cm == horizon.span.top
-        and @horizons[at].bottom_cm == horizon.span.bottom
+        and if @horizons[at].bottom_cm is some(bottom) {
+          bottom == horizon.span.bottom and horizon.span.top < bottom
+        } else {
+          horizon.span.top == horizon.span.bottom
+        }
         and @horizons[at].continues == horizon.span.continues
         and @horizons[at].color == horizon.description.color
         and @horizons[at].texture == horizon.description.texture
@@ -72,7 +76,7 @@ fn to_record(converted: Converted) -> Record {
     horizons: converted.profile.horizons.map(horizon => HorizonRecord {
       label: horizon.label,
       top_cm: horizon.span.top,
-      bottom_cm: horizon.span.bottom,
+      bottom_cm: if horizon.span.is_only_a_top() { none } else { horizon.span.bottom },
       continues: horizon.span.continues,
       color: horizon.description.color,
       texture: horizon.description.texture,

@@ -16,6 +16,7 @@ pub table Name | typed: Str   | label: Str {
   spaced       | `"E and Bt"` | "E and Bt"
   keyword      | `"end"`      | "end"
   marked       | `"#C|""r\"`  | `#C|"r\`
+  rock         | "R"          | "R"
 }
 
 pub type Column = color | texture | notes
@@ -102,6 +103,11 @@ pub data Layer {
   slip: Slip? = none,
 }
 
+// It's typed as TOP+, with no bottom.
+pub fn Layer.is_struck(self) -> Bool { @is_open and @top == @bottom }
+
+pub fn Layer.has_readable_depths(self) -> Bool { @top < @bottom or @is_struck() }
+
 pub data Declaration { top: Level, bottom: Level, names: List<Name>, is_open: Bool = false }
 
 pub data Pit {
@@ -116,6 +122,15 @@ pub fn Pit.hundredths(self, level: Level) -> Int { @thicknesses[..level].sum() }
 // The layers between this level and the next.
 pub fn Pit.names_at(self, level: Int) -> List<Name> {
   @layers.filter(layer => layer.top <= level < layer.bottom).map(layer => layer.name)
+}
+
+// The layer is open, and another reaches deeper, or was struck at its floor.
+pub fn Pit.is_open_too_high(self, open: Layer) -> Bool {
+  open.is_open
+    and @layers.any(
+      other => other.bottom > open.bottom
+        or other.name != open.name and other.is_struck() and other.top == open.bottom
+    )
 }
 
 // Declares each overlap, a level at a time.
@@ -210,6 +225,11 @@ fn Typist.span(
   is_open: Bool,
   slip: Slip? = none,
 ) -> TypedSpan {
+  if is_open and top == bottom and slip is none {
+    place = @put("{@number(pit.hundredths(top))}+")
+    return TypedSpan { top: place, bottom: place }
+  }
+
   top_place = @put("{@number(pit.hundredths(top))}-")
   bottom_place = @put_next(match slip {
     some(:third_decimal) => "{two_places(pit.hundredths(bottom))}5"
@@ -342,7 +362,8 @@ pub fn draw_pit(edit rng: Rng, is_allowed: fn(Piece, Column) -> Bool) -> Pit {
     thickness = 1 + rng.below(pick(edit rng, [1, 100, 5000, 1 << 60]))
   }
 
-  for name in rng.sample(Name.all, 1 + rng.below(Name.all.size)) {
+  names = Name.all.filter(name => name is not :rock)
+  for name in rng.sample(names, 1 + rng.below(names.size)) {
     top = if reached < last_level and rng.below(2) == 0 {
       reached
     } else {
@@ -363,6 +384,10 @@ pub fn draw_pit(edit rng: Rng, is_allowed: fn(Piece, Column) -> Bool) -> Pit {
     layer.is_open = layer.bottom == reached and rng.below(3) == 0
   }
 
+  if not pit.layers.any(layer => layer.is_open) and rng.below(3) == 0 {
+    pit.layers.push(Layer { name: :rock, top: reached, bottom: reached, is_open: true })
+  }
+
   rng.shuffle(edit pit.layers)
   pit.declare_overlaps()
   rng.shuffle(edit pit.declarations)
@@ -375,13 +400,14 @@ pub fn Pit.spoil(edit self, edit rng: Rng) {
   name = pick(edit rng, Name.all)
   if @declarations.is_empty() or rng.below(3) > 0 {
     edit layer = @layers[rng.below(@layers.size)]
-    match rng.below(14) {
+    match rng.below(15) {
       0..=2 => layer.top = level
       3..=5 => layer.bottom = level
       6 => layer.name = name
       7 => layer.slip = pick(edit rng, Slip.all)
       8 => @has_end = false
       9..=10 => layer.is_open = not layer.is_open
+      11 => layer = Layer { ..layer, top: level, bottom: level, is_open: true }
       else => layer.fields[rng.below(3)].push(pick(edit rng, all_pieces()))
     }
 

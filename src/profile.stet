@@ -45,9 +45,12 @@ pub spec fn has_no_gap(horizons: [Horizon]) -> Bool {
   }
 }
 
-// The horizon has an open bottom, and another reaches deeper.
+// The horizon has an open bottom, and another reaches deeper or starts at its floor.
 spec fn is_open_too_high(horizon: Horizon, horizons: [Horizon]) -> Bool {
-  horizon.span.continues and any other in horizons { other.span.bottom > horizon.span.bottom }
+  horizon.span.continues and any other in horizons {
+    other.label != horizon.label
+      and (other.span.bottom > horizon.span.bottom or other.span.top == horizon.span.bottom)
+  }
 }
 
 pub spec fn is_open_only_at_the_floor(horizons: [Horizon]) -> Bool {
@@ -104,7 +107,9 @@ pub spec fn is_accurate(interval: SharedInterval, horizons: [Horizon]) -> Bool {
       if interval.names(horizon.label) {
         horizon.span.top <= interval.span.top and interval.span.bottom <= horizon.span.bottom
       } else {
-        horizon.span.bottom <= interval.span.top or interval.span.bottom <= horizon.span.top
+        horizon.span.is_only_a_top()
+          or horizon.span.bottom <= interval.span.top
+          or interval.span.bottom <= horizon.span.top
       }
     }
 }
@@ -172,6 +177,26 @@ pub proof fn nothing_is_below_an_open_bottom(profile: Profile, at: Int) {
   }
 
   claim every interval in profile.intervals { interval.span.bottom <= floor }
+}
+
+// A horizon such as 85+ adds nothing to the pit but a floor.
+pub proof fn a_struck_top_is_the_floor(profile: Profile, at: Int) {
+  require 0 <= at < profile.horizons.size, profile.horizons[at].span.is_only_a_top()
+
+  spec horizons = profile.horizons
+  spec struck = horizons[at]
+
+  // It starts just where the deepest of the others ends, or at 0 if it's alone.
+  claim every other in horizons { other.span.bottom <= struck.span.top }
+  claim if horizons.size == 1 {
+    struck.span.top == 0
+  } else {
+    any i, other in horizons { i != at and other.span.bottom == struck.span.top }
+  }
+
+  // It's the only open horizon, and it's in no shared interval.
+  claim every i, other in horizons { i == at or not other.span.continues }
+  claim every interval in profile.intervals { not interval.names(struck.label) }
 }
 
 // Whoever adds up a profile's shared intervals counts no depth twice.
@@ -326,17 +351,24 @@ fn find_gaps(horizons: [Horizon]) -> List<Problem> {
 
 // Finds each open bottom that has something below it.
 fn find_false_floors(horizons: [Horizon]) -> List<Problem> {
+  proved require has_distinct_labels(horizons)
   claim result.is_empty() == is_open_only_at_the_floor(horizons)
   claim every problem in result { is_a_false_floor(problem.place, horizons) }
 
   deepest = horizons.max_by(horizon => horizon.span.bottom) else return []
+  struck = horizons.filter(horizon => horizon.span.top == deepest.span.bottom)
   var problems = List<Problem>()
   for horizon in horizons {
-    if horizon.span.continues and deepest.span.bottom > horizon.span.bottom {
-      message = "open bottom: {horizon.label} is at {horizon.span} cm, "
-        + "so {deepest.label}, at {deepest.span} cm, can't lie below it"
-      problems.push(Problem { place: horizon.span_place, message })
+    if not horizon.span.continues { continue }
+    below = if horizon.span.bottom < deepest.span.bottom {
+      deepest
+    } else {
+      struck.first_where(other => other.label != horizon.label) else continue
     }
+
+    message = "open bottom: {horizon.label} is at {horizon.span} cm, "
+      + "so {below.label}, at {below.span} cm, can't lie below it"
+    problems.push(Problem { place: horizon.span_place, message })
   }
 
   problems
@@ -357,7 +389,7 @@ fn find_overlaps(horizons: [Horizon], intervals: [SharedInterval]) -> List<Probl
 
     above = horizons[deepest]
     horizon = horizons[at]
-    if horizon.span.top < above.span.bottom {
+    if horizon.span.top < above.span.bottom and not horizon.span.is_only_a_top() {
       overlap = Span { top: horizon.span.top, bottom: min(horizon.span.bottom, above.span.bottom) }
       if first_undeclared(overlap, intervals) is some(part) {
         message = "overlap: {horizon.label} and {above.label} both cover {part} cm, "
@@ -454,7 +486,7 @@ fn find_inaccuracy(interval: SharedInterval, horizons: [Horizon]) -> Problem? {
         message = "{horizon.label} is at {horizon.span} cm, so it can't share all of {span} cm"
         return Problem { place: member.place, message }
       }
-    } else if horizon.span.top < span.bottom and span.top < horizon.span.bottom {
+    } else if max(horizon.span.top, span.top) < min(horizon.span.bottom, span.bottom) {
       message = "{horizon.label}, at {horizon.span} cm, reaches into this interval but isn't named"
       return Problem { place: interval.place, message }
     }

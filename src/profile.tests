@@ -123,3 +123,34 @@ test "horizons that interfinger down to the floor may each be open or not" {
   horizons = [each(b, b.opened()), each(c, c.opened())]
   expect Profile(horizons, [interval(3, 80, 100, ["B", "C"])]).horizons == horizons
 }
+
+// A horizon that's typed as TOP+.
+fn struck(line: Int, label: Str, top: Depth) -> Horizon {
+  Horizon { ..horizon(line, label, 0, 1), span: Span { top, bottom: top, continues: true } }
+}
+
+test "a horizon whose top was only struck starts just where the others end" {
+  c = horizon(1, "C", 0, 85)
+  expect complaints([struck(2, "R", 85), c]).is_empty()
+  expect complaints([struck(2, "R", 84.99), c])
+    == ["2:5: open bottom: R is at 84.99+ cm, so C, at 0-85 cm, can't lie below it"]
+  expect complaints([struck(2, "R", 85.01), c])
+    == ["2:5: gap: no horizon covers 85-85.01 cm, above R"]
+  expect complaints([struck(1, "R", 0)]).is_empty()
+  expect complaints([struck(1, "R", 5)]) == ["1:5: gap: no horizon covers 0-5 cm, above R"]
+}
+
+test "a horizon whose top was only struck is the only open one" {
+  c = horizon(1, "C", 0, 85)
+  expect complaints([c.opened(), struck(2, "R", 85)])
+    == ["1:5: open bottom: C is at 0-85+ cm, so R, at 85+ cm, can't lie below it"]
+  expect complaints([c, struck(2, "R", 85), struck(3, "2R", 85)]) == [
+    "2:5: open bottom: R is at 85+ cm, so 2R, at 85+ cm, can't lie below it",
+    "3:5: open bottom: 2R is at 85+ cm, so R, at 85+ cm, can't lie below it",
+  ]
+}
+
+test "no shared interval can name a horizon whose top was only struck" {
+  expect complaints([horizon(1, "C", 0, 85), struck(2, "R", 85)], [interval(3, 80, 85, ["C", "R"])])
+    == ["3:21: R is at 85+ cm, so it can't share all of 80-85 cm"]
+}

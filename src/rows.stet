@@ -3,7 +3,7 @@
 //     LABEL | TOP-BOTTOM | COLOR | TEXTURE | NOTES
 //     shared TOP-BOTTOM LABEL LABEL ...
 //
-// A horizon's depths may end in +, for an open bottom.
+// A horizon's depths may also be TOP-BOTTOM+ or just TOP+, for an open bottom.
 import ./depths { Depth, Span, is_plain_number }
 import ./glossary { Field, Glossary }
 import ./lines { Line, Token }
@@ -176,11 +176,15 @@ fn parse_span(token: Token) -> Span {
   claim if succeeds { result.is_typed_as(token.text) }
 
   continues = token.text.ends_with("+")
-  (top_text, some(bottom_text)) = token.text.trim_suffix("+").cut('-') else fail not_a_span(token)
-  if token.kind is not :word or not is_plain_number(top_text) or not is_plain_number(bottom_text) {
-    fail not_a_span(token)
+  (top_text, after_dash) = token.text.trim_suffix("+").cut('-')
+  if token.kind is not :word or not is_plain_number(top_text) { fail not_a_span(token) }
+  if continues and after_dash is none {
+    struck = parse_depth(top_text, token.place)
+    return Span { top: struck, bottom: struck, continues }
   }
 
+  bottom_text = after_dash else fail not_a_span(token)
+  if not is_plain_number(bottom_text) { fail not_a_span(token) }
   top = parse_depth(top_text, token.place)
   bottom_place = Place { ..token.place, column: token.place.column + top_text.size + 1 }
   bottom = parse_depth(bottom_text, bottom_place)

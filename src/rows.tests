@@ -52,6 +52,8 @@ test "a depth that isn't a plain number is refused" {
     "-5",
     "-5-0",
     "0-5++",
+    "5++",
+    `"5+"`,
     "0+-5",
     "0-+",
     "+",
@@ -68,9 +70,12 @@ test "a depth that isn't a plain number is refused" {
 
 test "a horizon's bottom may be open, but a shared interval's may not" {
   expect horizon_of("C|60-150.5+|||").span == Span { top: 60, bottom: 150.5, continues: true }
+  expect horizon_of("R|85+|||").span == Span { top: 85, bottom: 85, continues: true }
+  expect complaint("R|85.001+|||")
+    == "1:3: 85.001 has more than 2 decimal places, and depths are never rounded"
   expect complaint("C|85-85+|||") == "1:6: the bottom, 85, has to be deeper than the top, 85"
   expect complaint("C|60-150 +|||") == "1:10: expected depths with no spaces, such as 0-12.5"
-  expect complaint("shared 80-100+ B C")
+  expect complaint("shared {each("80-100+", "80+")} B C")
     == "1:8: expected depths with no +, since a shared interval can't have an open bottom"
 }
 
