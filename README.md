@@ -19,9 +19,10 @@ Name any number of card files, or none to read standard input. Profiles go to st
 - A card runs from `card NAME` to `end`. Blank lines, and lines that begin with `#`, are ignored, so put a label such as `"#2"` in quotes.
 - Take care not to type `end` too early. The horizons above it are then printed as a profile, with nothing to mark it as cut short, while the leftover lines are reported and the exit code is 1.
 - A horizon is `LABEL | TOP-BOTTOM | COLOR | TEXTURE | NOTES`. The last three may be empty, but all four bars have to be there.
-- Depths are centimeters below the surface, with up to two decimal places.
+- Depths are centimeters below the mineral surface, with up to two decimal places.
 - `60-150+` is an open bottom: the horizon was seen down to 150, and goes on. No horizon may reach deeper. Horizons that interfinger down to the pit's floor may each be open or not. A `shared` line never takes a `+`.
 - `85+` says that only the top was struck, as with bedrock. It has to start exactly where the deepest of the others ends, or at 0 if it's alone. It has to be the card's only open horizon, and no shared interval can name it.
+- Depths that count down, such as `5-2` and `2-0`, are heights in litter, above the mineral surface. They're allowed only where the label begins with a capital O, L, F or H, and never with a `+`. Litter has to reach 0, and some horizon has to start at 0. A shared interval in litter counts down too, as in `shared 3-2 Oi Oe`. An O horizon that's typed as `0-3` is below the surface, like any other.
 - Each horizon on a card has its own label, which is one word, or is in quotes, as `"E and Bt"`.
 - In the color, texture and notes, every bare word is looked up in the glossary. Put plain text in quotes, where `""` stands for a quote. A quote can't open right after a word, so two inches is `"2"""`, and not `2"`. Commas and semicolons are kept, and so are Munsell codes in a color or notes, such as `10YR 3/3`, `2.5Y6/4` and `N 4/`. A code's chroma is at most 8, as on a soil chart, so put a brighter color in quotes, as `"2.5YR 5/10"`.
 - A measurement is kept as it's typed, in all three fields. It's one word: perhaps `<` or `>`, then a number or two joined by `-`, then perhaps `%`, `mm` or `cm`. It needs a unit or a decimal point, as in `6.5`, `5.5-6`, `15%` and `<2mm`, so `2` and `2-3` are looked up. **Type `pH 7` and `2 cm` as `pH 7.0` and `2cm`, or quote them,** or the number may come out as a structure grade. So may the `2` of `2,5cm`, since a comma ends a word.
@@ -52,7 +53,7 @@ Each profile is one line of JSON, or several with `--pretty`. The card above giv
       {"label":"Bt","top_cm":35.00,"bottom_cm":82.50,"color":"yellowish brown","texture":"gravelly clay loam","notes":"subangular blocky, tongues of E"}],
      "shared_intervals":[{"top_cm":35.00,"bottom_cm":45.00,"horizons":["E","Bt"]}]}
 
-A horizon that's typed with a `+` has `"continues":true` right after its `bottom_cm`, and the others have no such key. For one such as `85+`, `bottom_cm` is `null`.
+A horizon that's typed with a `+` has `"continues":true` right after its `bottom_cm`, and the others have no such key. For one such as `85+`, `bottom_cm` is `null`. Heights come out negative, so `5-2` has `"top_cm":-5.00,"bottom_cm":-2.00`, and zero is always `0.00`.
 
 Each problem gives its file, line and column. The second card in examples/cards.txt has these:
 

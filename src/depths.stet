@@ -1,4 +1,5 @@
-// Depths below the surface, in centimeters. They're exact decimals, so nothing is ever rounded.
+// Depths below the mineral surface, in centimeters. Heights above it, in litter, are negative.
+// They're exact decimals, so nothing is ever rounded.
 
 pub type Depth = Decimal(2)
 
@@ -6,7 +7,7 @@ pub type Depth = Decimal(2)
 // meet have no depth in common. One that continues has an open bottom: it was seen that far, and
 // goes on.
 pub data Span { top: Depth, bottom: Depth, continues: Bool = false }
-  where 0 <= top <= bottom and (top < bottom or continues)
+  where top < bottom or top == bottom and continues
 
 // The surveyor only struck its top, as with bedrock, and saw no thickness of it.
 pub fn Span.is_only_a_top(self) -> Bool { @top == @bottom }
@@ -36,21 +37,30 @@ spec fn numbers_in(text: [u8]) -> (Int, Int)? {
   (try hundredths(first), try hundredths(second else first))
 }
 
-// The text is TOP+, or else TOP-BOTTOM or TOP-BOTTOM+ with a top that's above the bottom. Its
-// numbers fit in a Depth.
-pub spec fn is_span(text: [u8]) -> Bool {
-  numbers_in(text) is some((top, bottom))
-    and bottom <= Int.max_value()
-    and if without_plus(text).has('-') { top < bottom } else { text.ends_with("+") }
+// The text is TOP+, or else two numbers that count up, perhaps with a +. In litter they may count
+// down, with no +. Its numbers fit in a Depth.
+pub spec fn is_span(text: [u8], is_in_litter: Bool) -> Bool {
+  is_open = text.ends_with("+")
+  numbers_in(text) is some((first, second))
+    and max(first, second) <= Int.max_value()
+    and if without_plus(text).has('-') {
+      first < second or first > second and is_in_litter and not is_open
+    } else {
+      is_open
+    }
 }
 
-// The text's numbers are worth exactly the span's depths, and it has a + just if that continues.
+// The text's numbers are worth exactly the span's depths, or its heights if they count down. It has
+// a + just if the span continues.
 pub spec fn Span.is_typed_as(self, text: [u8]) -> Bool {
   @continues == text.ends_with("+")
     and @is_only_a_top() == not without_plus(text).has('-')
-    and numbers_in(text) is some((top, bottom))
-    and top == @top.units
-    and bottom == @bottom.units
+    and numbers_in(text) is some((first, second))
+    and if first > second {
+      @top.units == -first and @bottom.units == -second
+    } else {
+      @top.units == first and @bottom.units == second
+    }
 }
 
 // `Depth.read` would also take a sign or an exponent, which on a card can only be a slip.
@@ -79,12 +89,18 @@ pub fn parse(text: Str) -> Depth? {
   Depth.units(try Int.of(i128(centimeters) * 100 + part))
 }
 
-pub fn show(depth: Depth) -> Text { depth.text().without_trailing_zeros() }
+// How far the depth is from the surface, on either side.
+fn distance(depth: Depth) -> Text { copy depth.text().without_trailing_zeros().trim_prefix("-") }
 
+// The numbers are as a card would have them, with words to say when they're heights.
 pub Span is Shown {
   fn text(self) -> Text {
-    seen = if @is_only_a_top() { show(@top) } else { "{show(@top)}-{show(@bottom)}" }
-    if @continues { "{seen}+" } else { seen }
+    top = distance(@top)
+    bottom = distance(@bottom)
+    if @top < 0 < @bottom { return "{top} cm above the surface to {bottom} cm below it" }
+    if @top < 0 { return "{top}-{bottom} cm above the surface" }
+    if @is_only_a_top() { return "{top}+ cm" }
+    if @continues { "{top}-{bottom}+ cm" } else { "{top}-{bottom} cm" }
   }
 }
 
@@ -99,7 +115,10 @@ test parse {
 }
 
 expect parse(each("", ".", "1.", ".5", "+1", "-1", "1e2", "1.2.3", " 1")) is none
-expect "{Span { top: 0, bottom: 10.5 }}" == "0-10.5"
-expect "{Span { top: 0.25, bottom: 100 }}" == "0.25-100"
-expect "{Span { top: 60, bottom: 150, continues: true }}" == "60-150+"
-expect "{Span { top: 85, bottom: 85, continues: true }}" == "85+"
+expect "{Span { top: 0, bottom: 10.5 }}" == "0-10.5 cm"
+expect "{Span { top: 0.25, bottom: 100 }}" == "0.25-100 cm"
+expect "{Span { top: 60, bottom: 150, continues: true }}" == "60-150+ cm"
+expect "{Span { top: 85, bottom: 85, continues: true }}" == "85+ cm"
+expect "{Span { top: -5, bottom: -0.5 }}" == "5-0.5 cm above the surface"
+expect "{Span { top: -2, bottom: 0 }}" == "2-0 cm above the surface"
+expect "{Span { top: -2, bottom: 3 }}" == "2 cm above the surface to 3 cm below it"

@@ -421,3 +421,95 @@ test "an open bottom with anything below it rejects its card" with scenarios {
     }
   })
 }
+
+test "a card converts as it was written in the pit, with or without --pretty" with scenarios {
+  input = """
+    card Real 1
+    Oi | 3-0 | | | "leaf litter"
+    A | 0-18 | dk br (10YR 3/3) | sil | 2 sbk, m f rts, pH 6.5
+    Bt | 18-60 | yl br 10YR 5/4 (60%), 10YR 6/2 (40%) | gr cl | 15% gr, f mot 7.5YR 5/8
+    C | 60-150+ | 2.5Y 5/3 | l |
+    end
+    """
+  profile = `{"card":"Real 1","horizons":[`
+    + `{"label":"Oi","top_cm":-3.00,"bottom_cm":0.00,"color":null,"texture":null,`
+    + `"notes":"leaf litter"},`
+    + `{"label":"A","top_cm":0.00,"bottom_cm":18.00,"color":"dark brown (10YR 3/3)",`
+    + `"texture":"silt loam","notes":"moderate subangular blocky, many fine roots, pH 6.5"},`
+    + `{"label":"Bt","top_cm":18.00,"bottom_cm":60.00,`
+    + `"color":"yellowish brown 10YR 5/4 (60%), 10YR 6/2 (40%)","texture":"gravelly clay loam",`
+    + `"notes":"15% gravel, fine mottles 7.5YR 5/8"},`
+    + `{"label":"C","top_cm":60.00,"bottom_cm":150.00,"continues":true,"color":"2.5Y 5/3",`
+    + `"texture":"loam","notes":null}],"shared_intervals":[]}`
+  with_tool(() => {
+    expect convert_cards(input) == CommandResult { stdout: "{profile}\n" }
+    expect run_command("-g words --pretty", input: input)
+      == CommandResult { stdout: "{json.pretty(profile)}\n" }
+  })
+}
+
+test "litter is sorted and shared like other horizons, and may lie on rock" with scenarios {
+  input = "card Forest\nA | 0-10 | | |\nOe | 3-0 | | |\nOi | 5-0.5 | | |\nshared 3-0.5 Oi Oe\nend\n"
+    + "card On rock\nLFH | 12-0 | | |\nR | 0+ | | |\nend\n"
+  with_tool(() => {
+    expect convert_cards(input) == CommandResult {
+      stdout: `{"card":"Forest","horizons":[`
+        + `{"label":"Oi","top_cm":-5.00,"bottom_cm":-0.50,`
+        + `"color":null,"texture":null,"notes":null},`
+        + `{"label":"Oe","top_cm":-3.00,"bottom_cm":0.00,"color":null,"texture":null,"notes":null},`
+        + `{"label":"A","top_cm":0.00,"bottom_cm":10.00,"color":null,"texture":null,"notes":null}],`
+        + `"shared_intervals":[{"top_cm":-3.00,"bottom_cm":-0.50,"horizons":["Oi","Oe"]}]}`
+        + "\n"
+        + `{"card":"On rock","horizons":[`
+        + `{"label":"LFH","top_cm":-12.00,"bottom_cm":0.00,`
+        + `"color":null,"texture":null,"notes":null},`
+        + `{"label":"R","top_cm":0.00,"bottom_cm":null,"continues":true,`
+        + `"color":null,"texture":null,"notes":null}],"shared_intervals":[]}`
+        + "\n",
+    }
+  })
+}
+
+test "rock that's too low, and litter that isn't on soil, leave gaps" with scenarios {
+  input = "card Too low\nC | 0-85 | | |\nR | 85.01+ | | |\nend\n"
+    + "card Floating\nOi | 5-2 | | |\nA | 0-20 | | |\nend\n"
+    + "card Only litter\nOi | 5-0 | | |\nend\n"
+  with_tool(() => {
+    expect convert_cards(input) == CommandResult {
+      exit_code: 1,
+      stderr: """
+        <stdin>:3:5: gap: no horizon covers 85-85.01 cm, above R
+        <stdin>:1:1: card "Too low" is rejected
+        <stdin>:7:5: gap: no horizon covers 2-0 cm above the surface, above A
+        <stdin>:5:1: card "Floating" is rejected
+        <stdin>:10:6: gap: no horizon starts at 0, under Oi, which is at 5-0 cm above the surface
+        <stdin>:9:1: card "Only litter" is rejected
+
+        """,
+    }
+  })
+}
+
+test "reversed depths, a misplaced + and an overlap in litter are refused" with scenarios {
+  input = "card Reversed\nA | 20-0 | | |\nB | 0-40 | | |\nend\n"
+    + "card Open litter\nOi | 3-0+ | | |\nA | 0-20 | | |\nend\n"
+    + "card Open shared\nB | 0-100+ | | |\nC | 80-100+ | | |\nshared 80-100+ B C\nend\n"
+    + "card Undeclared\nOi | 5-2 | | |\nOe | 3-0 | | |\nA | 0-20 | | |\nend\n"
+  with_tool(() => {
+    expect convert_cards(input) == CommandResult {
+      exit_code: 1,
+      stderr: """
+        <stdin>:2:8: the bottom, 0, has to be deeper than the top, 20
+        <stdin>:1:1: card "Reversed" is rejected
+        <stdin>:6:6: depths that count down are heights in litter, which can't have an open bottom
+        <stdin>:5:1: card "Open litter" is rejected
+        <stdin>:12:8: expected depths with no +, since a shared interval can't have an open bottom
+        <stdin>:9:1: card "Open shared" is rejected
+
+        """
+        + "<stdin>:16:6: overlap: Oe and Oi both cover 3-2 cm above the surface, "
+        + "which isn't declared as shared\n"
+        + "<stdin>:14:1: card \"Undeclared\" is rejected\n",
+    }
+  })
+}

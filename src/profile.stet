@@ -7,13 +7,14 @@ import ./problems { Place, Problem, Rejected }
 
 pub data Description { color: Text? = none, texture: Text? = none, notes: Text? = none }
 
+// It's wholly on one side of the surface.
 pub data Horizon {
   label: Text,
   span: Span,
   description: Description,
   label_place: Place,
   span_place: Place,
-}
+} where span.top >= 0 or span.bottom <= 0
 
 pub data Member { label: Text, place: Place }
 
@@ -36,13 +37,25 @@ pub spec fn is_described(horizons: [Horizon], depth: Depth) -> Bool {
   any horizon in horizons { horizon.span.covers(depth) }
 }
 
-// Every depth from the surface to the bottom of any horizon is in some horizon.
+// The depth is at or below the surface, or the top of some litter.
+spec fn is_in_the_ground(horizons: [Horizon], depth: Depth) -> Bool {
+  depth >= 0 or any horizon in horizons { horizon.span.top <= depth }
+}
+
+// Every depth from the highest top, or the surface if that's higher, to the bottom of any horizon
+// is in some horizon.
 pub spec fn has_no_gap(horizons: [Horizon]) -> Bool {
   every horizon in horizons {
     every depth: Depth {
-      if 0 <= depth < horizon.span.bottom { is_described(horizons, depth) }
+      if is_in_the_ground(horizons, depth) and depth < horizon.span.bottom {
+        is_described(horizons, depth)
+      }
     }
   }
+}
+
+spec fn is_only_litter(horizons: [Horizon]) -> Bool {
+  horizons.size > 0 and every horizon in horizons { horizon.span.top < 0 }
 }
 
 // The horizon has an open bottom, and another reaches deeper or starts at its floor.
@@ -117,6 +130,7 @@ pub spec fn is_accurate(interval: SharedInterval, horizons: [Horizon]) -> Bool {
 pub spec fn keeps_the_rules(horizons: [Horizon], intervals: [SharedInterval]) -> Bool {
   has_distinct_labels(horizons)
     and has_no_gap(horizons)
+    and not is_only_litter(horizons)
     and is_open_only_at_the_floor(horizons)
     and overlaps_are_declared(horizons, intervals)
     and declares_no_depth_twice(intervals)
@@ -134,11 +148,13 @@ pub type Profile {
 pub proof fn layers_meet_exactly(profile: Profile) {
   spec horizons = profile.horizons
 
-  // The first horizon starts at the surface.
-  claim if horizons.size > 0 { horizons[0].span.top == 0 }
+  // Some horizon starts at the surface.
+  claim if horizons.size > 0 {
+    any horizon in horizons { horizon.span.top == 0 }
+  }
 
-  // Each other one starts just where those above it end, or else in a shared interval that names
-  // it.
+  // Each after the first starts just where those above it end, or else in a shared interval that
+  // names it.
   claim every i in 1..horizons.size {
     ((every j in 0..i { horizons[j].span.bottom <= horizons[i].span.top })
         and (any j in 0..i { horizons[j].span.bottom == horizons[i].span.top }))
@@ -218,9 +234,13 @@ spec fn repeats_a_label(place: Place, horizons: [Horizon]) -> Bool {
 spec fn is_below_a_gap(place: Place, horizons: [Horizon]) -> Bool {
   any horizon in horizons {
     horizon.span_place == place
-      and horizon.span.top > 0
+      and is_in_the_ground(horizons, horizon.span.top - 0.01)
       and not is_described(horizons, horizon.span.top - 0.01)
   }
+}
+
+spec fn is_litter_on_nothing(place: Place, horizons: [Horizon]) -> Bool {
+  is_only_litter(horizons) and any horizon in horizons { horizon.span_place == place }
 }
 
 spec fn is_a_false_floor(place: Place, horizons: [Horizon]) -> Bool {
@@ -254,11 +274,12 @@ spec fn SharedInterval.has_place(self, place: Place) -> Bool {
 }
 
 // What's typed at this place is a repeated label, the depths of a horizon that's just below a gap,
-// open above the pit's floor or in an undeclared overlap, depths that are declared twice, or a part
-// of a declaration that's untrue.
+// in litter with no soil under it, open above the pit's floor or in an undeclared overlap, depths
+// that are declared twice, or a part of a declaration that's untrue.
 spec fn is_at_fault(place: Place, horizons: [Horizon], intervals: [SharedInterval]) -> Bool {
   repeats_a_label(place, horizons)
     or is_below_a_gap(place, horizons)
+    or is_litter_on_nothing(place, horizons)
     or is_a_false_floor(place, horizons)
     or overlaps_undeclared(place, horizons, intervals)
     or is_declared_twice(place, intervals)
@@ -285,6 +306,7 @@ pub fn Profile.new(written: [Horizon], declared: [SharedInterval]) -> Profile {
   intervals = declared.sorted_by(interval => interval.span.top)
   proof order_is_ignored(intervals, declared)
   problems = find_gaps(horizons)
+    + find_missing_soil(written)
     + find_false_floors(written)
     + find_overlaps(horizons, intervals)
     + declared.filter_map(interval => find_inaccuracy(interval, written))
@@ -319,18 +341,20 @@ fn find_gaps(horizons: [Horizon]) -> List<Problem> {
   claim result.is_empty() == has_no_gap(horizons)
   claim every problem in result { is_below_a_gap(problem.place, horizons) }
 
-  var problems = List<Problem>(), reached: Depth = 0
+  first = horizons.first() else return []
+  start = min(first.span.top, 0)
+  var problems = List<Problem>(), reached = start
   for at, horizon in horizons {
     // No bottom so far is below `reached`.
     invariant every above in horizons[..at] { above.span.bottom <= reached }
 
-    // It's one of those bottoms, or else the surface.
-    invariant reached == 0 or any above in horizons[..at] { above.span.bottom == reached }
+    // It's one of those bottoms, or else the start.
+    invariant reached == start or any above in horizons[..at] { above.span.bottom == reached }
 
     // Either all is covered down to here, or a real gap was found.
     invariant if problems.is_empty() {
       every depth: Depth {
-        if 0 <= depth < reached { is_described(horizons, depth) }
+        if start <= depth < reached { is_described(horizons, depth) }
       }
     } else {
       not has_no_gap(horizons)
@@ -339,7 +363,7 @@ fn find_gaps(horizons: [Horizon]) -> List<Problem> {
     if horizon.span.top > reached {
       prove not is_described(horizons, reached)
       gap = Span { top: reached, bottom: horizon.span.top }
-      message = "gap: no horizon covers {gap} cm, above {horizon.label}"
+      message = "gap: no horizon covers {gap}, above {horizon.label}"
       problems.push(Problem { place: horizon.span_place, message })
     }
 
@@ -347,6 +371,17 @@ fn find_gaps(horizons: [Horizon]) -> List<Problem> {
   }
 
   problems
+}
+
+// Litter has to lie on a horizon. Where there's one, `find_gaps` sees that the two meet.
+fn find_missing_soil(horizons: [Horizon]) -> List<Problem> {
+  claim result.is_empty() == not is_only_litter(horizons)
+  claim every problem in result { is_litter_on_nothing(problem.place, horizons) }
+
+  if horizons.any(horizon => horizon.span.top >= 0) { return [] }
+  lowest = horizons.max_by(horizon => horizon.span.bottom) else return []
+  message = "gap: no horizon starts at 0, under {lowest.label}, which is at {lowest.span}"
+  [Problem { place: lowest.span_place, message }]
 }
 
 // Finds each open bottom that has something below it.
@@ -366,8 +401,8 @@ fn find_false_floors(horizons: [Horizon]) -> List<Problem> {
       struck.first_where(other => other.label != horizon.label) else continue
     }
 
-    message = "open bottom: {horizon.label} is at {horizon.span} cm, "
-      + "so {below.label}, at {below.span} cm, can't lie below it"
+    message = "open bottom: {horizon.label} is at {horizon.span}, "
+      + "so {below.label}, at {below.span}, can't lie below it"
     problems.push(Problem { place: horizon.span_place, message })
   }
 
@@ -392,7 +427,7 @@ fn find_overlaps(horizons: [Horizon], intervals: [SharedInterval]) -> List<Probl
     if horizon.span.top < above.span.bottom and not horizon.span.is_only_a_top() {
       overlap = Span { top: horizon.span.top, bottom: min(horizon.span.bottom, above.span.bottom) }
       if first_undeclared(overlap, intervals) is some(part) {
-        message = "overlap: {horizon.label} and {above.label} both cover {part} cm, "
+        message = "overlap: {horizon.label} and {above.label} both cover {part}, "
           + "which isn't declared as shared"
         problems.push(Problem { place: horizon.span_place, message })
       }
@@ -449,7 +484,7 @@ fn find_repeated_depths(intervals: [SharedInterval]) -> List<Problem> {
     span = intervals[at].span
     if span.top < above.span.bottom {
       repeated = Span { top: span.top, bottom: min(span.bottom, above.span.bottom) }
-      message = "{repeated} cm is declared twice as shared, here and on line {above.place.line}"
+      message = "{repeated} is declared twice as shared, here and on line {above.place.line}"
       problems.push(Problem { place: intervals[at].place, message })
     }
 
@@ -483,11 +518,11 @@ fn find_inaccuracy(interval: SharedInterval, horizons: [Horizon]) -> Problem? {
   for horizon in horizons {
     if interval.members.first_where(each => each.label == horizon.label) is some(member) {
       if horizon.span.top > span.top or horizon.span.bottom < span.bottom {
-        message = "{horizon.label} is at {horizon.span} cm, so it can't share all of {span} cm"
+        message = "{horizon.label} is at {horizon.span}, so it can't share all of {span}"
         return Problem { place: member.place, message }
       }
     } else if max(horizon.span.top, span.top) < min(horizon.span.bottom, span.bottom) {
-      message = "{horizon.label}, at {horizon.span} cm, reaches into this interval but isn't named"
+      message = "{horizon.label}, at {horizon.span}, reaches into this interval but isn't named"
       return Problem { place: interval.place, message }
     }
   }

@@ -154,3 +154,24 @@ test "no shared interval can name a horizon whose top was only struck" {
   expect complaints([horizon(1, "C", 0, 85), struck(2, "R", 85)], [interval(3, 80, 85, ["C", "R"])])
     == ["3:21: R is at 85+ cm, so it can't share all of 80-85 cm"]
 }
+
+test "litter has no gap from its highest top down to the soil" {
+  expect complaints([horizon(1, "Oi", -5, -3), horizon(2, "Oe", -2, -1), horizon(3, "A", 4, 9)])
+    == [
+      "2:5: gap: no horizon covers 3-2 cm above the surface, above Oe",
+      "3:5: gap: no horizon covers 1 cm above the surface to 4 cm below it, above A",
+    ]
+}
+
+test "litter has to lie on a horizon" {
+  expect complaints([horizon(1, "Oe", -3, -1), horizon(2, "Oi", -5, -3)])
+    == ["1:5: gap: no horizon starts at 0, under Oe, which is at 3-1 cm above the surface"]
+}
+
+test "a shared interval is on one side of the surface" {
+  horizons = [horizon(1, "Oi", -5, -2), horizon(2, "Oe", -3, 0), horizon(3, "A", 0, 9)]
+  expect complaints(horizons, [interval(4, 2, 3, ["Oi", "Oe"])]) == [
+    "2:5: overlap: Oe and Oi both cover 3-2 cm above the surface, which isn't declared as shared",
+    "4:20: Oi is at 5-2 cm above the surface, so it can't share all of 2-3 cm",
+  ]
+}

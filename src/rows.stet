@@ -3,7 +3,8 @@
 //     LABEL | TOP-BOTTOM | COLOR | TEXTURE | NOTES
 //     shared TOP-BOTTOM LABEL LABEL ...
 //
-// A horizon's depths may also be TOP-BOTTOM+ or just TOP+, for an open bottom.
+// A horizon's depths may also be TOP-BOTTOM+ or just TOP+, for an open bottom. In litter, depths
+// that count down are heights above the surface.
 import ./depths { Depth, Span, is_plain_number }
 import ./glossary { Field, Glossary }
 import ./lines { Line, Token }
@@ -15,7 +16,11 @@ spec fn is_label(token: Token) -> Bool {
   token.kind is :word | :quoted and not token.text.is_blank()
 }
 
-spec fn is_span(token: Token) -> Bool { token.kind is :word and depths.is_span(token.text) }
+spec fn is_span(token: Token, is_in_litter: Bool) -> Bool {
+  token.kind is :word and depths.is_span(token.text, is_in_litter)
+}
+
+spec fn is_litter(label: Token) -> Bool { label.text.get(0) is some('O' | 'L' | 'F' | 'H') }
 
 // The tokens between a line's bars. A line that can't be read has no fields.
 spec fn fields_of(line: Line) -> [[Token]] {
@@ -24,7 +29,9 @@ spec fn fields_of(line: Line) -> [[Token]] {
 }
 
 pub spec fn is_horizon(line: Line) -> Bool {
-  fields_of(line) is [[label], [span], _, _, _] and is_label(label) and is_span(span)
+  fields_of(line) is [[label], [span], _, _, _]
+    and is_label(label)
+    and is_span(span, is_litter(label))
 }
 
 // The horizon has the line's label and depths, and knows where on the line they are.
@@ -88,7 +95,7 @@ pub fn parse_horizon(line: Line, glossary: Glossary, edit problems: List<Problem
   span_token = only_token(span, bars[1].place, "depths with no spaces, such as 0-12.5")
   Horizon {
     label: parse_label(label_token),
-    span: parse_span(span_token),
+    span: parse_span(span_token, names_litter(label_token)),
     description: Description {
       color: describe(color, :color, glossary, edit problems),
       texture: describe(texture, :texture, glossary, edit problems),
@@ -102,7 +109,7 @@ pub fn parse_horizon(line: Line, glossary: Glossary, edit problems: List<Problem
 pub spec fn is_interval(line: Line) -> Bool {
   tokens = line.tokens() catch _ { return false }
   tokens.size >= 2
-    and is_span(tokens[1])
+    and is_span(tokens[1], tokens[2..].any(is_litter))
     and not tokens[1].text.ends_with("+")
     and every token in tokens[2..] { is_label(token) }
 }
@@ -125,7 +132,7 @@ pub fn parse_interval(line: Line) -> SharedInterval {
   tokens = line.tokens()
   span_token = tokens.get(1)
     else fail Problem { place: line.end(), message: "expected shared TOP-BOTTOM LABEL LABEL" }
-  span = parse_span(span_token)
+  span = parse_span(span_token, tokens[2..].any(names_litter))
   if span.continues {
     message = "expected depths with no +, since a shared interval can't have an open bottom"
     fail Problem { place: span_token.place, message }
@@ -171,8 +178,13 @@ fn parse_label(token: Token) -> Text {
   token.text
 }
 
-fn parse_span(token: Token) -> Span {
-  claim succeeds == is_span(token)
+fn names_litter(label: Token) -> Bool {
+  ["O", "L", "F", "H"].any(letter => label.text.starts_with(letter))
+}
+
+// Outside litter, depths that count down were probably reversed, and so are refused.
+fn parse_span(token: Token, is_in_litter: Bool) -> Span {
+  claim succeeds == is_span(token, is_in_litter)
   claim if succeeds { result.is_typed_as(token.text) }
 
   continues = token.text.ends_with("+")
@@ -188,6 +200,15 @@ fn parse_span(token: Token) -> Span {
   top = parse_depth(top_text, token.place)
   bottom_place = Place { ..token.place, column: token.place.column + top_text.size + 1 }
   bottom = parse_depth(bottom_text, bottom_place)
+  if bottom < top and is_in_litter {
+    if continues {
+      message = "depths that count down are heights in litter, which can't have an open bottom"
+      fail Problem { place: token.place, message }
+    }
+
+    return Span { top: -top, bottom: -bottom }
+  }
+
   if bottom <= top {
     message = "the bottom, {bottom_text}, has to be deeper than the top, {top_text}"
     fail Problem { place: bottom_place, message }

@@ -79,6 +79,24 @@ test "a horizon's bottom may be open, but a shared interval's may not" {
     == "1:8: expected depths with no +, since a shared interval can't have an open bottom"
 }
 
+test "in litter, depths that count down are heights" {
+  label = each("Oi", "L", "F2", "H", "LFH", `"Oe and Oa"`)
+  expect horizon_of("{label}|5-0.5|||").span == Span { top: -5, bottom: -0.5 }
+  expect horizon_of("{label}|0-3|||").span == Span { top: 0, bottom: 3 }
+  expect horizon_of("{label}|0-3+|||").span == Span { top: 0, bottom: 3, continues: true }
+  expect parse_interval(lines.split("shared 3-2 {label} Oe")[0]).span
+    == Span { top: -3, bottom: -2 }
+}
+
+test "only litter counts down, and never with a +" {
+  expect complaint("{each("Ah", "oi", "2O", "AO", "0i", "Öi")}|5-2|||")
+    == "1:6: the bottom, 2, has to be deeper than the top, 5"
+  expect complaint("shared 5-2 A B") == "1:10: the bottom, 2, has to be deeper than the top, 5"
+  expect complaint("Oi|2-2|||") == "1:6: the bottom, 2, has to be deeper than the top, 2"
+  expect complaint("Oi|3-0+|||")
+    == "1:4: depths that count down are heights in litter, which can't have an open bottom"
+}
+
 test "a depth is never rounded, swapped or cut short" {
   expect complaint("A|0-1.005|||")
     == "1:5: 1.005 has more than 2 decimal places, and depths are never rounded"
