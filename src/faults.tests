@@ -36,6 +36,8 @@ fn unreadable_lines(pit: Pit, typed: TypedCard) -> List<Fault> {
   for at, layer in pit.layers {
     if layer.slip is some(slip) and typed.layers[at].slip is some(place) {
       found.push(Fault { place, phrase: slip.phrase })
+    } else if layer.is_open_litter() {
+      found.push(Fault { place: typed.layers[at].span.top, phrase: "can't have an open bottom" })
     } else if not layer.has_readable_depths() {
       found.push(Fault { place: typed.layers[at].span.bottom, phrase: "has to be deeper" })
     }
@@ -46,7 +48,10 @@ fn unreadable_lines(pit: Pit, typed: TypedCard) -> List<Fault> {
         or declaration.top == declaration.bottom and not declaration.is_open {
       found.push(Fault { place: typed.declarations[at].span.bottom, phrase: "has to be deeper" })
     } else if declaration.is_open {
-      found.push(Fault { place: typed.declarations[at].span.top, phrase: "with no +" })
+      found.push(Fault {
+        place: typed.declarations[at].span.top,
+        phrase: "can't have an open bottom",
+      })
     }
   }
 
@@ -97,13 +102,17 @@ fn run_of(pit: Pit, from: Level, is_in_run: fn(Int) -> Bool) -> Text? {
   if top == last_level { return none }
   var bottom = top
   while bottom < last_level and is_in_run(bottom) { bottom += 1 }
-  "{pits.shortest(pit.hundredths(top))}-{pits.shortest(pit.hundredths(bottom))} cm"
+  upper = pits.shortest(pit.hundredths(top))
+  lower = pits.shortest(pit.hundredths(bottom))
+  if top >= 0 { return "{upper}-{lower} cm" }
+  if bottom <= 0 { return "{upper}-{lower} cm above the surface" }
+  "{upper} cm above the surface to {lower} cm below it"
 }
 
 // A gap is reported at the depths of the first layer that starts just below it.
 fn gaps(pit: Pit, typed: TypedCard) -> List<Fault> {
-  var found = List<Fault>(), gap_top = 0
-  for level in 0..=last_level {
+  var found = List<Fault>(), gap_top = pit.start()
+  for level in pit.start()..=last_level {
     is_covered = not pit.names_at(level).is_empty()
     if not is_covered and not pit.layers.any(layer => layer.top == level) { continue }
     if gap_top < level
@@ -114,6 +123,12 @@ fn gaps(pit: Pit, typed: TypedCard) -> List<Fault> {
     }
 
     gap_top = if is_covered { level + 1 } else { level }
+  }
+
+  // With no layer below it, it's reported at the litter that reaches lowest.
+  if not pit.layers.any(layer => layer.top >= 0)
+      and pit.layers.find_max_by(layer => layer.bottom) is some(at) {
+    found.push(Fault { place: typed.layers[at].span.top, phrase: "gap: no horizon starts at 0" })
   }
 
   found

@@ -62,7 +62,8 @@ fn Pit.is_acceptable(self, glossary: [Definition]) -> Bool {
     return false
   }
 
-  for level in 0..last_level {
+  if not @layers.any(layer => layer.top == 0) { return false }
+  for level in @start()..last_level {
     here = @names_at(level).sorted_by(name => Int(name))
     declared = @declarations.filter(it => it.top <= level < it.bottom)
     if here.is_empty() and @layers.any(layer => layer.bottom > level) { return false }
@@ -74,7 +75,7 @@ fn Pit.is_acceptable(self, glossary: [Definition]) -> Bool {
   true
 }
 
-fn Pit.depth(self, level: Level) -> Depth { Depth.units(@hundredths(level)) }
+fn Pit.depth(self, level: Level) -> Depth { Depth.units(level.sign() * @hundredths(level)) }
 
 fn Pit.expected(self, name: Str, glossary: [Definition]) -> output.Record? {
   if not @is_acceptable(glossary) { return none }
@@ -105,7 +106,7 @@ pub data Survey { glossary: Text, cards: Text, expected: List<Expected> }
 fn Survey.new(dug: [Pit], glossary: [Definition], seed: Int) -> Survey {
   var glossary_typist = Typist(seed), typist = Typist(seed), expected = List<Expected>()
   glossary_typist.glossary(glossary)
-  for number, pit in dug {
+  for number, pit in dug.map(it => it.as_read()) {
     name = "card  é \"#{number} | end"
     typed = typist.card(name, pit)
     expected.push(Expected {
@@ -215,6 +216,30 @@ test "every pit of three horizons converts as the model says, with any declarati
   }
 
   expect accepted > 500
+}
+
+test "every way to type three horizons near the surface converts as the model says" {
+  var typings = List<Layer>(), accepted = 0
+  for top in 0..=2 {
+    for bottom in 0..=2 {
+      for is_open in [false, true] { typings.push(Layer { name: :plain, top, bottom, is_open }) }
+    }
+  }
+
+  for a in typings {
+    for b in typings {
+      for c in typings {
+        layers: List<Layer> = [Layer { ..a, name: :litter }, b, Layer { ..c, name: :duff }]
+        undeclared = Pit { layers }.as_read()
+        var pit = undeclared
+        pit.declare_overlaps()
+        if pit.is_acceptable([]) { accepted += 1 }
+        expect_agreement(Survey([pit, undeclared], [], seed: accepted))
+      }
+    }
+  }
+
+  expect accepted > 100
 }
 
 fn variations(pit: Pit) -> List<Pit> {

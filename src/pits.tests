@@ -4,9 +4,11 @@ import random { Rng }
 import ./problems { Place }
 
 // A depth is one of a pit's levels, so that depths often tie. Each pit has its own distances
-// between them, in hundredths of a centimeter.
+// between them, in hundredths of a centimeter. The levels in litter are negative, and mirror those
+// below the surface.
 pub const last_level = 6
-pub type Level = Int where 0 <= it <= last_level
+pub const first_level = -last_level
+pub type Level = Int where first_level <= it <= last_level
 type Thickness = Int where 1 <= it <= 1 << 60
 
 pub table Name | typed: Str   | label: Str {
@@ -17,7 +19,11 @@ pub table Name | typed: Str   | label: Str {
   keyword      | `"end"`      | "end"
   marked       | `"#C|""r\"`  | `#C|"r\`
   rock         | "R"          | "R"
+  litter       | "Oi"         | "Oi"
+  duff         | `"F and H"`  | "F and H"
 }
+
+pub fn Name.is_litter(self) -> Bool { self is :litter | :duff }
 
 pub type Column = color | texture | notes
 
@@ -106,7 +112,11 @@ pub data Layer {
 // It's typed as TOP+, with no bottom.
 pub fn Layer.is_struck(self) -> Bool { @is_open and @top == @bottom }
 
-pub fn Layer.has_readable_depths(self) -> Bool { @top < @bottom or @is_struck() }
+pub fn Layer.is_open_litter(self) -> Bool { @is_open and @top < 0 }
+
+pub fn Layer.has_readable_depths(self) -> Bool {
+  @top < @bottom and not @is_open_litter() or @is_struck()
+}
 
 pub data Declaration { top: Level, bottom: Level, names: List<Name>, is_open: Bool = false }
 
@@ -117,7 +127,33 @@ pub data Pit {
   has_end: Bool = true,
 }
 
-pub fn Pit.hundredths(self, level: Level) -> Int { @thicknesses[..level].sum() }
+// How far the level is from the surface. A card has no signs, so this is what's typed.
+pub fn Pit.hundredths(self, level: Level) -> Int { @thicknesses[..level.abs()].sum() }
+
+// The pit that this one stands for once it's typed, when only the order of two depths and their
+// labels can say which side of the surface they're on.
+pub fn Pit.as_read(self) -> Pit {
+  var pit = self
+  for edit layer in pit.layers {
+    (top, bottom) = read_levels(layer.top, layer.bottom, [layer.name])
+    layer = Layer { ..layer, top, bottom }
+  }
+
+  for edit declaration in pit.declarations {
+    (top, bottom) = read_levels(declaration.top, declaration.bottom, declaration.names)
+    declaration = Declaration { ..declaration, top, bottom }
+  }
+
+  pit
+}
+
+fn read_levels(top: Level, bottom: Level, names: [Name]) -> (Level, Level) {
+  sign = if top.abs() > bottom.abs() and names.any(name => name.is_litter()) { -1 } else { 1 }
+  (sign * top.abs(), sign * bottom.abs())
+}
+
+// The top of the litter, or the surface if there's none.
+pub fn Pit.start(self) -> Level { min(@layers.map(layer => layer.top).min() else 0, 0) }
 
 // The layers between this level and the next.
 pub fn Pit.names_at(self, level: Int) -> List<Name> {
@@ -135,7 +171,7 @@ pub fn Pit.is_open_too_high(self, open: Layer) -> Bool {
 
 // Declares each overlap, a level at a time.
 pub fn Pit.declare_overlaps(edit self) {
-  for top in reverse 0..last_level {
+  for top in reverse first_level..last_level {
     names = @names_at(top)
     if names.size > 1 {
       @declarations.push(Declaration { top, bottom: top + 1, names })
@@ -355,31 +391,46 @@ fn all_pieces() -> List<Piece> {
     + [Piece.comma, :semicolon]
 }
 
+// Layers with no gap from `start` down, of which none passes `limit`.
+fn draw_layers(edit rng: Rng, names: [Name], start: Level, limit: Level) -> List<Layer> {
+  var layers = List<Layer>(), reached: Level = start
+  for name in names {
+    top = if reached < limit and rng.below(2) == 0 {
+      reached
+    } else {
+      start + rng.below(max(reached - start, 1))
+    }
+
+    bottom = min(top + 1 + rng.below(3), limit)
+    layers.push(Layer { name, top, bottom })
+    reached = max(reached, bottom)
+  }
+
+  layers
+}
+
 // A pit that keeps the rules, with only the pieces that `is_allowed` passes.
 pub fn draw_pit(edit rng: Rng, is_allowed: fn(Piece, Column) -> Bool) -> Pit {
-  var pit = Pit { layers: [] }, reached = 0
+  var pit = Pit { layers: [] }
   for edit thickness in pit.thicknesses {
     thickness = 1 + rng.below(pick(edit rng, [1, 100, 5000, 1 << 60]))
   }
 
-  names = Name.all.filter(name => name is not :rock)
-  for name in rng.sample(names, 1 + rng.below(names.size)) {
-    top = if reached < last_level and rng.below(2) == 0 {
-      reached
-    } else {
-      rng.below(max(reached, 1))
-    }
+  litter = rng.sample([Name.litter, :duff], rng.below(3))
+  pit.layers = draw_layers(edit rng, litter, start: -1 - rng.below(last_level), limit: 0)
+  if not litter.is_empty() { pit.layers[litter.size - 1].bottom = 0 }
 
-    var layer = Layer { name, top, bottom: min(top + 1 + rng.below(3), last_level) }
+  names = Name.all.filter(name => name is not :rock and not litter.has(name))
+  soil = rng.sample(names, 1 + rng.below(names.size))
+  pit.layers += draw_layers(edit rng, soil, start: 0, limit: last_level)
+  for edit layer in pit.layers {
     for column in Column.all {
       allowed = all_pieces().filter(piece => is_allowed(piece, column))
       layer.fields[Int(column)] = List.filled_by(rng.below(4), _ => pick(edit rng, allowed))
     }
-
-    reached = max(reached, layer.bottom)
-    pit.layers.push(layer)
   }
 
+  reached = pit.layers.map(layer => layer.bottom).max() else panic("there's a layer of soil")
   for edit layer in pit.layers {
     layer.is_open = layer.bottom == reached and rng.below(3) == 0
   }
