@@ -216,6 +216,44 @@ pub proof fn no_ditto_mark_converts(card: Card, glossary: Glossary, line: Line, 
   }
 }
 
+// A measurement comes out exactly as it was typed, in its own horizon and field, or its card is
+// rejected.
+pub proof fn no_measurement_is_changed(
+  card: Card,
+  glossary: Glossary,
+  line: Line,
+  field: Field,
+  at: Int,
+) {
+  spec tokens = rows.shorthand_on(line, field)
+
+  require card.has(line), role(line) is :horizon
+  require 0 <= at < tokens.size, shorthand.is_measurement(tokens[at])
+
+  claim if convert(card, glossary) returns converted and line.tokens() returns _ {
+    any horizon in converted.profile.horizons {
+      rows.is_horizon_on(horizon, line)
+        and rows.text_of(horizon.description, field) is some(text)
+        and shorthand.keeps_token(text, tokens, at, field, glossary)
+    }
+  }
+
+  shorthand.measurement_is_kept(tokens, at, field, glossary)
+  each_line_has_its_horizon(card, glossary, line)
+}
+
+proof fn each_line_has_its_horizon(card: Card, glossary: Glossary, line: Line) {
+  require card.has(line), role(line) is :horizon
+  claim if convert(card, glossary) returns converted and line.tokens() returns _ {
+    any horizon in converted.profile.horizons {
+      rows.is_horizon_on(horizon, line)
+        and rows.is_description_on(horizon.description, line, glossary)
+    }
+  }
+
+  prove lines_for(card, :horizon).has(line)
+}
+
 // A bad character comes first, since it may be why a line that looks right isn't.
 fn bad_opening(line: Line) -> Problem {
   line.check_characters() catch problem { return problem }

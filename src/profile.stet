@@ -213,6 +213,12 @@ pub proof fn a_struck_top_is_the_floor(profile: Profile, at: Int) {
   // It's the only open horizon, and it's in no shared interval.
   claim every i, other in horizons { i == at or not other.span.continues }
   claim every interval in profile.intervals { not interval.names(struck.label) }
+
+  if horizons.size > 1 {
+    spec other = horizons[if at == 0 { 1 } else { 0 }]
+    prove other.span.top < struck.span.top
+    prove is_described(horizons, struck.span.top - 0.01)
+  }
 }
 
 // Whoever adds up a profile's shared intervals counts no depth twice.
@@ -305,6 +311,9 @@ pub fn Profile.new(written: [Horizon], declared: [SharedInterval]) -> Profile {
   horizons = written.sorted_by(horizon => horizon.span.top)
   intervals = declared.sorted_by(interval => interval.span.top)
   proof order_is_ignored(intervals, declared)
+  proof gaps_ignore_order(horizons, written)
+  proof rules_ignore_order(horizons, written, intervals, declared)
+  proof overlaps_ignore_order(horizons, written, intervals, declared)
   problems = find_gaps(horizons)
     + find_missing_soil(written)
     + find_false_floors(written)
@@ -312,6 +321,7 @@ pub fn Profile.new(written: [Horizon], declared: [SharedInterval]) -> Profile {
     + declared.filter_map(interval => find_inaccuracy(interval, written))
     + find_repeated_depths(intervals)
   if not problems.is_empty() { fail Rejected { problems } }
+  prove keeps_the_rules(written, declared)
   Profile { horizons, intervals }
 }
 

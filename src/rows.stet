@@ -52,6 +52,14 @@ pub spec fn shorthand_on(line: Line, field: Field) -> [Token] {
   }
 }
 
+pub spec fn text_of(description: Description, field: Field) -> Text? {
+  match field {
+    :color => description.color
+    :texture => description.texture
+    :notes => description.notes
+  }
+}
+
 pub spec fn needs_no_guess(line: Line, glossary: Glossary) -> Bool {
   every field in Field.all {
     shorthand.expansion("", shorthand_on(line, field), field, glossary) is not none

@@ -71,6 +71,40 @@ pub proof fn nothing_is_guessed(before: [u8], tokens: [Token], field: Field, glo
   }
 }
 
+// The token is a measurement, by itself or in round brackets.
+pub spec fn is_measurement(token: Token) -> Bool {
+  word = token.text.bytes
+  token.kind is :word
+    and (measurements.keeps_the_grammar(word)
+      or word.size >= 2
+        and word[0] == '('
+        and word[word.size - 1] == ')'
+        and measurements.keeps_the_grammar(word[1..word.size - 1]))
+}
+
+// The text has this token just as it was typed, right after what the tokens before it say.
+pub spec fn keeps_token(
+  text: [u8],
+  tokens: [Token],
+  at: Int,
+  field: Field,
+  glossary: Glossary,
+) -> Bool {
+  0 <= at < tokens.size
+    and expansion("", tokens[..at], field, glossary) is some(before)
+    and followed_by(before, tokens[at].text, :word).is_prefix_of(text)
+}
+
+// No meaning takes a measurement's place, and it's never taken for part of a code.
+pub proof fn measurement_is_kept(tokens: [Token], at: Int, field: Field, glossary: Glossary) {
+  require 0 <= at < tokens.size, is_measurement(tokens[at])
+  claim if expansion("", tokens, field, glossary) is some(text) {
+    keeps_token(text, tokens, at, field, glossary)
+  }
+
+  splits_at_measurement("", tokens, at, field, glossary)
+}
+
 // Returns none if the field is empty.
 pub fn expand(typed: [Token], field: Field, glossary: Glossary) -> Text? {
   claim succeeds == (expansion("", typed, field, glossary) is not none)
@@ -128,7 +162,11 @@ fn quote_literals(typed: [Token], field: Field, glossary: Glossary) -> List<Toke
 fn literal_size(tokens: [Token], field: Field) -> Int? {
   claim if result is some(size) {
     1 <= size <= min(2, tokens.size)
-      and is_literal(joined(tokens[..size]), field)
+      and (if size == 1 {
+        is_literal(tokens[0].text, field)
+      } else {
+        is_literal(joined(tokens[..2]), field)
+      })
       and every word in tokens[..size] { word.kind is :word }
   }
 

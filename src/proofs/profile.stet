@@ -9,6 +9,49 @@ proof fn order_is_ignored(sorted: [SharedInterval], declared: [SharedInterval]) 
   }
 }
 
+proof fn gaps_ignore_order(sorted: [Horizon], written: [Horizon]) {
+  require is_permutation(sorted, written)
+  claim has_no_gap(sorted) == has_no_gap(written)
+  claim every place: Place {
+    if is_below_a_gap(place, sorted) { is_below_a_gap(place, written) }
+  }
+}
+
+proof fn overlaps_ignore_order(
+  horizons: [Horizon],
+  written: [Horizon],
+  intervals: [SharedInterval],
+  declared: [SharedInterval],
+) {
+  require is_permutation(horizons, written), is_permutation(intervals, declared)
+  claim overlaps_are_declared(horizons, intervals) == overlaps_are_declared(written, declared)
+  claim every place: Place {
+    if overlaps_undeclared(place, horizons, intervals) {
+      overlaps_undeclared(place, written, declared)
+    }
+  }
+}
+
+proof fn rules_ignore_order(
+  horizons: [Horizon],
+  written: [Horizon],
+  intervals: [SharedInterval],
+  declared: [SharedInterval],
+) {
+  require is_permutation(horizons, written), is_permutation(intervals, declared)
+  claim if keeps_the_rules(written, declared) { keeps_the_rules(horizons, intervals) }
+
+  order_is_ignored(intervals, declared)
+  gaps_ignore_order(horizons, written)
+  overlaps_ignore_order(horizons, written, intervals, declared)
+  prove is_only_litter(horizons) == is_only_litter(written)
+  prove is_open_only_at_the_floor(horizons) == is_open_only_at_the_floor(written)
+  prove if has_distinct_labels(written) { has_distinct_labels(horizons) }
+  prove every interval in declared {
+    if is_accurate(interval, written) { is_accurate(interval, horizons) }
+  }
+}
+
 proof fn both_are_named(profile: Profile, i: Int, j: Int, depth: Depth) {
   require 0 <= j < i < profile.horizons.size
 
