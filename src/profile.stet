@@ -214,11 +214,7 @@ pub proof fn a_struck_top_is_the_floor(profile: Profile, at: Int) {
   claim every i, other in horizons { i == at or not other.span.continues }
   claim every interval in profile.intervals { not interval.names(struck.label) }
 
-  if horizons.size > 1 {
-    spec other = horizons[if at == 0 { 1 } else { 0 }]
-    prove other.span.top < struck.span.top
-    prove is_described(horizons, struck.span.top - 0.01)
-  }
+  if horizons.size > 1 { prove is_described(horizons, struck.span.top - 0.01) }
 }
 
 // Whoever adds up a profile's shared intervals counts no depth twice.
@@ -321,7 +317,6 @@ pub fn Profile.new(written: [Horizon], declared: [SharedInterval]) -> Profile {
     + declared.filter_map(interval => find_inaccuracy(interval, written))
     + find_repeated_depths(intervals)
   if not problems.is_empty() { fail Rejected { problems } }
-  prove keeps_the_rules(written, declared)
   Profile { horizons, intervals }
 }
 

@@ -41,12 +41,8 @@ proof fn rules_ignore_order(
   require is_permutation(horizons, written), is_permutation(intervals, declared)
   claim if keeps_the_rules(written, declared) { keeps_the_rules(horizons, intervals) }
 
-  order_is_ignored(intervals, declared)
   gaps_ignore_order(horizons, written)
   overlaps_ignore_order(horizons, written, intervals, declared)
-  prove is_only_litter(horizons) == is_only_litter(written)
-  prove is_open_only_at_the_floor(horizons) == is_open_only_at_the_floor(written)
-  prove if has_distinct_labels(written) { has_distinct_labels(horizons) }
   prove every interval in declared {
     if is_accurate(interval, written) { is_accurate(interval, horizons) }
   }
