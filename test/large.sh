@@ -44,3 +44,19 @@ awk 'BEGIN {
   print "end"
 }' > cards
 check "one interval that's declared many times" "1 0 50000"
+
+awk 'BEGIN {
+  print "card open"
+  for (i = 0; i < 25000; i++) print "C" i " | " i "-" i + 1 "+ | | |\nR" i " | 25000+ | | |"
+  print "end"
+}' > cards
+check "one card with many open bottoms" "1 0 50001"
+
+awk 'BEGIN {
+  print "card litter"
+  for (i = 0; i < 50000; i++) print "O" i " | " i + 1 "-" i " | | |"
+  printf "R | 0+ | | |"
+  for (i = 0; i < 50000; i++) printf " <%d.5mm (10YR 3/3)", i
+  print "\nend"
+}' > cards
+check "deep litter, on rock with many measurements" "0 1 0"
