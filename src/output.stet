@@ -38,11 +38,11 @@ pub spec fn Record.tells(self, converted: Converted) -> Bool {
     and (every at, horizon in profile.horizons {
       @horizons[at].label == horizon.label
         and @horizons[at].top_cm == horizon.span.top
-        and if @horizons[at].bottom_cm is some(bottom) {
+        and (if @horizons[at].bottom_cm is some(bottom) {
           bottom == horizon.span.bottom and horizon.span.top < bottom
         } else {
           horizon.span.top == horizon.span.bottom
-        }
+        })
         and @horizons[at].continues == horizon.span.continues
         and @horizons[at].color == horizon.description.color
         and @horizons[at].texture == horizon.description.texture
