@@ -63,10 +63,13 @@ fn Pit.is_acceptable(self, glossary: [Definition]) -> Bool {
   }
 
   if not @layers.any(layer => layer.top == 0) { return false }
-  for level in @start()..last_level {
+  for level in pits.first_level..last_level {
     here = @names_at(level).sorted_by(name => Int(name))
     declared = @declarations.filter(it => it.top <= level < it.bottom)
-    if here.is_empty() and @layers.any(layer => layer.bottom > level) { return false }
+    if here.is_empty() and level >= @start() and @layers.any(layer => layer.bottom > level) {
+      return false
+    }
+
     if here.size > 1 and declared.is_empty() { return false }
     if declared.size > 1 { return false }
     if declared.any(it => it.names.sorted_by(name => Int(name)) != here) { return false }

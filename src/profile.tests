@@ -175,3 +175,10 @@ test "a shared interval is on one side of the surface" {
     "4:20: Oi is at 5-2 cm above the surface, so it can't share all of 2-3 cm",
   ]
 }
+
+test "a shared interval can't start above the litter" {
+  horizons = [horizon(1, "Oi", -5, 0), horizon(2, "Oe", -5, -2), horizon(3, "A", 0, 9)]
+  expect complaints(horizons, [interval(4, -6, -2, ["Oi", "Oe"])]) == [
+    "4:20: Oi is at 5-0 cm above the surface, so it can't share all of 6-2 cm above the surface",
+  ]
+}
