@@ -483,6 +483,7 @@ fn find_repeated_depths(intervals: [SharedInterval]) -> List<Problem> {
   var problems = List<Problem>(), deepest = 0
   for at in 1..intervals.size {
     invariant 0 <= deepest < at
+    invariant every i in 0..at { intervals[i].span.bottom <= intervals[deepest].span.bottom }
     invariant if problems.is_empty() { declares_no_depth_twice(intervals[..at]) }
 
     above = intervals[deepest]
