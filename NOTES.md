@@ -1,12 +1,12 @@
 # Notes
 
 ## Open questions
-- Should a decimal comma be refused? A comma ends a word, so `2,5cm` is the abbreviation `2`, a comma and the measurement `5cm`. If `2` is a structure grade, it comes out as "moderate, 5cm". For now it's read that way, and README.md warns of it.
+- Can whatever reads the JSON take more than two decimal places? 7.25 inches is 18.415 cm, and 0.01 is 0.0254. Rule 3 forbids rounding, so for now such a depth is printed in full, with three or four places. The other way to keep the rule is to reject those cards.
 
 ## Rules that always hold
 1. A converted profile has no gap from its highest top down, and one of its horizons starts at 0.
 2. Horizons overlap only inside a shared interval that the card declares, and that names just the horizons that are there.
-3. My depths come out as I wrote them, with heights in litter as negative numbers. None is moved or rounded, and no horizon is added or lost.
+3. My depths come out as I wrote them, or as exactly 2.54 times that if they're inches, with heights in litter as negative numbers. None is moved or rounded, and no horizon is added or lost.
 4. An abbreviation is expanded only if my glossary gives it exactly one meaning there. Otherwise the card is rejected.
 5. A card that keeps the rules converts, whatever is wrong with the other cards.
 6. Every rejected card is reported, with the line and column of what's wrong.
@@ -15,6 +15,9 @@
 9. In a converted profile, no two shared intervals have any thickness in common.
 10. Nothing in a converted profile lies below an open bottom, and a horizon is marked as continuing just when I typed its `+`.
 11. A measurement comes out exactly as I typed it, or its card is rejected.
+12. Every depth in the output is in centimeters, whatever its card's units.
+13. One card's `units` line never changes another card's answer.
+14. A card with a decimal comma after an abbreviation, as in `2,5cm`, never converts.
 
 ## Other rules
 - A shared interval can't be wider than the overlap. Every horizon that it names has to run through all of it, and every horizon that reaches into it has to be named. So where three horizons overlap by stages, the card declares each stage.
@@ -22,6 +25,8 @@
 - A first horizon that starts below 0 leaves a gap. So does litter that doesn't reach 0, or that has no horizon under it. With none under it, the gap is reported at the depths of the litter that reaches lowest.
 - A `shared` line may count down if any of its labels begins with O, L, F or H. Otherwise its depths are taken to be reversed.
 - In a message, heights count down as they're typed, and say "above the surface". Depths that say nothing more are below it.
+- A `units` line that's late, or a second one, is reported at its start. One that's malformed is reported where it goes wrong, even if it's also late. Either counts as a line that can't be read. `in` and `cm` are lowercase, with no quotes.
+- A `units` line above `card NAME` is text outside any card. It's rejected, and the card below it is still in centimeters.
 - A horizon such as `85+` has no thickness, so it's never reported as an overlap. If it starts too high, that's an open bottom with another horizon reaching deeper. If it starts too low, that's a gap.
 - Horizons may be typed in any order. They're sorted by their tops, and then checked.
 - Labels such as Bt are names and not abbreviations, and are kept as they're typed.
@@ -32,16 +37,17 @@
 - A meaning is used as it's written, and isn't expanded again. The same meaning given twice isn't ambiguous.
 - A measurement or a Munsell code is ambiguous if the glossary also gives one of its words a meaning in that field, as `N = north` would for `N 4/`. Quoting it settles that. A bracket is part of the word that's looked up, so `N = north` leaves `(N 4/)` alone.
 - A code with a chroma above 8, or a value above 10, isn't a Munsell code, so its words are looked up as abbreviations.
+- A decimal comma is reported whether or not the glossary has the word before it, and beside any other problem in its field. The digits are 0 to 9. A comma in depths or a label is refused as that line's mistake, and isn't called a decimal comma.
 - A quotation is blank if it holds only white space of any kind, such as tabs, no-break spaces or zero-width spaces.
 - A comment takes a whole line. A `#` later in a line is ordinary text.
 - Only spaces and tabs separate words, so a no-break space is part of a word, in a label or a glossary too.
 - Letters from different alphabets are different, so a Cyrillic `с` isn't a second meaning of a Latin `c`.
 - A card needs a name that isn't blank, a horizon and its `end`. Text outside any card, or under a `card` with no name, is rejected as a card is, with one problem on its first line. A file with no cards isn't an error.
 - A top and a bottom that are equal are refused, even in litter or with a `+`, as in `85-85+`.
-- A horizon whose label is `card`, `end` or `shared`, or begins with `#`, needs it in quotes.
+- A horizon whose label is `card`, `end`, `shared` or `units`, or begins with `#`, needs it in quotes.
 - Profiles come out in the order of their cards, and two cards may have the same name.
 - Control characters outside ASCII, and direction marks, reach the JSON unescaped. Error messages replace them.
 - A card's gaps, overlaps, misplaced open bottoms and depths that are declared twice are reported only once all its lines can be read and its labels are distinct.
 - Depths that are declared twice are reported on the `shared` line that starts deeper, or on the later line if they start together. That's so even if either line is also untrue.
-- A line that can't be read reports only its first problem, and so does a shared interval that's untrue. A field's first ambiguous measurement or Munsell code is reported without the other words in its field, though its ditto marks are still reported.
+- A line that can't be read reports only its first problem, and so does a shared interval that's untrue. A field's first ambiguous measurement or Munsell code is reported without the other words in its field, though its ditto marks and decimal commas are still reported.
 - Files are UTF-8, and lines may end in LF, CR LF or CR. A line with only white space, such as a form feed, is blank. Any other kind of line break (a vertical tab, a form feed, U+0085, U+2028 or U+2029) is an error, even inside a comment. Outside blank lines and comments, a bad byte, U+FFFD or an ASCII control character other than a tab is an error. Columns count characters from 1, and a tab is one.
