@@ -25,7 +25,8 @@ Name any number of card files, or none to read standard input. Profiles go to st
 - Depths that count down, such as `5-2` and `2-0`, are heights in litter, above the mineral surface. They're allowed only where the label begins with a capital O, L, F or H, and never with a `+`. Litter has to reach 0, and some horizon has to start at 0. A shared interval in litter counts down too, as in `shared 3-2 Oi Oe`. An O horizon that's typed as `0-3` is below the surface, like any other.
 - Each horizon on a card has its own label, which is one word, or is in quotes, as `"E and Bt"`.
 - In the color, texture and notes, every bare word is looked up in the glossary. Put plain text in quotes, where `""` stands for a quote. A quote can't open right after a word, so two inches is `"2"""`, and not `2"`. Commas and semicolons are kept, and so are Munsell codes in a color or notes, such as `10YR 3/3`, `2.5Y6/4` and `N 4/`. A code's chroma is at most 8, as on a soil chart, so put a brighter color in quotes, as `"2.5YR 5/10"`.
-- A measurement is kept as it's typed, in all three fields. It's one word: perhaps `<` or `>`, then a number or two joined by `-`, then perhaps `%`, `mm` or `cm`. It needs a unit or a decimal point, as in `6.5`, `5.5-6`, `15%` and `<2mm`, so `2` and `2-3` are looked up. **Type `pH 7` and `2 cm` as `pH 7.0` and `2cm`, or quote them,** or the number may come out as a structure grade. So may the `2` of `2,5cm`, since a comma ends a word.
+- A measurement is kept as it's typed, in all three fields. It's one word: perhaps `<` or `>`, then a number or two joined by `-`, then perhaps `%`, `mm` or `cm`. It needs a unit or a decimal point, as in `6.5`, `5.5-6`, `15%` and `<2mm`, so `2` and `2-3` are looked up. **Type `pH 7` and `2 cm` as `pH 7.0` and `2cm`, or quote them,** or the number may come out as a structure grade.
+- A decimal comma rejects the card. That's a comma right after an abbreviation that ends in a digit, and right before another digit, as in `2,5cm`. Type `2.5cm`, or `2, 5cm` if you mean two things. `"2,5cm"`, `6.5,15%` and `10YR 3/3,10YR 4/4` have none.
 - One measurement or one code may stand in round brackets, with no space just inside them, as `(60%)` or `(10YR 3/3)`, and they're kept. Other brackets are part of their words.
 - A measurement or a code is ambiguous if the glossary gives any of its words, as typed, a meaning in that field. Quoting it settles that.
 - Write ditto marks out, since nothing is copied from the line above. An empty or blank quotation in a color, texture or notes, such as `""` or `" "`, is taken for one and rejects the card. But two ditto marks with other text between them, as in `" br "`, read as a quotation, and that text is kept as it's typed.

@@ -216,6 +216,14 @@ pub proof fn no_ditto_mark_converts(card: Card, glossary: Glossary, line: Line, 
   }
 }
 
+// 2,5cm never comes out as the meaning of 2, a comma and 5cm.
+pub proof fn no_decimal_comma_converts(card: Card, glossary: Glossary, line: Line, field: Field) {
+  require card.has(line), role(line) is :horizon
+  claim if convert(card, glossary) succeeds {
+    not shorthand.has_a_decimal_comma(rows.shorthand_on(line, field), field)
+  }
+}
+
 // A measurement comes out exactly as it was typed, in its own horizon and field, or its card is
 // rejected.
 pub proof fn no_measurement_is_changed(

@@ -26,6 +26,7 @@ pub fn in_card(pit: Pit, typed: TypedCard, glossary: [Definition]) -> List<Fault
     }
 
     found += typed.layers[at].dittos.map(place => Fault { place, phrase: "ditto mark" })
+    found += typed.layers[at].decimal_commas.map(place => Fault { place, phrase: "decimal comma" })
   }
 
   found.sorted_by(fault => (fault.place.line, fault.place.column))

@@ -513,3 +513,38 @@ test "reversed depths, a misplaced + and an overlap in litter are refused" with 
     }
   })
 }
+
+const old_words = """
+  dk = dark
+  [color]
+  br = brown
+  [texture]
+  sil = silt loam
+  [notes]
+  2 = moderate
+  sbk = subangular blocky
+  gr = gravel
+  """
+
+test "a decimal comma rejects its card" with scenarios {
+  input = """
+    card Comma
+    A | 0-10 | | | gr 2,5cm
+    end
+    card Plain
+    A | 0-10 | 10YR 3/3,10YR 4/4 | | 2, 5cm; "2,5cm"; 6.5,15%
+    end
+    """
+  with_tool(() => {
+    expect convert_cards(input, old_words) == CommandResult {
+      exit_code: 1,
+      stdout: `{"card":"Plain","horizons":[{"label":"A","top_cm":0.00,"bottom_cm":10.00,`
+        + `"color":"10YR 3/3, 10YR 4/4","texture":null,`
+        + `"notes":"moderate, 5cm; 2,5cm; 6.5, 15%"}],"shared_intervals":[]}`
+        + "\n",
+      stderr: "<stdin>:2:20: this looks like a decimal comma. "
+        + "Type a point, or else put a space after the comma\n"
+        + "<stdin>:1:1: card \"Comma\" is rejected\n",
+    }
+  })
+}

@@ -8,7 +8,8 @@ import ./faults { Fault }
 import ./glossary as glossaries
 import ./lines
 import ./output
-import ./pits { Column, Definition, Layer, Level, Name, Piece, Pit, Typist, last_level, meanings }
+import ./pits { Column, Definition, Layer, Level, Name, Piece, Pit, Typist, Word }
+import ./pits { last_level, meanings }
 import ./problems { Place, Problem, Rejected }
 
 // Returns none if the piece would have to be guessed at.
@@ -30,6 +31,11 @@ fn plain_words(glossary: [Definition], piece: Piece, column: Column) -> Text? {
     :quote(quote) => if quote.is_ditto() { none } else { copy quote.text }
     :comma => ","
     :semicolon => ";"
+    :pair(first, second) => {
+      if pits.is_split_number(first, second) { return none }
+      before = try plain_words(glossary, :word(first), column)
+      "{before}, {try plain_words(glossary, :word(second), column)}"
+    }
   }
 }
 
@@ -243,6 +249,15 @@ test "every way to type three horizons near the surface converts as the model sa
   }
 
   expect accepted > 100
+}
+
+test "any two words with a comma between them convert as the model says" {
+  glossary = Word.all
+    .filter(word => not word.is_measurement())
+    .map(word => Definition { column: :notes, word, meaning: :loam })
+  var layer = Layer { name: :plain, top: 0, bottom: 1 }
+  layer.fields[Int(each(Column.all))] = [:pair(each(Word.all), each(Word.all))]
+  expect_agreement(Survey([Pit { layers: [layer] }], glossary, seed: 0))
 }
 
 fn variations(pit: Pit) -> List<Pit> {

@@ -76,7 +76,13 @@ pub fn Code.is_kept_in(self, column: Column) -> Bool {
   self is not :too_bright and column is not :texture
 }
 
-pub type Piece = word(Word) | quote(Quote) | code(Code) | comma | semicolon
+// A pair is two words with a comma between them, and no space.
+pub type Piece = word(Word) | quote(Quote) | code(Code) | comma | semicolon | pair(Word, Word)
+
+// The first is an abbreviation that ends in a digit, and the second begins with one.
+pub fn is_split_number(first: Word, second: Word) -> Bool {
+  first is :grade and second is :hue | :grade | :acidity
+}
 
 // One with no column applies in all three.
 pub data Definition { column: Column?, word: Word, meaning: Meaning }
@@ -194,12 +200,17 @@ pub data TypedLayer {
   span: TypedSpan,
   words: List<TypedWord>,
   dittos: List<Place>,
+  decimal_commas: List<Place>,
   slip: Place?,
 }
 
 pub data TypedDeclaration { span: TypedSpan, names: List<Place> }
 pub data TypedSpan { top: Place, bottom: Place }
 pub data TypedWord { text: Text, column: Column, is_kept: Bool, place: Place }
+
+fn Word.typed_at(self, column: Column, place: Place) -> TypedWord {
+  TypedWord { text: @typed, column, is_kept: @is_measurement(), place }
+}
 
 // Types a file, with any of the spacing, comments and line endings that mean nothing.
 pub type Typist {
@@ -296,11 +307,15 @@ fn Typist.piece(
   piece: Piece,
   column: Column,
   edit dittos: List<Place>,
+  edit decimal_commas: List<Place>,
 ) -> List<TypedWord> {
   match piece {
-    :word(word) => {
-      place = @put_apart(word.typed)
-      return [TypedWord { text: word.typed, column, is_kept: word.is_measurement(), place }]
+    :word(word) => return [word.typed_at(column, @put_apart(word.typed))]
+    :pair(first, second) => {
+      before = first.typed_at(column, @put_apart(first.typed))
+      comma = @put_next(",")
+      if is_split_number(first, second) { decimal_commas.push(comma) }
+      return [before, second.typed_at(column, @put_next(second.typed))]
     }
     :code(code) => {
       return code.text.words().map(text => TypedWord {
@@ -326,10 +341,12 @@ fn Typist.layer(edit self, pit: Pit, layer: Layer) -> TypedLayer {
   after_label: Place? = if layer.slip == :second_label { @put_apart("x") } else { none }
   _ = @put("|")
   span = @span(pit, layer.top, layer.bottom, layer.is_open, layer.slip)
-  var words = List<TypedWord>(), dittos = List<Place>()
+  var words = List<TypedWord>(), dittos = List<Place>(), decimal_commas = List<Place>()
   for column in Column.all {
     if column is not :notes or layer.slip != :missing_bar { _ = @put("|") }
-    for piece in layer.fields[Int(column)] { words += @piece(piece, column, edit dittos) }
+    for piece in layer.fields[Int(column)] {
+      words += @piece(piece, column, edit dittos, edit decimal_commas)
+    }
   }
 
   slip: Place? = match layer.slip {
@@ -343,7 +360,7 @@ fn Typist.layer(edit self, pit: Pit, layer: Layer) -> TypedLayer {
     some(:bell) => @put("\u{7}")
   }
 
-  TypedLayer { label, span, words, dittos, slip }
+  TypedLayer { label, span, words, dittos, decimal_commas, slip }
 }
 
 fn Typist.declaration(edit self, pit: Pit, declaration: Declaration) -> TypedDeclaration {
@@ -389,6 +406,7 @@ fn all_pieces() -> List<Piece> {
     + Quote.all.map(quote => Piece.quote(quote))
     + Code.all.map(code => Piece.code(code))
     + [Piece.comma, :semicolon]
+    + [Piece.pair(:grade, :acidity), :pair(:grade, :size), :pair(:acidity, :grade)]
 }
 
 // Layers with no gap from `start` down, of which none passes `limit`.

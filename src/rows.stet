@@ -63,6 +63,7 @@ pub spec fn text_of(description: Description, field: Field) -> Text? {
 pub spec fn needs_no_guess(line: Line, glossary: Glossary) -> Bool {
   every field in Field.all {
     shorthand.expansion("", shorthand_on(line, field), field, glossary) is not none
+      and not shorthand.has_a_decimal_comma(shorthand_on(line, field), field)
   }
 }
 
@@ -160,12 +161,14 @@ fn describe(
   edit problems: List<Problem>,
 ) -> Text? {
   claim (old problems).is_prefix_of(problems)
-  claim if shorthand.expansion("", tokens, field, glossary) is none {
+  claim if shorthand.expansion("", tokens, field, glossary) is none
+      or shorthand.has_a_decimal_comma(tokens, field) {
     problems.size > old problems.size
   } else {
     shorthand.expands_to(tokens, field, glossary, result) and problems == old problems
   }
 
+  problems.append(shorthand.find_decimal_commas(tokens, field))
   shorthand.expand(tokens, field, glossary) catch rejected {
     problems.extend(rejected.problems)
     none

@@ -207,6 +207,60 @@ fn ditto_problem(token: Token) -> Problem {
   Problem { place: token.place, message }
 }
 
+// The token is an abbreviation that ends in a digit, and then come a comma and another digit, with
+// no space.
+pub spec fn is_before_a_decimal_comma(tokens: [Token], at: Int, field: Field) -> Bool {
+  0 <= at < tokens.size - 2
+    and is_abbreviation(tokens, at, field)
+    and tokens[at].text.bytes.last() is some('0'..='9')
+    and tokens[at + 1].kind is :punctuation
+    and tokens[at + 1].text == ","
+    and tokens[at + 2].kind is :word
+    and tokens[at + 2].text.bytes.first() is some('0'..='9')
+    and tokens[at + 1].place.column == tokens[at].place.column + tokens[at].text.char_count()
+    and tokens[at + 2].place.column == tokens[at + 1].place.column + 1
+}
+
+pub spec fn has_a_decimal_comma(tokens: [Token], field: Field) -> Bool {
+  any at in 0..tokens.size { is_before_a_decimal_comma(tokens, at, field) }
+}
+
+// A comma ends a word, so the 2 of 2,5cm would otherwise come out as a structure grade.
+pub fn find_decimal_commas(tokens: [Token], field: Field) -> List<Problem> {
+  claim result.is_empty() == not has_a_decimal_comma(tokens, field)
+  claim every problem in result {
+    any at in 0..tokens.size {
+      is_before_a_decimal_comma(tokens, at, field) and problem.place == tokens[at + 1].place
+    }
+  }
+
+  var problems = List<Problem>()
+  for at in 2..tokens.size {
+    if not is_comma_between_digits(tokens[at - 2], tokens[at - 1], tokens[at]) { continue }
+    if is_in_literal(tokens, at - 2, field) { continue }
+    message = "this looks like a decimal comma. Type a point, or else put a space after the comma"
+    problems.push(Problem { place: tokens[at - 1].place, message })
+  }
+
+  problems
+}
+
+fn is_comma_between_digits(before: Token, mark: Token, after: Token) -> Bool {
+  mark.kind is :punctuation
+    and mark.text == ","
+    and before.kind is :word
+    and after.kind is :word
+    and before.text.bytes.last()?.is_digit() == true
+    and after.text.bytes.first()?.is_digit() == true
+    and i128(mark.place.column) - before.place.column == before.text.char_count()
+    and i128(after.place.column) - mark.place.column == 1
+}
+
+fn is_in_literal(tokens: [Token], at: Int, field: Field) -> Bool {
+  literal_size(tokens[at..], field) is not none
+    or at > 0 and literal_size(tokens[at - 1..], field) == 2
+}
+
 // Every bare word is an abbreviation. Were plain words let through, so would a mistyped one be.
 fn expand_each(tokens: [Token], field: Field, glossary: Glossary) -> List<Text> {
   claim succeeds == every token in tokens {

@@ -128,3 +128,31 @@ test "a bracket is part of the word that makes a literal ambiguous" {
     == `1:1: ambiguous notes: (5%) is a measurement, but the glossary also has "(5%)". `
       + "Put the measurement in quotes"
 }
+
+// The columns of a field's decimal commas.
+fn decimal_commas(text: Str, field: Field) -> List<Int> {
+  find_decimal_commas(lines.split(text)[0].tokens(), field).map(problem => problem.place.column)
+}
+
+test "a comma between an abbreviation's last digit and another digit is a decimal comma" {
+  before = each("2", "m 2", "f2", "é2", "2-3", "<2", "(2", "10YR 3/44", "10YR3/3 2", "6.5,2")
+  after = each("5cm", "5", "0%", "9x", "5YR 3/3")
+  expect decimal_commas("{before},{after}", each(Field.all)) == [before.char_count() + 1]
+}
+
+test "each decimal comma in a field is found" {
+  expect decimal_commas("1,2,3 m 4,5cm", :notes) == [2, 4, 10]
+}
+
+test "other commas aren't decimal commas" {
+  spaced = ["2, 5cm", "2 ,5cm", "2 , 5cm", "2,\t5cm", "é2 ,5cm"]
+  quoted = [`"2,5cm"`, `"2",5cm`, `2,"5cm"`, `2 "," 5cm`]
+  others = ["6.5,15%", "2;5cm", "2,,5cm", "2,m", "m,2", "2,<5cm", "2,(5cm)", "2,", ",5", "２,５"]
+  expect decimal_commas(each(spaced[..] + quoted + others), each(Field.all)).is_empty()
+}
+
+test "a comma after a Munsell code is only a decimal comma where codes aren't kept" {
+  text = each("10YR 3/3,10YR 4/4", "7.5YR3/3,2")
+  expect decimal_commas(text, each(Field.color, :notes)).is_empty()
+  expect decimal_commas(text, :texture) == [9]
+}
