@@ -20,6 +20,7 @@ Name any number of card files, or none to read standard input. Profiles go to st
 - Take care not to type `end` too early. The horizons above it are then printed as a profile, with nothing to mark it as cut short, while the leftover lines are reported and the exit code is 1.
 - A horizon is `LABEL | TOP-BOTTOM | COLOR | TEXTURE | NOTES`. The last three may be empty, but all four bars have to be there.
 - Depths are centimeters below the mineral surface, with up to two decimal places.
+- `units in` makes all of one card's depths inches: its horizons, open bottoms, litter and shared intervals. It has to be the first line after `card NAME`, not counting blank lines and comments. `units cm` is the same as no such line. Measurements in a color, texture or notes aren't converted. A horizon labeled `units` needs quotes.
 - `60-150+` is an open bottom: the horizon was seen down to 150, and goes on. No horizon may reach deeper. Horizons that interfinger down to the pit's floor may each be open or not. A `shared` line never takes a `+`.
 - `85+` says that only the top was struck, as with bedrock. It has to start exactly where the deepest of the others ends, or at 0 if it's alone. It has to be the card's only open horizon, and no shared interval can name it.
 - Depths that count down, such as `5-2` and `2-0`, are heights in litter, above the mineral surface. They're allowed only where the label begins with a capital O, L, F or H, and never with a `+`. Litter has to reach 0, and some horizon has to start at 0. A shared interval in litter counts down too, as in `shared 3-2 Oi Oe`. An O horizon that's typed as `0-3` is below the surface, like any other.
@@ -55,6 +56,8 @@ Each profile is one line of JSON, or several with `--pretty`. The card above giv
      "shared_intervals":[{"top_cm":35.00,"bottom_cm":45.00,"horizons":["E","Bt"]}]}
 
 A horizon that's typed with a `+` has `"continues":true` right after its `bottom_cm`, and the others have no such key. For one such as `85+`, `bottom_cm` is `null`. Heights come out negative, so `5-2` has `"top_cm":-5.00,"bottom_cm":-2.00`, and zero is always `0.00`.
+
+Depths come out in centimeters, at exactly 2.54 to the inch. They have two decimal places, or three or four if that's what it takes, since none is rounded. So `0-7.5` in inches ends at `19.05`, and `0-7.25` at `18.415`.
 
 Each problem gives its file, line and column. The second card in examples/cards.txt has these:
 

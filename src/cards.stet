@@ -1,6 +1,7 @@
 // Divides a file into cards, and converts each on its own. A card runs from `card NAME` to `end`.
 // With both marks, a slip in either can't spoil a neighbor, and a file that was cut short can't
 // pass for a shallower pit.
+import ./depths { Units }
 import ./glossary { Field, Glossary }
 import ./lines { Line }
 import ./problems { Problem, Rejected }
@@ -10,14 +11,16 @@ import ./shorthand
 
 pub type Card = List<Line> where it.size > 0
 
-pub data Converted { name: Text, profile: Profile }
+// The profile's depths are as they were typed, in these units.
+pub data Converted { name: Text, units: Units, profile: Profile }
 
-type Role = opening | closing | interval | horizon
+type Role = opening | closing | units | interval | horizon
 
 fn role(line: Line) -> Role {
   match line.text.words().first() {
     some("card") => :opening
     some("end") => :closing
+    some("units") => :units
     some("shared") => :interval
     else => :horizon
   }
@@ -72,10 +75,12 @@ spec fn lines_for(card: [Line], wanted: Role) -> [Line] {
   card.filter(line => role(line) == wanted)
 }
 
-spec fn is_readable(line: Line) -> Bool {
+// The line is at this position in its card, where the opening is at 0.
+spec fn is_readable(line: Line, at: Int) -> Bool {
   match role(line) {
     :opening => line.is_clean()
     :closing => line.tokens() returns tokens and tokens.size <= 1
+    :units => at == 1 and rows.units_on(line) is not none
     :interval => rows.is_interval(line)
     :horizon => rows.is_horizon(line)
   }
@@ -86,9 +91,14 @@ spec fn is_well_written(card: Card, glossary: Glossary) -> Bool {
   name_of(card) is not none
     and role(card[card.size - 1]) is :closing
     and lines_for(card, :horizon).size > 0
-    and every line in card {
-      is_readable(line) and (role(line) is not :horizon or rows.needs_no_guess(line, glossary))
+    and every at, line in card {
+      is_readable(line, at) and (role(line) is not :horizon or rows.needs_no_guess(line, glossary))
     }
+}
+
+// Depths are inches just on a card that has a line to say so.
+spec fn is_in_inches(card: [Line]) -> Bool {
+  any line in card { role(line) is :units and rows.units_on(line) == :inches }
 }
 
 // There's one horizon for each of the card's lines for them, in order, and it's what the line says.
@@ -121,6 +131,9 @@ pub fn convert(card: Card, glossary: Glossary) -> Converted {
     is_well_written(card, glossary) and name_of(card) == result.name
   }
 
+  // Only the card's own lines have a say in its units.
+  claim if succeeds { (result.units is :inches) == is_in_inches(card) }
+
   // A well-written card converts just when what's typed on it keeps the rules on depths. Its
   // profile is then what's typed, in another order at most.
   claim if is_well_written(card, glossary) {
@@ -136,6 +149,7 @@ pub fn convert(card: Card, glossary: Glossary) -> Converted {
   }
 
   name = name_of(card) else fail Rejected { problems: [bad_opening(card[0])] }
+  var units = Units.centimeters
   var horizons = List<Horizon>(), intervals = List<SharedInterval>()
   var syntax_problems = List<Problem>(), problems = List<Problem>()
   for at, line in card {
@@ -144,7 +158,8 @@ pub fn convert(card: Card, glossary: Glossary) -> Converted {
         and intervals.size == card[..at].count(each => role(each) is :interval)
     }
 
-    invariant syntax_problems.is_empty() == every each in card[..at] { is_readable(each) }
+    invariant syntax_problems.is_empty() == every i in 0..at { is_readable(card[i], i) }
+    invariant if syntax_problems.is_empty() { (units is :inches) == is_in_inches(card[..at]) }
     invariant if syntax_problems.is_empty() {
       are_intervals_on(intervals, card[..at])
         and problems.is_empty() == (every each in card[..at] {
@@ -157,6 +172,7 @@ pub fn convert(card: Card, glossary: Glossary) -> Converted {
       match role(line) {
         :opening => line.check_characters()
         :closing => check_closing(line)
+        :units => units = read_units(line, is_first: at == 1)
         :interval => intervals.push(rows.parse_interval(line))
         :horizon => horizons.push(rows.parse_horizon(line, glossary, edit problems))
       }
@@ -181,7 +197,7 @@ pub fn convert(card: Card, glossary: Glossary) -> Converted {
   }
 
   if not problems.is_empty() { fail in_order(problems) }
-  Converted { name, profile }
+  Converted { name, units, profile }
 }
 
 // The harm, in the words of SPEC.md: a card with an unknown or ambiguous abbreviation is rejected.
@@ -266,6 +282,16 @@ proof fn each_line_has_its_horizon(card: Card, glossary: Glossary, line: Line) {
 fn bad_opening(line: Line) -> Problem {
   line.check_characters() catch problem { return problem }
   Problem { place: line.start(), message: "expected card NAME" }
+}
+
+fn read_units(line: Line, is_first: Bool) -> Units {
+  units = rows.parse_units(line)
+  if not is_first {
+    message = "units has to be the first line after card NAME"
+    fail Problem { place: line.start(), message }
+  }
+
+  units
 }
 
 fn check_closing(line: Line) {

@@ -57,3 +57,37 @@ test "a line that can't be read isn't also reported as a gap" {
     "2:8: unknown texture abbreviation \"x\"\n3:3: expected depths in centimeters, such as 0-12.5",
   ]
 }
+
+test "a units line has to be the first on its card, and to say just in or cm" {
+  late = "units has to be the first line after card NAME"
+  unknown = "expected units in or units cm"
+  for (body, problem) in [
+    ("A|0-5|||\n units in", "3:2: {late}"),
+    ("A|0-5|||\nunits cm", "3:1: {late}"),
+    ("units in\nunits in\nA|0-5|||", "3:1: {late}"),
+    ("A|0-5|||\nunits ft", "3:7: {unknown}"),
+    ("units\nA|0-5|||", "2:6: {unknown}"),
+    ("units IN\nA|0-5|||", "2:7: {unknown}"),
+    ("units inches\nA|0-5|||", "2:7: {unknown}"),
+    ("units \"in\"\nA|0-5|||", "2:7: {unknown}"),
+    ("units | 0-5 | | |", "2:7: {unknown}"),
+    ("units in cm\nA|0-5|||", "2:10: expected nothing after units in"),
+    ("units cm # new\nA|0-5|||", "2:10: expected nothing after units cm"),
+    ("units \"\nA|0-5|||", "2:7: the units can't be read: this quote isn't closed"),
+    (
+      "units in\u{7}\nA|0-5|||",
+      "2:9: the units can't be read: unexpected control character U+0007",
+    ),
+    ("units in", "3:1: expected a horizon before end"),
+  ] {
+    expect outcomes("card 2\n{body}\nend\n{good}") == [problem, "Pit 1: A B"]
+  }
+}
+
+test "a units line never reaches another card" {
+  before = each("units in\n", "card 0\nunits in\n", "card 0\nunits in\nA|0-5|||\nend\n", "")
+  after = each("units in\n", "card 2\nunits in\nA|0-5|||\nend\n", "")
+  all = split(lines.split("{before}{good}{after}"))
+  card = all.first_where(card => name_of(card) == "Pit 1") else panic("it's in the file")
+  expect convert(card, glossaries.parse("l = loam")).units == :centimeters
+}

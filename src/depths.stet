@@ -1,5 +1,10 @@
-// Depths below the mineral surface, in centimeters. Heights above it, in litter, are negative.
-// They're exact decimals, so nothing is ever rounded.
+// Depths below the mineral surface, in their card's units. Heights above it, in litter, are
+// negative. They're exact decimals, so nothing is ever rounded.
+
+pub table Units | symbol: Str {
+  centimeters   | "cm"
+  inches        | "in"
+}
 
 pub type Depth = Decimal(2)
 

@@ -548,3 +548,126 @@ test "a decimal comma rejects its card" with scenarios {
     }
   })
 }
+
+// The end of a horizon's JSON, if it has no color, texture or notes.
+const undescribed = `"color":null,"texture":null,"notes":null}`
+
+// The JSON for a card with one such horizon, which starts at 0.
+fn one_horizon(name: Str, label: Str, bottom_cm: Str) -> Text {
+  `{"card":"`
+    + name
+    + `","horizons":[{"label":"`
+    + label
+    + `","top_cm":0.00,"bottom_cm":`
+    + "{bottom_cm},{undescribed}],\"shared_intervals\":[]}\n"
+}
+
+test "a card's inches come out as centimeters, but its measurements as typed" with scenarios {
+  input = """
+    card Old 1
+    units in
+    Ap | 0-7.5 | dk br | sil | 2 sbk
+    Bt | 7.5-24 | br | sil | 15% gr 2-5cm
+    C | 24-60+ | | |
+    end
+    """
+  profile = `{"card":"Old 1","horizons":[`
+    + `{"label":"Ap","top_cm":0.00,"bottom_cm":19.05,"color":"dark brown",`
+    + `"texture":"silt loam","notes":"moderate subangular blocky"},`
+    + `{"label":"Bt","top_cm":19.05,"bottom_cm":60.96,"color":"brown",`
+    + `"texture":"silt loam","notes":"15% gravel 2-5cm"},`
+    + `{"label":"C","top_cm":60.96,"bottom_cm":152.40,"continues":true,`
+    + undescribed
+    + `],"shared_intervals":[]}`
+  with_tool(() => {
+    expect convert_cards(input, old_words) == CommandResult { stdout: "{profile}\n" }
+    expect run_command("-g words --pretty", input: input)
+      == CommandResult { stdout: "{json.pretty(profile)}\n" }
+  })
+}
+
+test "litter, rock and shared intervals are in their card's inches too" with scenarios {
+  input = """
+    card Old forest
+    # From the 1962 survey.
+
+    units in
+    Oi | 2-0.5 | | |
+    Oe | 1-0 | | |
+    E | 0-9 | | |
+    Bs | 6-12 | | |
+    R | 12+ | | |
+    shared 1-0.5 Oi Oe
+    shared 6-9 E Bs
+    end
+    """
+  with_tool(() => {
+    expect convert_cards(input, old_words) == CommandResult {
+      stdout: `{"card":"Old forest","horizons":[`
+        + `{"label":"Oi","top_cm":-5.08,"bottom_cm":-1.27,`
+        + undescribed
+        + `,{"label":"Oe","top_cm":-2.54,"bottom_cm":0.00,`
+        + undescribed
+        + `,{"label":"E","top_cm":0.00,"bottom_cm":22.86,`
+        + undescribed
+        + `,{"label":"Bs","top_cm":15.24,"bottom_cm":30.48,`
+        + undescribed
+        + `,{"label":"R","top_cm":30.48,"bottom_cm":null,"continues":true,`
+        + undescribed
+        + `],"shared_intervals":[{"top_cm":-2.54,"bottom_cm":-1.27,"horizons":["Oi","Oe"]},`
+        + `{"top_cm":15.24,"bottom_cm":22.86,"horizons":["E","Bs"]}]}`
+        + "\n",
+    }
+  })
+}
+
+test "each card has its own units" with scenarios {
+  input = "card Inches\nunits in\nA | 0-10 | | |\nend\n"
+    + "card Unmarked\nA | 0-10 | | |\nend\n"
+    + "card Marked\nunits cm\nA | 0-10 | | |\nend\n"
+  with_tool(() => {
+    expect convert_cards(input, old_words) == CommandResult {
+      stdout: one_horizon("Inches", "A", "25.40")
+        + one_horizon("Unmarked", "A", "10.00")
+        + one_horizon("Marked", "A", "10.00"),
+    }
+  })
+}
+
+test "inches aren't rounded, however fine or deep" with scenarios {
+  with_tool(() => {
+    for (inches, cm) in [
+      ("7.25", "18.415"),
+      ("0.01", "0.0254"),
+      ("92233720368547758.07", "234273649736111305.4978"),
+    ] {
+      expect convert_cards("card 1\nunits in\nA | 0-{inches} | | |\nend\n")
+        == CommandResult { stdout: one_horizon("1", "A", cm) }
+    }
+  })
+}
+
+test "a units line that's late or malformed rejects its card" with scenarios {
+  input = "card Feet\nunits ft\nA | 0-2 | | |\nend\n"
+    + "card Late\nA | 0-10 | | |\nunits in\nB | 10-20 | | |\nend\n"
+    + "card Twice\nunits in\nunits in\nA | 0-10 | | |\nend\n"
+    + "card Bare\nunits\nA | 0-10 | | |\nend\n"
+    + "card Label\n\"units\" | 0-10 | | |\nend\n"
+  with_tool(() => {
+    expect convert_cards(input, old_words) == CommandResult {
+      exit_code: 1,
+      stdout: one_horizon("Label", "units", "10.00"),
+      stderr: """
+        <stdin>:2:7: expected units in or units cm
+        <stdin>:1:1: card "Feet" is rejected
+        <stdin>:7:1: units has to be the first line after card NAME
+        <stdin>:5:1: card "Late" is rejected
+        <stdin>:12:1: units has to be the first line after card NAME
+        <stdin>:10:1: card "Twice" is rejected
+        <stdin>:16:6: expected units in or units cm
+        <stdin>:15:1: card "Bare" is rejected
+
+        """,
+    }
+  })
+}

@@ -86,7 +86,7 @@ fn Pit.is_acceptable(self, glossary: [Definition]) -> Bool {
 
 fn Pit.depth(self, level: Level) -> Depth { Depth.units(level.sign() * @hundredths(level)) }
 
-fn Pit.expected(self, name: Str, glossary: [Definition]) -> output.Record? {
+fn Pit.expected(self, name: Str, glossary: [Definition]) -> output.Record<Depth>? {
   if not @is_acceptable(glossary) { return none }
   output.Record {
     card: name,
@@ -108,7 +108,7 @@ fn Pit.expected(self, name: Str, glossary: [Definition]) -> output.Record? {
 }
 
 // What should become of a card. It has faults just when it has no record.
-pub data Expected { name: Text, start: Place, record: output.Record?, faults: List<Fault> }
+pub data Expected { name: Text, start: Place, record: output.Record<Depth>?, faults: List<Fault> }
 
 pub data Survey { glossary: Text, cards: Text, expected: List<Expected> }
 
@@ -146,7 +146,7 @@ pub fn draw_survey(seed: Int) -> Survey {
 }
 
 // Returns the record of each card that's accepted, and the problems of each other.
-fn convert_all(input: [u8], glossary_text: Str) -> List<(output.Record?, List<Problem>)> {
+fn convert_all(input: [u8], glossary_text: Str) -> List<(output.Record<Depth>?, List<Problem>)> {
   glossary = glossaries.parse(glossary_text)
   cards.split(lines.split(input)).map(card => {
     converted = cards.convert(card, glossary) catch rejected {
@@ -161,7 +161,7 @@ fn convert_all(input: [u8], glossary_text: Str) -> List<(output.Record?, List<Pr
       return (none, rejected.problems)
     }
 
-    (json.decode<output.Record>(output.to_json(converted, is_pretty: false)), [])
+    (json.decode<output.Record<Depth>>(output.to_json(converted, is_pretty: false)), [])
   })
 }
 
@@ -305,7 +305,7 @@ test "damage to one card never spoils its neighbors" (position: u16, new_byte: u
 }
 
 // Returns none if the surveyor is told of any problem.
-fn quiet_records(input: Str, glossary_text: Str) -> List<output.Record?>? {
+fn quiet_records(input: Str, glossary_text: Str) -> List<output.Record<Depth>?>? {
   outcomes = convert_all(input, glossary_text) catch Rejected(_) { return none }
   if outcomes.any(((_, problems)) => not problems.is_empty()) { return none }
   outcomes.map(((record, _)) => record)

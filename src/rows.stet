@@ -1,11 +1,12 @@
 // The grammar of the lines inside a card:
 //
+//     units in
 //     LABEL | TOP-BOTTOM | COLOR | TEXTURE | NOTES
 //     shared TOP-BOTTOM LABEL LABEL ...
 //
 // A horizon's depths may also be TOP-BOTTOM+ or just TOP+, for an open bottom. In litter, depths
 // that count down are heights above the surface.
-import ./depths { Depth, Span, is_plain_number }
+import ./depths { Depth, Span, Units, is_plain_number }
 import ./glossary { Field, Glossary }
 import ./lines { Line, Token }
 import ./problems { Place, Problem }
@@ -152,6 +153,33 @@ pub fn parse_interval(line: Line) -> SharedInterval {
     members: tokens[2..].map(token => Member { label: parse_label(token), place: token.place }),
     place: span_token.place,
   }
+}
+
+// The units that a line for them names, or none if it's malformed.
+pub spec fn units_on(line: Line) -> Units? {
+  tokens = line.tokens() catch _ { return none }
+  if tokens.size != 2 or tokens[1].kind is not :word { return none }
+  if tokens[1].text == "in" { return :inches }
+  if tokens[1].text == "cm" { :centimeters } else { none }
+}
+
+pub fn parse_units(line: Line) -> Units {
+  claim succeeds == (units_on(line) is not none)
+  claim if succeeds { units_on(line) == result }
+
+  tokens = line.tokens() catch problem {
+    fail Problem { ..problem, message: "the units can't be read: {problem.message}" }
+  }
+
+  message = "expected units in or units cm"
+  token = tokens.get(1) else fail Problem { place: line.end(), message }
+  units = Units.all.first_where(each => token.kind is :word and token.text == each.symbol)
+    else fail Problem { place: token.place, message }
+  if tokens.get(2) is some(extra) {
+    fail Problem { place: extra.place, message: "expected nothing after units {units.symbol}" }
+  }
+
+  units
 }
 
 fn describe(
