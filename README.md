@@ -59,7 +59,7 @@ A horizon that's typed with a `+` has `"continues":true` right after its `bottom
 
 Depths come out in centimeters, at exactly 2.54 to the inch. They have two decimal places, or three or four if that's what it takes, since none is rounded. So `0-7.5` in inches ends at `19.05`, and `0-7.25` at `18.415`.
 
-Each problem gives its file, line and column. The second card in examples/cards.txt has these:
+Each problem gives its file, line and column, and any depths in its card's units, as in `7-8 in`. The second card in examples/cards.txt has these:
 
     examples/cards.txt:9:28: ambiguous notes abbreviation "c": "common" (glossary line 23) or "coarse" (glossary line 24)
     examples/cards.txt:10:6: gap: no horizon covers 15-18 cm, above Bw

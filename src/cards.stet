@@ -173,8 +173,8 @@ pub fn convert(card: Card, glossary: Glossary) -> Converted {
         :opening => line.check_characters()
         :closing => check_closing(line)
         :units => units = read_units(line, is_first: at == 1)
-        :interval => intervals.push(rows.parse_interval(line))
-        :horizon => horizons.push(rows.parse_horizon(line, glossary, edit problems))
+        :interval => intervals.push(rows.parse_interval(line, units))
+        :horizon => horizons.push(rows.parse_horizon(line, units, glossary, edit problems))
       }
     } catch problem {
       syntax_problems.push(problem)
@@ -192,7 +192,7 @@ pub fn convert(card: Card, glossary: Glossary) -> Converted {
   // With a line unread, the depths would show gaps that aren't on the card.
   if not syntax_problems.is_empty() { fail in_order(syntax_problems + problems) }
 
-  profile = Profile(horizons, intervals) catch rejected {
+  profile = Profile(horizons, intervals, units) catch rejected {
     fail in_order(problems + rejected.problems)
   }
 

@@ -91,3 +91,28 @@ test "a units line never reaches another card" {
   card = all.first_where(card => name_of(card) == "Pit 1") else panic("it's in the file")
   expect convert(card, glossaries.parse("l = loam")).units == :centimeters
 }
+
+test "each message about a card in inches gives its depths in inches" {
+  for (body, problem) in [
+    ("A|0-7.25|||\nR|8+|||", "4:3: gap: no horizon covers 7.25-8 in, above R"),
+    ("O|2-0|||", "3:3: gap: no horizon starts at 0, under O, which is at 2-0 in above the surface"),
+    ("C|0-9+|||\nR|9+|||", "3:3: open bottom: C is at 0-9+ in, so R, at 9+ in, can't lie below it"),
+    (
+      "A|0-6|||\nB|5-9|||",
+      "4:3: overlap: B and A both cover 5-6 in, which isn't declared as shared",
+    ),
+    (
+      "A|0-6|||\nB|5-9|||\nshared 5-6 A B\nshared 5-6 A B",
+      "6:8: 5-6 in is declared twice as shared, here and on line 5",
+    ),
+    ("A|0-6|||\nB|5-9|||\nshared 5-7 A B", "5:12: A is at 0-6 in, so it can't share all of 5-7 in"),
+    (
+      "A|0-6|||\nB|5-9|||\nC|5-6|||\nshared 5-6 A B",
+      "6:8: C, at 5-6 in, reaches into this interval but isn't named",
+    ),
+    ("A|0-7in|||", "3:3: expected depths in inches, such as 0-12.5"),
+    ("A|0-7|||\nshared A B", "4:8: expected depths in inches, such as 0-12.5"),
+  ] {
+    expect outcomes("card 1\nunits in\n{body}\nend") == [problem]
+  }
+}

@@ -98,15 +98,17 @@ pub fn parse(text: Str) -> Depth? {
 fn distance(depth: Depth) -> Text { copy depth.text().without_trailing_zeros().trim_prefix("-") }
 
 // The numbers are as a card would have them, with words to say when they're heights.
-pub Span is Shown {
-  fn text(self) -> Text {
-    top = distance(@top)
-    bottom = distance(@bottom)
-    if @top < 0 < @bottom { return "{top} cm above the surface to {bottom} cm below it" }
-    if @top < 0 { return "{top}-{bottom} cm above the surface" }
-    if @is_only_a_top() { return "{top}+ cm" }
-    if @continues { "{top}-{bottom}+ cm" } else { "{top}-{bottom} cm" }
+pub fn Span.text(self, units: Units) -> Text {
+  top = distance(@top)
+  bottom = distance(@bottom)
+  unit = units.symbol
+  if @top < 0 < @bottom {
+    return "{top} {unit} above the surface to {bottom} {unit} below it"
   }
+
+  if @top < 0 { return "{top}-{bottom} {unit} above the surface" }
+  if @is_only_a_top() { return "{top}+ {unit}" }
+  if @continues { "{top}-{bottom}+ {unit}" } else { "{top}-{bottom} {unit}" }
 }
 
 test parse {
@@ -120,10 +122,11 @@ test parse {
 }
 
 expect parse(each("", ".", "1.", ".5", "+1", "-1", "1e2", "1.2.3", " 1")) is none
-expect "{Span { top: 0, bottom: 10.5 }}" == "0-10.5 cm"
-expect "{Span { top: 0.25, bottom: 100 }}" == "0.25-100 cm"
-expect "{Span { top: 60, bottom: 150, continues: true }}" == "60-150+ cm"
-expect "{Span { top: 85, bottom: 85, continues: true }}" == "85+ cm"
-expect "{Span { top: -5, bottom: -0.5 }}" == "5-0.5 cm above the surface"
-expect "{Span { top: -2, bottom: 0 }}" == "2-0 cm above the surface"
-expect "{Span { top: -2, bottom: 3 }}" == "2 cm above the surface to 3 cm below it"
+expect Span { top: 0, bottom: 10.5 }.text(:centimeters) == "0-10.5 cm"
+expect Span { top: 0.25, bottom: 100 }.text(:centimeters) == "0.25-100 cm"
+expect Span { top: 60, bottom: 150, continues: true }.text(:centimeters) == "60-150+ cm"
+expect Span { top: 85, bottom: 85, continues: true }.text(:centimeters) == "85+ cm"
+expect Span { top: -5, bottom: -0.5 }.text(:centimeters) == "5-0.5 cm above the surface"
+expect Span { top: -2, bottom: 0 }.text(:centimeters) == "2-0 cm above the surface"
+expect Span { top: -2, bottom: 3 }.text(:centimeters) == "2 cm above the surface to 3 cm below it"
+expect Span { top: -2, bottom: 3 }.text(:inches) == "2 in above the surface to 3 in below it"

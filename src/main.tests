@@ -647,6 +647,18 @@ test "inches aren't rounded, however fine or deep" with scenarios {
   })
 }
 
+test "a gap on a card in inches is reported in inches" with scenarios {
+  input = "card Gap\nunits in\nA | 0-7 | | |\nBw | 8-20 | | |\nend\ncard Next\nA | 0-7 | | |\nend\n"
+  with_tool(() => {
+    expect convert_cards(input, old_words) == CommandResult {
+      exit_code: 1,
+      stdout: one_horizon("Next", "A", "7.00"),
+      stderr: "<stdin>:4:6: gap: no horizon covers 7-8 in, above Bw\n"
+        + "<stdin>:1:1: card \"Gap\" is rejected\n",
+    }
+  })
+}
+
 test "a units line that's late or malformed rejects its card" with scenarios {
   input = "card Feet\nunits ft\nA | 0-2 | | |\nend\n"
     + "card Late\nA | 0-10 | | |\nunits in\nB | 10-20 | | |\nend\n"

@@ -2,7 +2,7 @@
 // horizons that keep them.
 part proofs/profile
 
-import ./depths { Depth, Span }
+import ./depths { Depth, Span, Units }
 import ./problems { Place, Problem, Rejected }
 
 pub data Description { color: Text? = none, texture: Text? = none, notes: Text? = none }
@@ -290,7 +290,8 @@ spec fn is_at_fault(place: Place, horizons: [Horizon], intervals: [SharedInterva
     }
 }
 
-pub fn Profile.new(written: [Horizon], declared: [SharedInterval]) -> Profile {
+// The rules are the same in any units, which only the messages name.
+pub fn Profile.new(written: [Horizon], declared: [SharedInterval], units: Units) -> Profile {
   claim succeeds == keeps_the_rules(written, declared)
   claim if succeeds {
     is_permutation(result.horizons, written) and is_permutation(result.intervals, declared)
@@ -310,12 +311,12 @@ pub fn Profile.new(written: [Horizon], declared: [SharedInterval]) -> Profile {
   proof gaps_ignore_order(horizons, written)
   proof rules_ignore_order(horizons, written, intervals, declared)
   proof overlaps_ignore_order(horizons, written, intervals, declared)
-  problems = find_gaps(horizons)
-    + find_missing_soil(written)
-    + find_false_floors(written)
-    + find_overlaps(horizons, intervals)
-    + declared.filter_map(interval => find_inaccuracy(interval, written))
-    + find_repeated_depths(intervals)
+  problems = find_gaps(horizons, units)
+    + find_missing_soil(written, units)
+    + find_false_floors(written, units)
+    + find_overlaps(horizons, intervals, units)
+    + declared.filter_map(interval => find_inaccuracy(interval, written, units))
+    + find_repeated_depths(intervals, units)
   if not problems.is_empty() { fail Rejected { problems } }
   Profile { horizons, intervals }
 }
@@ -341,7 +342,7 @@ fn find_repeated_labels(horizons: [Horizon]) -> List<Problem> {
   problems
 }
 
-fn find_gaps(horizons: [Horizon]) -> List<Problem> {
+fn find_gaps(horizons: [Horizon], units: Units) -> List<Problem> {
   proved require runs_down(horizons)
   claim result.is_empty() == has_no_gap(horizons)
   claim every problem in result { is_below_a_gap(problem.place, horizons) }
@@ -368,7 +369,7 @@ fn find_gaps(horizons: [Horizon]) -> List<Problem> {
     if horizon.span.top > reached {
       prove not is_described(horizons, reached)
       gap = Span { top: reached, bottom: horizon.span.top }
-      message = "gap: no horizon covers {gap}, above {horizon.label}"
+      message = "gap: no horizon covers {gap.text(units)}, above {horizon.label}"
       problems.push(Problem { place: horizon.span_place, message })
     }
 
@@ -379,18 +380,19 @@ fn find_gaps(horizons: [Horizon]) -> List<Problem> {
 }
 
 // Litter has to lie on a horizon. Where there's one, `find_gaps` sees that the two meet.
-fn find_missing_soil(horizons: [Horizon]) -> List<Problem> {
+fn find_missing_soil(horizons: [Horizon], units: Units) -> List<Problem> {
   claim result.is_empty() == not is_only_litter(horizons)
   claim every problem in result { is_litter_on_nothing(problem.place, horizons) }
 
   if horizons.any(horizon => horizon.span.top >= 0) { return [] }
   lowest = horizons.max_by(horizon => horizon.span.bottom) else return []
-  message = "gap: no horizon starts at 0, under {lowest.label}, which is at {lowest.span}"
+  message =
+    "gap: no horizon starts at 0, under {lowest.label}, which is at {lowest.span.text(units)}"
   [Problem { place: lowest.span_place, message }]
 }
 
 // Finds each open bottom that has something below it.
-fn find_false_floors(horizons: [Horizon]) -> List<Problem> {
+fn find_false_floors(horizons: [Horizon], units: Units) -> List<Problem> {
   proved require has_distinct_labels(horizons)
   claim result.is_empty() == is_open_only_at_the_floor(horizons)
   claim every problem in result { is_a_false_floor(problem.place, horizons) }
@@ -406,15 +408,15 @@ fn find_false_floors(horizons: [Horizon]) -> List<Problem> {
       struck.first_where(other => other.label != horizon.label) else continue
     }
 
-    message = "open bottom: {horizon.label} is at {horizon.span}, "
-      + "so {below.label}, at {below.span}, can't lie below it"
+    message = "open bottom: {horizon.label} is at {horizon.span.text(units)}, "
+      + "so {below.label}, at {below.span.text(units)}, can't lie below it"
     problems.push(Problem { place: horizon.span_place, message })
   }
 
   problems
 }
 
-fn find_overlaps(horizons: [Horizon], intervals: [SharedInterval]) -> List<Problem> {
+fn find_overlaps(horizons: [Horizon], intervals: [SharedInterval], units: Units) -> List<Problem> {
   proved require runs_down(horizons), has_distinct_labels(horizons), intervals_run_down(intervals)
   claim result.is_empty() == overlaps_are_declared(horizons, intervals)
   claim every problem in result { overlaps_undeclared(problem.place, horizons, intervals) }
@@ -432,7 +434,7 @@ fn find_overlaps(horizons: [Horizon], intervals: [SharedInterval]) -> List<Probl
     if horizon.span.top < above.span.bottom and not horizon.span.is_only_a_top() {
       overlap = Span { top: horizon.span.top, bottom: min(horizon.span.bottom, above.span.bottom) }
       if first_undeclared(overlap, intervals) is some(part) {
-        message = "overlap: {horizon.label} and {above.label} both cover {part}, "
+        message = "overlap: {horizon.label} and {above.label} both cover {part.text(units)}, "
           + "which isn't declared as shared"
         problems.push(Problem { place: horizon.span_place, message })
       }
@@ -472,7 +474,7 @@ fn first_undeclared(overlap: Span, intervals: [SharedInterval]) -> Span? {
   Span { top: reached, bottom: overlap.bottom }
 }
 
-fn find_repeated_depths(intervals: [SharedInterval]) -> List<Problem> {
+fn find_repeated_depths(intervals: [SharedInterval], units: Units) -> List<Problem> {
   proved require intervals_run_down(intervals)
   claim result.is_empty() == declares_no_depth_twice(intervals)
   claim every problem in result { is_declared_twice(problem.place, intervals) }
@@ -490,7 +492,8 @@ fn find_repeated_depths(intervals: [SharedInterval]) -> List<Problem> {
     span = intervals[at].span
     if span.top < above.span.bottom {
       repeated = Span { top: span.top, bottom: min(span.bottom, above.span.bottom) }
-      message = "{repeated} is declared twice as shared, here and on line {above.place.line}"
+      message =
+        "{repeated.text(units)} is declared twice as shared, here and on line {above.place.line}"
       problems.push(Problem { place: intervals[at].place, message })
     }
 
@@ -501,7 +504,7 @@ fn find_repeated_depths(intervals: [SharedInterval]) -> List<Problem> {
 }
 
 // Returns the first thing that's untrue in a declaration.
-fn find_inaccuracy(interval: SharedInterval, horizons: [Horizon]) -> Problem? {
+fn find_inaccuracy(interval: SharedInterval, horizons: [Horizon], units: Units) -> Problem? {
   claim (result is none) == is_accurate(interval, horizons)
   claim if result is some(problem) { interval.has_place(problem.place) }
 
@@ -524,11 +527,13 @@ fn find_inaccuracy(interval: SharedInterval, horizons: [Horizon]) -> Problem? {
   for horizon in horizons {
     if interval.members.first_where(each => each.label == horizon.label) is some(member) {
       if horizon.span.top > span.top or horizon.span.bottom < span.bottom {
-        message = "{horizon.label} is at {horizon.span}, so it can't share all of {span}"
+        message = "{horizon.label} is at {horizon.span.text(units)}, "
+          + "so it can't share all of {span.text(units)}"
         return Problem { place: member.place, message }
       }
     } else if max(horizon.span.top, span.top) < min(horizon.span.bottom, span.bottom) {
-      message = "{horizon.label}, at {horizon.span}, reaches into this interval but isn't named"
+      message =
+        "{horizon.label}, at {horizon.span.text(units)}, reaches into this interval but isn't named"
       return Problem { place: interval.place, message }
     }
   }

@@ -21,7 +21,7 @@ fn interval(line: Int, top: Depth, bottom: Depth, labels: [Str]) -> SharedInterv
 }
 
 fn complaints(horizons: [Horizon], intervals: [SharedInterval] = []) -> List<Text> {
-  _ = Profile(horizons, intervals) catch rejected {
+  _ = Profile(horizons, intervals, :centimeters) catch rejected {
     return rejected.problems.map(problem => "{problem}")
   }
 
@@ -32,7 +32,7 @@ test "horizons come out from the surface down, as they were written" {
   a = horizon(3, "A", 0, 12.5)
   b = horizon(1, "B", 12.5, 40)
   c = horizon(2, "C", 40, 90)
-  expect Profile([b, c, a], []).horizons == [a, b, c]
+  expect Profile([b, c, a], [], :centimeters).horizons == [a, b, c]
 }
 
 test "each gap is reported, however thin, even at the surface" {
@@ -93,7 +93,7 @@ test "three horizons overlap by stages" {
     interval(5, 20, 25, ["A", "B"]),
     interval(6, 25, 30, ["A", "B", "C"]),
   ]
-  expect Profile(horizons, stages).intervals == [stages[1], stages[2], stages[0]]
+  expect Profile(horizons, stages, :centimeters).intervals == [stages[1], stages[2], stages[0]]
 }
 
 test "each interval that repeats a depth is reported, even past one that ends above it" {
@@ -121,7 +121,7 @@ test "horizons that interfinger down to the floor may each be open or not" {
   b = horizon(1, "B", 0, 100)
   c = horizon(2, "C", 80, 100)
   horizons = [each(b, b.opened()), each(c, c.opened())]
-  expect Profile(horizons, [interval(3, 80, 100, ["B", "C"])]).horizons == horizons
+  expect Profile(horizons, [interval(3, 80, 100, ["B", "C"])], :centimeters).horizons == horizons
 }
 
 // A horizon that's typed as TOP+.

@@ -76,7 +76,12 @@ pub spec fn is_description_on(description: Description, line: Line, glossary: Gl
 
 // Fails if the horizon's label or depths can't be read. Problems with its shorthand only go into
 // `problems`, so that the depths can still be checked.
-pub fn parse_horizon(line: Line, glossary: Glossary, edit problems: List<Problem>) -> Horizon {
+pub fn parse_horizon(
+  line: Line,
+  units: Units,
+  glossary: Glossary,
+  edit problems: List<Problem>,
+) -> Horizon {
   claim succeeds == is_horizon(line)
   claim if succeeds { is_horizon_on(result, line) }
 
@@ -105,7 +110,7 @@ pub fn parse_horizon(line: Line, glossary: Glossary, edit problems: List<Problem
   span_token = only_token(span, bars[1].place, "depths with no spaces, such as 0-12.5")
   Horizon {
     label: parse_label(label_token),
-    span: parse_span(span_token, names_litter(label_token)),
+    span: parse_span(span_token, units, names_litter(label_token)),
     description: Description {
       color: describe(color, :color, glossary, edit problems),
       texture: describe(texture, :texture, glossary, edit problems),
@@ -135,14 +140,14 @@ pub spec fn is_interval_on(interval: SharedInterval, line: Line) -> Bool {
     }
 }
 
-pub fn parse_interval(line: Line) -> SharedInterval {
+pub fn parse_interval(line: Line, units: Units) -> SharedInterval {
   claim succeeds == is_interval(line)
   claim if succeeds { is_interval_on(result, line) }
 
   tokens = line.tokens()
   span_token = tokens.get(1)
     else fail Problem { place: line.end(), message: "expected shared TOP-BOTTOM LABEL LABEL" }
-  span = parse_span(span_token, tokens[2..].any(names_litter))
+  span = parse_span(span_token, units, tokens[2..].any(names_litter))
   if span.continues {
     message = "expected depths with no +, since a shared interval can't have an open bottom"
     fail Problem { place: span_token.place, message }
@@ -222,20 +227,20 @@ fn names_litter(label: Token) -> Bool {
 }
 
 // Outside litter, depths that count down were probably reversed, and so are refused.
-fn parse_span(token: Token, is_in_litter: Bool) -> Span {
+fn parse_span(token: Token, units: Units, is_in_litter: Bool) -> Span {
   claim succeeds == is_span(token, is_in_litter)
   claim if succeeds { result.is_typed_as(token.text) }
 
   continues = token.text.ends_with("+")
   (top_text, after_dash) = token.text.trim_suffix("+").cut('-')
-  if token.kind is not :word or not is_plain_number(top_text) { fail not_a_span(token) }
+  if token.kind is not :word or not is_plain_number(top_text) { fail not_a_span(token, units) }
   if continues and after_dash is none {
     struck = parse_depth(top_text, token.place)
     return Span { top: struck, bottom: struck, continues }
   }
 
-  bottom_text = after_dash else fail not_a_span(token)
-  if not is_plain_number(bottom_text) { fail not_a_span(token) }
+  bottom_text = after_dash else fail not_a_span(token, units)
+  if not is_plain_number(bottom_text) { fail not_a_span(token, units) }
   top = parse_depth(top_text, token.place)
   bottom_place = Place { ..token.place, column: token.place.column + top_text.size + 1 }
   bottom = parse_depth(bottom_text, bottom_place)
@@ -256,8 +261,8 @@ fn parse_span(token: Token, is_in_litter: Bool) -> Span {
   Span { top, bottom, continues }
 }
 
-fn not_a_span(token: Token) -> Problem {
-  Problem { place: token.place, message: "expected depths in centimeters, such as 0-12.5" }
+fn not_a_span(token: Token, units: Units) -> Problem {
+  Problem { place: token.place, message: "expected depths in {units.name}, such as 0-12.5" }
 }
 
 fn parse_depth(number: Str, place: Place) -> Depth {

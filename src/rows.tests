@@ -4,7 +4,7 @@ fn horizon_of(text: Str) -> Horizon {
   glossary =
     glossaries.parse("[color]\ngr = gray\n[texture]\ngr = gravelly\n[notes]\ngr = granular")
   var problems = List<Problem>()
-  horizon = parse_horizon(lines.split(text)[0], glossary, edit problems)
+  horizon = parse_horizon(lines.split(text)[0], :centimeters, glossary, edit problems)
   expect problems.is_empty()
   horizon
 }
@@ -14,9 +14,9 @@ fn complaint(text: Str) -> Text {
   var problems = List<Problem>()
   {
     if text.starts_with("shared") {
-      _ = parse_interval(line)
+      _ = parse_interval(line, :centimeters)
     } else {
-      _ = parse_horizon(line, glossaries.parse(""), edit problems)
+      _ = parse_horizon(line, :centimeters, glossaries.parse(""), edit problems)
     }
   } catch Problem(problem) {
     problems.push(problem)
@@ -84,7 +84,7 @@ test "in litter, depths that count down are heights" {
   expect horizon_of("{label}|5-0.5|||").span == Span { top: -5, bottom: -0.5 }
   expect horizon_of("{label}|0-3|||").span == Span { top: 0, bottom: 3 }
   expect horizon_of("{label}|0-3+|||").span == Span { top: 0, bottom: 3, continues: true }
-  expect parse_interval(lines.split("shared 3-2 {label} Oe")[0]).span
+  expect parse_interval(lines.split("shared 3-2 {label} Oe")[0], :centimeters).span
     == Span { top: -3, bottom: -2 }
 }
 
@@ -119,7 +119,7 @@ test "a malformed horizon is reported where it goes wrong" {
 }
 
 test "a shared interval has its depths, and then its horizons" {
-  expect parse_interval(lines.split("shared 5-9 E Bt")[0]) == SharedInterval {
+  expect parse_interval(lines.split("shared 5-9 E Bt")[0], :centimeters) == SharedInterval {
     span: Span { top: 5, bottom: 9 },
     members: [
       Member { label: "E", place: Place { line: 1, column: 12 } },
