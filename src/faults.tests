@@ -34,6 +34,14 @@ pub fn in_card(pit: Pit, typed: TypedCard, glossary: [Definition]) -> List<Fault
 
 fn unreadable_lines(pit: Pit, typed: TypedCard) -> List<Fault> {
   var found = List<Fault>()
+  for line in typed.units {
+    if not line.word.is_known() {
+      found.push(Fault { place: line.word_place, phrase: "expected units" })
+    } else if line.is_late {
+      found.push(Fault { place: line.start, phrase: "units has to be the first line" })
+    }
+  }
+
   for at, layer in pit.layers {
     if layer.slip is some(slip) and typed.layers[at].slip is some(place) {
       found.push(Fault { place, phrase: slip.phrase })
@@ -105,9 +113,10 @@ fn run_of(pit: Pit, from: Level, is_in_run: fn(Int) -> Bool) -> Text? {
   while bottom < last_level and is_in_run(bottom) { bottom += 1 }
   upper = pits.shortest(pit.hundredths(top))
   lower = pits.shortest(pit.hundredths(bottom))
-  if top >= 0 { return "{upper}-{lower} cm" }
-  if bottom <= 0 { return "{upper}-{lower} cm above the surface" }
-  "{upper} cm above the surface to {lower} cm below it"
+  unit = if pit.is_in_inches() { "in" } else { "cm" }
+  if top >= 0 { return "{upper}-{lower} {unit}" }
+  if bottom <= 0 { return "{upper}-{lower} {unit} above the surface" }
+  "{upper} {unit} above the surface to {lower} {unit} below it"
 }
 
 // A gap is reported at the depths of the first layer that starts just below it.

@@ -3,7 +3,6 @@
 import json
 import random
 import ./cards
-import ./depths { Depth }
 import ./faults { Fault }
 import ./glossary as glossaries
 import ./lines
@@ -11,6 +10,9 @@ import ./output
 import ./pits { Column, Definition, Layer, Level, Name, Piece, Pit, Typist, Word }
 import ./pits { last_level, meanings }
 import ./problems { Place, Problem, Rejected }
+
+// Its depths are compared digit for digit.
+pub type Record = output.Record<json.Number>
 
 // Returns none if the piece would have to be guessed at.
 fn plain_words(glossary: [Definition], piece: Piece, column: Column) -> Text? {
@@ -50,7 +52,7 @@ fn description(glossary: [Definition], layer: Layer, column: Column) -> Text? {
 }
 
 fn Pit.is_acceptable(self, glossary: [Definition]) -> Bool {
-  if not @has_end { return false }
+  if not @has_end or @late_units is not none or @units?.is_known() == false { return false }
   if @layers.is_empty() or Set.of(@layers.map(layer => layer.name)).size < @layers.size {
     return false
   }
@@ -84,9 +86,17 @@ fn Pit.is_acceptable(self, glossary: [Definition]) -> Bool {
   true
 }
 
-fn Pit.depth(self, level: Level) -> Depth { Depth.units(level.sign() * @hundredths(level)) }
+// In centimeters, with two decimal places or as many more as it takes.
+fn Pit.depth(self, level: Level) -> json.Number {
+  ten_thousandths = i128(@hundredths(level)) * if @is_in_inches() { 254 } else { 100 }
+  digits = "{ten_thousandths}".pad_start(5, '0')
+  (whole, fraction) = (digits[..digits.size - 4], digits[digits.size - 4..])
+  sign = if level < 0 { "-" } else { "" }
+  json.Number.of("{sign}{whole}.{fraction.trim_end_chars("0").pad_end(2, '0')}")
+    else panic("that's a number")
+}
 
-fn Pit.expected(self, name: Str, glossary: [Definition]) -> output.Record<Depth>? {
+fn Pit.expected(self, name: Str, glossary: [Definition]) -> Record? {
   if not @is_acceptable(glossary) { return none }
   output.Record {
     card: name,
@@ -108,7 +118,7 @@ fn Pit.expected(self, name: Str, glossary: [Definition]) -> output.Record<Depth>
 }
 
 // What should become of a card. It has faults just when it has no record.
-pub data Expected { name: Text, start: Place, record: output.Record<Depth>?, faults: List<Fault> }
+pub data Expected { name: Text, start: Place, record: Record?, faults: List<Fault> }
 
 pub data Survey { glossary: Text, cards: Text, expected: List<Expected> }
 
@@ -146,7 +156,7 @@ pub fn draw_survey(seed: Int) -> Survey {
 }
 
 // Returns the record of each card that's accepted, and the problems of each other.
-fn convert_all(input: [u8], glossary_text: Str) -> List<(output.Record<Depth>?, List<Problem>)> {
+fn convert_all(input: [u8], glossary_text: Str) -> List<(Record?, List<Problem>)> {
   glossary = glossaries.parse(glossary_text)
   cards.split(lines.split(input)).map(card => {
     converted = cards.convert(card, glossary) catch rejected {
@@ -161,7 +171,7 @@ fn convert_all(input: [u8], glossary_text: Str) -> List<(output.Record<Depth>?, 
       return (none, rejected.problems)
     }
 
-    (json.decode<output.Record<Depth>>(output.to_json(converted, is_pretty: false)), [])
+    (json.decode<Record>(output.to_json(converted, is_pretty: false)), [])
   })
 }
 
@@ -243,7 +253,8 @@ test "every way to type three horizons near the surface converts as the model sa
         var pit = undeclared
         pit.declare_overlaps()
         if pit.is_acceptable([]) { accepted += 1 }
-        expect_agreement(Survey([pit, undeclared], [], seed: accepted))
+        in_inches = [pit, undeclared].map(it => Pit { ..it, units: :inches })
+        expect_agreement(Survey(in_inches + [pit, undeclared], [], seed: accepted))
       }
     }
   }
@@ -305,7 +316,7 @@ test "damage to one card never spoils its neighbors" (position: u16, new_byte: u
 }
 
 // Returns none if the surveyor is told of any problem.
-fn quiet_records(input: Str, glossary_text: Str) -> List<output.Record<Depth>?>? {
+fn quiet_records(input: Str, glossary_text: Str) -> List<Record?>? {
   outcomes = convert_all(input, glossary_text) catch Rejected(_) { return none }
   if outcomes.any(((_, problems)) => not problems.is_empty()) { return none }
   outcomes.map(((record, _)) => record)

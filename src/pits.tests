@@ -4,7 +4,7 @@ import random { Rng }
 import ./problems { Place }
 
 // A depth is one of a pit's levels, so that depths often tie. Each pit has its own distances
-// between them, in hundredths of a centimeter. The levels in litter are negative, and mirror those
+// between them, in hundredths of its units. The levels in litter are negative, and mirror those
 // below the surface.
 pub const last_level = 6
 pub const first_level = -last_level
@@ -126,12 +126,26 @@ pub fn Layer.has_readable_depths(self) -> Bool {
 
 pub data Declaration { top: Level, bottom: Level, names: List<Name>, is_open: Bool = false }
 
+// What's typed after `units`.
+pub table UnitsWord | typed: Str {
+  metric            | "cm"
+  inches            | "in"
+  feet              | "ft"
+  quoted            | `"in"`
+}
+
+pub fn UnitsWord.is_known(self) -> Bool { self is :metric | :inches }
+
 pub data Pit {
   layers: List<Layer>,
   declarations: List<Declaration> = [],
   thicknesses: [Thickness; last_level] = [100; last_level],
   has_end: Bool = true,
+  units: UnitsWord? = none,       // on the first line
+  late_units: UnitsWord? = none,  // on the last line
 }
+
+pub fn Pit.is_in_inches(self) -> Bool { @units == :inches }
 
 // How far the level is from the surface. A card has no signs, so this is what's typed.
 pub fn Pit.hundredths(self, level: Level) -> Int { @thicknesses[..level.abs()].sum() }
@@ -140,6 +154,10 @@ pub fn Pit.hundredths(self, level: Level) -> Int { @thicknesses[..level.abs()].s
 // labels can say which side of the surface they're on.
 pub fn Pit.as_read(self) -> Pit {
   var pit = self
+  if @layers.is_empty() and @declarations.is_empty() and @units is none {
+    pit = Pit { ..pit, units: @late_units, late_units: none }
+  }
+
   for edit layer in pit.layers {
     (top, bottom) = read_levels(layer.top, layer.bottom, [layer.name])
     layer = Layer { ..layer, top, bottom }
@@ -190,6 +208,7 @@ pub fn pick<T: Copy>(edit rng: Rng, choices: [T]) -> T { choices[rng.below(choic
 // Where the typist put each part of a card. The layers and declarations are in the pit's order.
 pub data TypedCard {
   start: Place,
+  units: List<TypedUnits> = [],
   layers: List<TypedLayer> = [],
   declarations: List<TypedDeclaration> = [],
   end: Place,  // If there's no `end`, this is just after all that's typed.
@@ -204,6 +223,7 @@ pub data TypedLayer {
   slip: Place?,
 }
 
+pub data TypedUnits { start: Place, word: UnitsWord, word_place: Place, is_late: Bool }
 pub data TypedDeclaration { span: TypedSpan, names: List<Place> }
 pub data TypedSpan { top: Place, bottom: Place }
 pub data TypedWord { text: Text, column: Column, is_kept: Bool, place: Place }
@@ -369,11 +389,18 @@ fn Typist.declaration(edit self, pit: Pit, declaration: Declaration) -> TypedDec
   TypedDeclaration { span, names: declaration.names.map(name => @put_apart(name.typed)) }
 }
 
+fn Typist.units(edit self, word: UnitsWord, is_late: Bool, edit typed: TypedCard) {
+  start = @put("units")
+  typed.units.push(TypedUnits { start, word, word_place: @put_apart(word.typed), is_late })
+  typed.end = @end_line()
+}
+
 // The declarations may come anywhere among the layers.
 pub fn Typist.card(edit self, name: Str, pit: Pit) -> TypedCard {
   start = @put("card")
   _ = @put_apart(name)
   var typed = TypedCard { start, end: @end_line() }
+  if pit.units is some(word) { @units(word, is_late: false, edit typed) }
   for left in reverse 1..=pit.layers.size + pit.declarations.size {
     if @rng.below(left) < pit.layers.size - typed.layers.size {
       typed.layers.push(@layer(pit, pit.layers[typed.layers.size]))
@@ -384,6 +411,7 @@ pub fn Typist.card(edit self, name: Str, pit: Pit) -> TypedCard {
     typed.end = @end_line()
   }
 
+  if pit.late_units is some(word) { @units(word, is_late: true, edit typed) }
   if pit.has_end {
     typed.end = @put("end")
     _ = @end_line()
@@ -430,6 +458,10 @@ fn draw_layers(edit rng: Rng, names: [Name], start: Level, limit: Level) -> List
 // A pit that keeps the rules, with only the pieces that `is_allowed` passes.
 pub fn draw_pit(edit rng: Rng, is_allowed: fn(Piece, Column) -> Bool) -> Pit {
   var pit = Pit { layers: [] }
+  if rng.below(3) > 0 {
+    pit.units = pick(edit rng, [UnitsWord.metric, :inches, :inches])
+  }
+
   for edit thickness in pit.thicknesses {
     thickness = 1 + rng.below(pick(edit rng, [1, 100, 5000, 1 << 60]))
   }
@@ -469,7 +501,7 @@ pub fn Pit.spoil(edit self, edit rng: Rng) {
   name = pick(edit rng, Name.all)
   if @declarations.is_empty() or rng.below(3) > 0 {
     edit layer = @layers[rng.below(@layers.size)]
-    match rng.below(15) {
+    match rng.below(17) {
       0..=2 => layer.top = level
       3..=5 => layer.bottom = level
       6 => layer.name = name
@@ -477,6 +509,8 @@ pub fn Pit.spoil(edit self, edit rng: Rng) {
       8 => @has_end = false
       9..=10 => layer.is_open = not layer.is_open
       11 => layer = Layer { ..layer, top: level, bottom: level, is_open: true }
+      12 => @units = pick(edit rng, UnitsWord.all)
+      13 => @late_units = pick(edit rng, UnitsWord.all)
       else => layer.fields[rng.below(3)].push(pick(edit rng, all_pieces()))
     }
 
