@@ -60,3 +60,23 @@ awk 'BEGIN {
   print "\nend"
 }' > cards
 check "deep litter, on rock with many measurements" "0 1 0"
+
+awk 'BEGIN {
+  for (i = 0; i < 50000; i++) {
+    print "card " i
+    if (i % 2) print "units in"
+    print "A | 0-7.25 | | w1 |\nR | 7.25+ | | |\nend"
+  }
+}' > cards
+check "many cards, every other one in inches" "0 50000 0"
+[ "$(grep -c '"bottom_cm":18.415,' out) $(grep -c '"bottom_cm":7.25,' out)" = "25000 25000" ] ||
+  { echo "expected 18.415 from each card in inches, and 7.25 from the others"; exit 1; }
+
+awk 'BEGIN {
+  printf "card commas\nA | 0-1 | | | w1"
+  for (i = 0; i < 50000; i++) printf ",5.0 w1"
+  print ""
+  for (i = 0; i < 50000; i++) print "units in"
+  print "end"
+}' > cards
+check "one card with many decimal commas and late units" "1 0 100001"
