@@ -74,21 +74,24 @@ Proved, for every input:
 - No horizon or shared interval lies below an open bottom. A horizon such as `85+` starts just where the deepest of the others ends, or at 0 if it's alone. It's the only open one, and no interval names it.
 - The depth check accepts every set of horizons and intervals that keeps those rules and repeats no label. It only sorts them, and changes, adds and drops nothing.
 - A converted card has one horizon or shared interval for each line that gives one, with that line's labels, and with depths worth exactly the digits that were typed. They're negative heights just when they count down, which a horizon's can only do if its label begins with O, L, F or H. A horizon is marked as continuing just when its `+` was typed, and has no bottom just when none was. The tokens that these are read from are just what's on the line, at the columns that they name.
+- A converted card is in inches just when one of its own lines is `units in`, so no other card has a say. A `units` line that's late or malformed rejects its card.
+- Each depth of a card in inches is handed to the JSON writer as exactly 2.54 times what was typed, along with the rest of the card. The digits that are made for it are worth exactly that. The writer's putting them together is only tested.
 - A horizon's color, texture and notes are that field's own words, each replaced by its one meaning there, with quoted text, punctuation, measurements and Munsell codes kept. A card with an unknown or ambiguous abbreviation is rejected. The glossary gives a word a meaning in a field just when one of its lines does, for a word that's typed with exactly the same characters.
 - A measurement, bare or in round brackets, comes out exactly as it was typed, at its place in its own horizon and field, or its card is rejected.
 - No meaning in a glossary has `=` in it.
 - A card with an empty or blank quotation in a color, texture or notes is rejected.
+- A card with a decimal comma after an abbreviation is rejected. The step that finds those commas points to no others.
 - An inch mark on the end of a bare word never opens a quotation.
-- A card converts just when it keeps the grammar, has no ditto mark, needs no guess and keeps the rules on depths.
-- The JSON that's printed, with or without `--pretty`, reads back with the card's name and all its labels, depths, open bottoms, descriptions and intervals.
+- A card converts just when it keeps the grammar, has no ditto mark or decimal comma, needs no guess and keeps the rules on depths.
+- For a card in centimeters, the JSON that's printed, with or without `--pretty`, reads back with the card's name and all its labels, depths, open bottoms, descriptions and intervals.
 - Only blank lines and comments are left out of a file. Dividing the rest into cards loses none, cuts no card in two, and lets none run past an `end` or into the next `card`.
 - Unless the output can't be written, every card in a file that has been read is tried. It's printed once if it converts, and otherwise all its problems are handed on to be reported. No file of cards can cause a panic, though one could use up the memory, and converting a card always ends.
 - A problem that the depth check finds points to a repeated label, to the depths of a horizon that's just below a gap, in litter with no soil under it, open above the pit's floor or in an undeclared overlap, to a shared interval with depths that are declared twice, or into a declaration that's untrue. The step that looks up a field's words reports just its ditto marks and the words that it can't expand, each where it stands.
 
 The proofs take these steps as given, so they're only tested: decoding a file and finding its line breaks; telling what kind a line is by its first word; reading a card's name; recognizing a Munsell code, and which fields keep one; and that no other word in brackets is kept.
 
-Also only tested: which glossaries are refused, such as one with two spellings that look the same; the places of other problems; that a card reports each of its faults, in order; the messages, with the side of 0 that they name, and printing them; the JSON's field names and layout, such as leaving out `continues`; the order of the profiles; and the command line, reading each file that it names, and the exit codes.
+Also only tested: which glossaries are refused, such as one with two spellings that look the same; the places of other problems; that a card reports each of its faults, in order; the messages, with the units and the side of 0 that they name, and printing them; that the JSON for a card in inches reads back, and is one line; the JSON's field names and layout, such as leaving out `continues`; the order of the profiles; and the command line, reading each file that it names, and the exit codes.
 
-Whole conversions, and runs of the command, are compared with a model (src/model.tests) on generated glossaries and cards, both right and spoiled. It says what each profile has to be, or the line and column of each problem. Its cards have up to nine horizons, between thirteen depths on both sides of the surface, which may be as little as 0.01 cm apart.
+Whole conversions, and runs of the command, are compared with a model (src/model.tests) on generated glossaries and cards, both right and spoiled. It says what each profile has to be, or the line and column of each problem. Its files mix centimeters and inches. Its cards have up to nine horizons, between thirteen depths on both sides of the surface, which may be as little as 0.01 apart.
 
 Each file is read whole. A million three-horizon cards (120 MB) took about 5 seconds and 730 MB of memory. Time within a card grows with its horizons times its shared intervals, and 30,000 of each took 9 seconds.
