@@ -27,3 +27,21 @@ The owner has since settled them all. Two entries on one glossary line, ditto ma
 - **An empty file of cards exits with 0,** and prints nothing.
 - **An ambiguous Munsell code hides its field's other bad words** until it's fixed. The card is rejected either way.
 - **Control characters outside ASCII, and direction marks, reach the JSON unescaped.** It's valid JSON, but a terminal may act on them. Error messages replace them.
+
+## 2027-01-06, a second review, after inches and decimal commas
+**No bug was found.** Read the spec, the code and each claim, and then tried the built program on:
+- 100,000 generated cards, against a model written for this review. They mixed inches and centimeters, litter, open bottoms, shared intervals, late `units` lines, decimal commas, measurements, codes and all three line endings. With and without `--pretty`, just the right 55,105 converted, with exact depths and text. Each of the rest was reported, and no depth in a message had the wrong unit.
+- The same cards with bytes spoiled at random, each followed by a good card. Nothing crashed, and every good card converted.
+- About 25 ways to type or mistype `units`, commas beside each kind of word, and depths from 0.01 inches up to the largest allowed.
+- Links, pipes, a pipe that stalls for a minute, a file cut short, the same file twice, the program's own output, a full disk and closed streams.
+- A million cards in inches with a glossary of 200,000 entries, which took 10 seconds and 720 MB. One card with 500,000 horizons, `units` lines or decimal commas took under 2 seconds.
+
+### Choices for the owner
+Each was tried, and keeps the rules as they're written. The first four can give a wrong profile. The examples have `2 = moderate` in the glossary. Choices that you've already settled aren't repeated.
+
+1. **A `units in` line just outside its card leaves that card's inches unconverted.** With `units in` above `card X`, or under its `end`, `A | 0-10 | | |` is printed with `"bottom_cm":10.00`, where 25.40 was meant. The exit code is 1, but the error is "expected card NAME", which mentions neither units nor card X. So one `units in` at the top of a file of old cards gives one error, and every profile too shallow. `card X units in` does the same with no message and exit code 0, since it's all taken as the name. Should these stop the card, or at least say "units"?
+2. **A decimal comma gets through after a measurement or a code.** `gr 1.5-2,5cm` comes out as "gravel 1.5-2, 5cm", and `pH 5.5-6,2` as "pH 5.5-6, moderate", with exit code 0. The ticket asks for `6.5,15%` to convert, and these look much the same. Should a comma be refused after a range whose last number has no point or unit?
+3. **The notes have no way to give inches without quotes.** `gr 2in` is rejected, which is safe. But with `in = inches` in the glossary, `gr 2 in` comes out as "gravel moderate inches", with exit code 0. It's the trap that README.md gives for `2 cm`, but the cure there, closing up the space, doesn't work here. Should `2in` be a measurement?
+4. **Two inch marks with a space before them are still a quotation.** `2 sbk, 2 " gr, 3 " cb` comes out as "moderate subangular blocky, moderate  gr, 3  cobbles", with exit code 0. Without those spaces it's rejected. Should a quotation that begins with a space be refused? That would also catch the ditto marks in `" br "`.
+5. **Eighths of an inch can't be typed.** `0-7.125` is rejected for its third decimal place, so such a card has to be rounded by hand. Do the old cards have any?
+6. **`units` is only recognized in lowercase, and with a space or tab after it.** `units: in`, `units=in` and `Units in` reject the card on the right line, but the error is "expected LABEL | TOP-BOTTOM | …", and doesn't say "units". `units| 0-5 | | |` converts as a horizon labeled `units`, though README.md says that this needs quotes.
