@@ -69,28 +69,54 @@ Each problem gives its file, line and column, and any depths in its card's units
 
 ## What's proved, and what's tested
 
-Proved, for every input:
-- A profile has no gap from its highest top down, and one of its horizons starts at 0. Each horizon after the first starts just where those above it end, unless it starts in a shared interval that names it. Two horizons are at one depth only in a shared interval that names both, and each interval names two or more horizons that run through all of it, with no other reaching in. No two intervals have any thickness in common.
-- No horizon or shared interval lies below an open bottom. A horizon such as `85+` starts just where the deepest of the others ends, or at 0 if it's alone. It's the only open one, and no interval names it.
-- The depth check accepts every set of horizons and intervals that keeps those rules and repeats no label. It only sorts them, and changes, adds and drops nothing.
-- A converted card has one horizon or shared interval for each line that gives one, with that line's labels, and with depths worth exactly the digits that were typed. They're negative heights just when they count down, which a horizon's can only do if its label begins with O, L, F or H. A horizon is marked as continuing just when its `+` was typed, and has no bottom just when none was. The tokens that these are read from are just what's on the line, at the columns that they name.
-- A converted card is in inches just when one of its own lines is `units in`, so no other card has a say. A `units` line that's late or malformed rejects its card.
-- Each depth of a card in inches is handed to the JSON writer as exactly 2.54 times what was typed, along with the rest of the card. The digits that are made for it are worth exactly that. The writer's putting them together is only tested.
-- A horizon's color, texture and notes are that field's own words, each replaced by its one meaning there, with quoted text, punctuation, measurements and Munsell codes kept. A card with an unknown or ambiguous abbreviation is rejected. The glossary gives a word a meaning in a field just when one of its lines does, for a word that's typed with exactly the same characters.
-- A measurement, bare or in round brackets, comes out exactly as it was typed, at its place in its own horizon and field, or its card is rejected.
-- No meaning in a glossary has `=` in it.
-- A card with an empty or blank quotation in a color, texture or notes is rejected.
-- A card with a decimal comma after an abbreviation is rejected. The step that finds those commas points to no others.
-- An inch mark on the end of a bare word never opens a quotation.
-- A card converts just when it keeps the grammar, has no ditto mark or decimal comma, needs no guess and keeps the rules on depths.
-- For a card in centimeters, the JSON that's printed, with or without `--pretty`, reads back with the card's name and all its labels, depths, open bottoms, descriptions and intervals.
-- Only blank lines and comments are left out of a file. Dividing the rest into cards loses none, cuts no card in two, and lets none run past an `end` or into the next `card`.
-- Unless the output can't be written, every card in a file that has been read is tried. It's printed once if it converts, and otherwise all its problems are handed on to be reported. No file of cards can cause a panic, though one could use up the memory, and converting a card always ends.
-- A problem that the depth check finds points to a repeated label, to the depths of a horizon that's just below a gap, in litter with no soil under it, open above the pit's floor or in an undeclared overlap, to a shared interval with depths that are declared twice, or into a declaration that's untrue. The step that looks up a field's words reports just its ditto marks and the words that it can't expand, each where it stands.
+These rules are proved for every input, apart from the steps under "Only tested" below.
 
-The proofs take these steps as given, so they're only tested: decoding a file and finding its line breaks; telling what kind a line is by its first word; reading a card's name; recognizing a Munsell code, and which fields keep one; and that no other word in brackets is kept.
+### Depths
+- A profile runs from its highest top down, with no gap, and one of its horizons starts at 0.
+- Each horizon after the first starts just where those above it end, unless it starts in a shared interval that names it.
+- Two horizons overlap only inside a shared interval that names both.
+- A shared interval names two or more horizons. They run through all of it, and no other reaches in. No two intervals overlap.
+- Nothing lies below an open bottom.
+- A horizon such as `85+` starts just where the deepest of the others ends, or at 0 if it's alone. It's the only open one, and no interval names it.
+- Each horizon and shared interval on a converted card is in its profile once, with the labels and depths that you typed. Nothing is added, moved or rounded.
+- Depths are negative just when you typed them counting down. A horizon's can only do that if its label begins with O, L, F or H.
+- A horizon is marked as continuing just when you typed its `+`, and has no bottom just when you typed none.
 
-Also only tested: which glossaries are refused, such as one with two spellings that look the same; the places of other problems; that a card reports each of its faults, in order; the messages, with the units and the side of 0 that they name, and printing them; that the JSON for a card in inches reads back, and is one line; the JSON's field names and layout, such as leaving out `continues`; the order of the profiles; and the command line, reading each file that it names, and the exit codes.
+### Inches
+- A converted card was read as inches just when it has `units in` between its own `card` and `end` lines. No other card has a say.
+- A late or malformed `units` line in a card rejects it. One above `card NAME` or after `end` is in no card, so **the card beside it still converts, with its depths read as centimeters.**
+- A depth in inches is worked out as exactly 2.54 times what you typed, to the last digit.
+
+### Color, texture and notes
+- Each abbreviation is replaced by its one meaning in that field. A card with an unknown or ambiguous one is rejected. Quoted text, punctuation and Munsell codes are kept.
+- A word has just the meanings that the glossary's lines give it in that field, where it's typed with exactly the same characters. No meaning has `=` in it.
+- A measurement, bare or in round brackets, comes out exactly as you typed it and in its place, or its card is rejected. A measurement is one word, such as `2cm`, so this doesn't cover `2 cm` or `2 in`.
+- A card with an empty or blank quotation in one of these fields is rejected.
+- A card with a decimal comma after an abbreviation, as in `2,5cm`, is rejected. One after a measurement or a code isn't caught, so `1.5-2,5cm` comes out as `1.5-2, 5cm`.
+- An inch mark right on the end of a word, as in `2"`, never opens a quotation.
+
+### Cards and files
+- A card converts just when it keeps the grammar and the rules above, and repeats no label.
+- Only blank lines and comments are skipped. Every other line is in one card, or is rejected as text outside any. No card is cut in two, or runs past an `end` or into the next `card`.
+- Every card in a file that has been read is tried, unless the output can't be written. It's printed once if it converts. Otherwise, the problems that were found are all passed on to be printed.
+- For a card in centimeters, the JSON reads back as the whole profile, with its name, with or without `--pretty`.
+- The checks on a card's layers point only to labels and depths that are really at fault. The checks for ditto marks, decimal commas, and unknown or ambiguous abbreviations point only to those.
+- No file of cards can crash the program, short of using up the memory, and converting a card always ends.
+
+### Only tested
+The proofs rely on these steps, so a mistake in one could break a rule above:
+- Decoding a file, and finding its line breaks.
+- Telling what kind a line is by its first word, and reading a card's name.
+- Recognizing a Munsell code, and which fields keep one.
+- That no unquoted word escapes being looked up, unless it's a measurement or part of a code.
+
+These are only tested too:
+- That the JSON for a card in inches reads back with those exact depths, and is one line.
+- The JSON's field names and layout, and the order of the profiles.
+- Which glossaries are refused, such as one with two spellings that look the same.
+- That each of a card's faults is reported, in order and at its place, and where the other kinds of problem point.
+- The messages, with the units and the side of 0 that they name, and printing them.
+- The command line, reading each file that it names, and the exit codes.
 
 Whole conversions, and runs of the command, are compared with a model (src/model.tests) on generated glossaries and cards, both right and spoiled. It says what each profile has to be, or the line and column of each problem. Its files mix centimeters and inches. Its cards have up to nine horizons, between thirteen depths on both sides of the surface, which may be as little as 0.01 apart.
 
