@@ -45,3 +45,28 @@ Each was tried, and keeps the rules as they're written. The first four can give 
 4. **Two inch marks with a space before them are still a quotation.** `2 sbk, 2 " gr, 3 " cb` comes out as "moderate subangular blocky, moderate  gr, 3  cobbles", with exit code 0. Without those spaces it's rejected. Should a quotation that begins with a space be refused? That would also catch the ditto marks in `" br "`.
 5. **Eighths of an inch can't be typed.** `0-7.125` is rejected for its third decimal place, so such a card has to be rounded by hand. Do the old cards have any?
 6. **`units` is only recognized in lowercase, and with a space or tab after it.** `units: in`, `units=in` and `Units in` reject the card on the right line, but the error is "expected LABEL | TOP-BOTTOM | …", and doesn't say "units". `units| 0-5 | | |` converts as a horizon labeled `units`, though README.md says that this needs quotes.
+
+## 2027-01-06, a third review, of what the second left out
+**No bug was found.** Read the spec, the code and its main claims, and then tried the built program on:
+- Whether the messages are true. For 100,000 generated cards, a script checked all 349,652 messages on gaps, overlaps, open bottoms and shared intervals against their cards. Each had the right depths, side of 0, line and column.
+- Every Unicode character in a name, a label and a quotation, with and without `--pretty`. Another JSON reader got each back unchanged, apart from the 34 that NOTES.md refuses. Columns after each were right. All 13,233 characters that can also be typed in a decomposed form were caught as look-alikes in a glossary.
+- 137,592 Munsell codes and near misses, bare and in brackets, across the three fields. Just the right ones were kept.
+- The command line: options in other orders and forms, 23 odd file names, broken links and bad paths among good ones, and 60,000 files with only 64 allowed open.
+- Input from a terminal, a socket, a file that's partly read and a pipe that gives a byte at a time. Also slow readers of both outputs, a run that's suspended, and four runs into one pipe. No line was lost.
+- A file that's replaced or rewritten during 300 runs. No profile mixed the two versions.
+- Joined glossaries, joined files of cards, a glossary cut short, and files with a block of zero bytes. See the choices below.
+- A million rejected cards, which took 5 seconds, and a 4.4 GB file of mostly comments, which took 25 seconds and 12.6 GB. A card with 500 horizons that overlap by stages took under a second.
+
+### Choices for the owner
+Each was tried, and keeps the rules as they're written, but loses or changes data with no message and exit code 0. The second review's six are still open, and aren't repeated.
+
+1. **Damage that starts in a comment can hide whole cards.** A crash or a bad disk can leave a block of zero bytes in a file. A comment may hold any control character, so it swallows the block. In a file of 3,000 cards with a comment above each, 512 bytes were zeroed at each of 481 places in turn. At 46 of them, six cards vanished unreported. Should a zero byte be an error in a comment too?
+2. **Ditto marks in two neighboring fields quote the bar between them.** `B | 20-40 | " | " |` is rejected with "found 4 fields", which invites adding a bar. `B | 20-40 | " | " | |` then converts, with the color `" | "` and no texture. In `B | 20-40 | " | " | "stony" |`, the notes become the texture. Should a quotation of only bars and spaces count as ditto marks?
+3. **Ditto marks that are typed as two commas are kept as text.** `B | 20-40 | ,, | ,, |` has the color and texture ",,". Should a field of only punctuation be refused?
+4. **Joining two glossaries can change their meanings.** `--glossary` takes one file, so two have to be joined.
+   - The second's opening entries fall under the first's last heading. Say that the first has `gr = gray` under `[color]` and ends in `[notes]`, and the second begins with `gr = green`. The color `gr` is then "gray", though in the other order it's ambiguous. Should README.md say to begin each glossary with `[any]`?
+   - If the first has no final line break, `br = brown` and `[texture]` make one line. `br` then comes out as "brown[texture]", and the texture's entries apply to colors. Should a meaning that ends in a heading be refused?
+5. **A glossary that's cut short gives a shorter meaning.** `sil = silt loam`, cut after `silt`, makes the texture "silt". Requiring a final line break would catch that, but some editors don't write one.
+6. **A horizon on the `card` line becomes part of the name.** `card X Oi | 3-0 | | |`, above `A | 0-5 | | |`, converts without its litter, since that leaves no gap. Should a name with four bars be refused?
+
+NOTES.md says that a form feed is an error "even inside a comment", but one at a comment's very start or end is accepted. It can hide nothing there, so only the wording is off.
