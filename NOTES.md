@@ -1,7 +1,7 @@
 # Notes
 
 ## Open questions
-- Can whatever reads the JSON take more than two decimal places? 7.25 inches is 18.415 cm, and 0.01 is 0.0254. Rule 3 forbids rounding, so for now such a depth is printed in full, with three or four places. The other way to keep the rule is to reject those cards.
+None.
 
 ## Rules that always hold
 1. A converted profile has no gap from its highest top down, and one of its horizons starts at 0.
@@ -18,6 +18,7 @@
 12. Every depth in the output is in centimeters, whatever its card's units.
 13. One card's `units` line never changes another card's answer.
 14. A card with a decimal comma after an abbreviation, as in `2,5cm`, never converts.
+15. A depth from inches gets a third or a fourth decimal place if it needs one, so 7.25 inches is 18.415 cm, and 0.01 is 0.0254.
 
 ## Other rules
 - A shared interval can't be wider than the overlap. Every horizon that it names has to run through all of it, and every horizon that reaches into it has to be named. So where three horizons overlap by stages, the card declares each stage.
