@@ -683,3 +683,63 @@ test "a units line that's late or malformed rejects its card" with scenarios {
     }
   })
 }
+
+const stray_units = "this units line is outside any card. Type one inside each card instead"
+
+fn needs_units(stray: Int) -> Text {
+  "this card needs its own units line, since the one on line {stray} is outside any card"
+}
+
+test "below a stray units line, a card needs its own" with scenarios {
+  input = "units in\n# The 1962 survey.\n"
+    + "card Old 1\nA | 0-10 | | |\nend\n"
+    + "card Old 2\nA | 0-10 | | |\nend\n"
+    + "card Old 3\nunits in\nA | 0-10 | | |\nend\n"
+    + "card New\nunits cm\nA | 0-10 | | |\nend\n"
+    + "card Old 4\nA | 0-10 | | |\nend\n"
+  with_tool(() => {
+    expect convert_cards(input) == CommandResult {
+      exit_code: 1,
+      stdout: one_horizon("Old 3", "A", "25.40") + one_horizon("New", "A", "10.00"),
+      stderr: """
+        <stdin>:1:1: expected card NAME
+        <stdin>:1:1: {stray_units}
+        <stdin>:1:1: the text from here through line 1 is rejected
+        <stdin>:3:1: {needs_units(1)}
+        <stdin>:3:1: card "Old 1" is rejected
+        <stdin>:6:1: {needs_units(1)}
+        <stdin>:6:1: card "Old 2" is rejected
+        <stdin>:17:1: {needs_units(1)}
+        <stdin>:17:1: card "Old 4" is rejected
+
+        """,
+    }
+  })
+}
+
+test "a stray units line leaves the cards above it, and other files, alone" with scenarios {
+  body = "A | 0-10 | | |\nend\n"
+  with_tool(() => {
+    scenarios.write_file("a.txt", "card Above\n{body}Old survey\nunits in\ncard Below\n{body}")
+    scenarios.write_file(
+      "b.txt",
+      "card Other file\n{body}crad Slip\nunits in\n{body}card After a slip\n{body}",
+    )
+    expect run_command("-g g a.txt b.txt") == CommandResult {
+      exit_code: 1,
+      stdout: one_horizon("Above", "A", "10.00")
+        + one_horizon("Other file", "A", "10.00")
+        + one_horizon("After a slip", "A", "10.00"),
+      stderr: """
+        a.txt:4:1: expected card NAME
+        a.txt:5:1: {stray_units}
+        a.txt:4:1: the text from here through line 5 is rejected
+        a.txt:6:1: {needs_units(5)}
+        a.txt:6:1: card "Below" is rejected
+        b.txt:4:1: expected card NAME
+        b.txt:4:1: the text from here through line 7 is rejected
+
+        """,
+    }
+  })
+}
