@@ -200,6 +200,27 @@ pub fn convert(card: Card, glossary: Glossary) -> Converted {
   Converted { name, units, profile }
 }
 
+// These lines are outside any card, with no `end` before the next card or the file's end, and one
+// of them is for units.
+spec fn has_stray_units(text: [Line]) -> Bool {
+  (every line in text { role(line) is not :opening | :closing })
+    and any line in text { role(line) is :units }
+}
+
+// A stray `units` line may have been meant for any card below it, so none is taken to be in
+// centimeters unless it says so.
+pub proof fn no_units_are_guessed_at(file: [Line], glossary: Glossary, above: Int, below: Int) {
+  spec cards = split(file)
+
+  require 0 <= above < below < cards.size, has_stray_units(cards[above])
+
+  claim if convert(cards[below], glossary) returns converted {
+    any line in cards[below] {
+      role(line) is :units and rows.units_on(line) == converted.units
+    }
+  }
+}
+
 // The harm, in the words of SPEC.md: a card with an unknown or ambiguous abbreviation is rejected.
 pub proof fn no_card_is_guessed_at(card: Card, glossary: Glossary, line: Line, field: Field) {
   require card.has(line), role(line) is :horizon

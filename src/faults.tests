@@ -1,13 +1,24 @@
 // The model's account of what's wrong with a card, and just where the typist put it.
 import ./pits { Declaration, Definition, Level, Pit, TypedCard, TypedDeclaration, TypedWord }
-import ./pits { last_level, meanings }
+import ./pits { TypedLoose, last_level, meanings }
 import ./problems { Place }
 
 // The message for a fault has to contain its phrase.
 pub data Fault { place: Place, phrase: Text }
 
-// In the order of the text.
-pub fn in_card(pit: Pit, typed: TypedCard, glossary: [Definition]) -> List<Fault> {
+// The `units` lines in the run that no `end` follows.
+pub fn strays(run: [TypedLoose]) -> List<Place> {
+  if run.any(typed => typed.line is :end) { return [] }
+  run.filter(typed => typed.line.is_units()).map(typed => typed.start)
+}
+
+pub fn outside_cards(run: [TypedLoose]) -> List<Fault> {
+  [Fault { place: run[0].start, phrase: "expected card NAME" }]
+    + strays(run).map(place => Fault { place, phrase: "units line is outside any card" })
+}
+
+// In the order of the text. The stray is the first above the card.
+pub fn in_card(pit: Pit, typed: TypedCard, glossary: [Definition], stray: Place?) -> List<Fault> {
   var found = unreadable_lines(pit, typed)
   if found.is_empty() { found = repeated_labels(pit, typed) }
   if found.is_empty() {
@@ -17,6 +28,11 @@ pub fn in_card(pit: Pit, typed: TypedCard, glossary: [Definition]) -> List<Fault
     }
 
     found += repeated_depths(pit, typed)
+  }
+
+  if stray is some(place) and typed.units.is_empty() {
+    phrase = "its own units line, since the one on line {place.line} "
+    found.push(Fault { place: typed.start, phrase })
   }
 
   for at, layer in pit.layers {

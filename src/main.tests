@@ -106,7 +106,8 @@ test "the command prints what the model says" (seed: Int, is_pretty: Bool) with 
       messages.push(("cards:{fault.place.line}:{fault.place.column}: ", fault.phrase))
     }
 
-    messages.push(("cards:{card.start.line}:{card.start.column}: ", "\"{card.name}\" is rejected"))
+    verdict = if card.name is some(name) { "\"{name}\" is rejected" } else { "the text from here" }
+    messages.push(("cards:{card.start.line}:{card.start.column}: ", verdict))
   }
 
   with_tool(() => {

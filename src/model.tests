@@ -7,7 +7,7 @@ import ./faults { Fault }
 import ./glossary as glossaries
 import ./lines
 import ./output
-import ./pits { Column, Definition, Layer, Level, Name, Piece, Pit, Typist, Word }
+import ./pits { Column, Definition, Layer, Level, Loose, Name, Piece, Pit, Typist, Word }
 import ./pits { last_level, meanings }
 import ./problems { Place, Problem, Rejected }
 
@@ -117,29 +117,45 @@ fn Pit.expected(self, name: Str, glossary: [Definition]) -> Record? {
   }
 }
 
-// What should become of a card. It has faults just when it has no record.
-pub data Expected { name: Text, start: Place, record: Record?, faults: List<Fault> }
+// What should become of a card, or of text outside any, which has no name. It has faults just when
+// it has no record.
+pub data Expected { name: Text?, start: Place, record: Record?, faults: List<Fault> }
 
 pub data Survey { glossary: Text, cards: Text, expected: List<Expected> }
 
 fn Survey.new(dug: [Pit], glossary: [Definition], seed: Int) -> Survey {
   var glossary_typist = Typist(seed), typist = Typist(seed), expected = List<Expected>()
   glossary_typist.glossary(glossary)
+  var strays = List<Place>()
   for number, pit in dug.map(it => it.as_read()) {
+    // Under a card with no end, these lines would be part of it.
+    if number == 0 or dug[number - 1].has_end {
+      for run in typist.loose(pit.above) {
+        strays += faults.strays(run)
+        found = faults.outside_cards(run)
+        expected.push(Expected { name: none, start: run[0].start, record: none, faults: found })
+      }
+    }
+
     name = "card  é \"#{number} | end"
     typed = typist.card(name, pit)
     expected.push(Expected {
       name,
       start: typed.start,
-      record: pit.expected(name, glossary),
-      faults: faults.in_card(pit, typed, glossary),
+      record: if strays.is_empty() or pit.units is not none {
+        pit.expected(name, glossary)
+      } else {
+        none
+      },
+      faults: faults.in_card(pit, typed, glossary, strays.first()),
     })
   }
 
   Survey { glossary: glossary_typist.text, cards: typist.text, expected }
 }
 
-// One card that's right, and some copies of it, each spoiled in up to three ways.
+// One card that's right, and some copies of it, each spoiled in up to three ways. Half the time
+// they're then all typed again, with text between them.
 pub fn draw_survey(seed: Int) -> Survey {
   var rng = random.new(seed)
   glossary = pits.draw_glossary(edit rng)
@@ -152,6 +168,13 @@ pub fn draw_survey(seed: Int) -> Survey {
   }
 
   rng.shuffle(edit dug)
+  if rng.below(2) == 0 {
+    dug += dug.map(it => Pit {
+      ..it,
+      above: List.filled_by(rng.below(4), _ => pits.pick(edit rng, Loose.all)),
+    })
+  }
+
   Survey(dug, glossary, seed)
 }
 
@@ -260,6 +283,14 @@ test "every way to type three horizons near the surface converts as the model sa
   }
 
   expect accepted > 100
+}
+
+test "any three lines between cards leave them as the model says" {
+  plain = Pit { layers: [Layer { name: :plain, top: 0, bottom: 1 }] }
+  marked = Pit { ..plain, units: :inches }
+  above: List<Loose> = [each(Loose.all), each(Loose.all), each(Loose.all)]
+  dug = [plain, Pit { ..plain, above }, marked, plain, Pit { ..plain, above: [:inches] }]
+  expect_agreement(Survey(dug, [], seed: 0))
 }
 
 test "any two words with a comma between them convert as the model says" {

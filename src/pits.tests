@@ -136,7 +136,20 @@ pub table UnitsWord | typed: Str {
 
 pub fn UnitsWord.is_known(self) -> Bool { self is :metric | :inches }
 
+// A line that's typed outside any card.
+pub table Loose | typed: Str {
+  title         | "Old survey"
+  misspelled    | "crad 1"
+  inches        | "units in"
+  bare_units    | "units"
+  garbled_units | `units | 0-5 "`
+  end           | "end"
+}
+
+pub fn Loose.is_units(self) -> Bool { self is :inches | :bare_units | :garbled_units }
+
 pub data Pit {
+  above: List<Loose> = [],
   layers: List<Layer>,
   declarations: List<Declaration> = [],
   thicknesses: [Thickness; last_level] = [100; last_level],
@@ -223,6 +236,7 @@ pub data TypedLayer {
   slip: Place?,
 }
 
+pub data TypedLoose { line: Loose, start: Place }
 pub data TypedUnits { start: Place, word: UnitsWord, word_place: Place, is_late: Bool }
 pub data TypedDeclaration { span: TypedSpan, names: List<Place> }
 pub data TypedSpan { top: Place, bottom: Place }
@@ -393,6 +407,18 @@ fn Typist.units(edit self, word: UnitsWord, is_late: Bool, edit typed: TypedCard
   start = @put("units")
   typed.units.push(TypedUnits { start, word, word_place: @put_apart(word.typed), is_late })
   typed.end = @end_line()
+}
+
+// Returns the lines in runs, each of which stops at an `end` or at the last line.
+pub fn Typist.loose(edit self, lines: [Loose]) -> List<List<TypedLoose>> {
+  var runs = List<List<TypedLoose>>()
+  for at, line in lines {
+    if at == 0 or lines[at - 1] is :end { runs.push([]) }
+    runs[runs.size - 1].push(TypedLoose { line, start: @put(line.typed) })
+    _ = @end_line()
+  }
+
+  runs
 }
 
 // The declarations may come anywhere among the layers.
