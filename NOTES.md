@@ -8,7 +8,7 @@ None.
 2. Horizons overlap only inside a shared interval that the card declares, and that names just the horizons that are there.
 3. My depths come out as I wrote them, or as exactly 2.54 times that if they're inches, with heights in litter as negative numbers. None is moved or rounded, and no horizon is added or lost.
 4. An abbreviation is expanded only if my glossary gives it exactly one meaning there. Otherwise the card is rejected.
-5. A card that keeps the rules converts, whatever is wrong with the other cards.
+5. A card that keeps the rules converts, whatever is wrong with the other cards. Rule 16 is one of those rules.
 6. Every rejected card is reported, with the line and column of what's wrong.
 7. No meaning from my glossary has `=` in it.
 8. A card with an empty or blank quotation in a color, texture or notes never converts.
@@ -19,6 +19,7 @@ None.
 13. One card's `units` line never changes another card's answer.
 14. A card with a decimal comma after an abbreviation, as in `2,5cm`, never converts.
 15. A depth from inches gets a third or a fourth decimal place if it needs one, so 7.25 inches is 18.415 cm, and 0.01 is 0.0254.
+16. Below a stray `units` line, no card in that file converts without its own.
 
 ## Other rules
 - A shared interval can't be wider than the overlap. Every horizon that it names has to run through all of it, and every horizon that reaches into it has to be named. So where three horizons overlap by stages, the card declares each stage.
@@ -27,7 +28,8 @@ None.
 - A `shared` line may count down if any of its labels begins with O, L, F or H. Otherwise its depths are taken to be reversed.
 - In a message, heights count down as they're typed, and say "above the surface". Depths that say nothing more are below it.
 - A `units` line that's late, or a second one, is reported at its start. One that's malformed is reported where it goes wrong, even if it's also late. Either counts as a line that can't be read. `in` and `cm` are lowercase, with no quotes.
-- A `units` line above `card NAME` is text outside any card. It's rejected, and the card below it is still in centimeters.
+- A `units` line under a `card` with no name, or under a card that lacks its `end`, belongs to that card, and isn't stray. Nor is `units: in` or `Units in`, which isn't a `units` line.
+- Below a stray `units` line, a card that lacks its own has its other problems reported too, with depths in centimeters. A card whose own is late or malformed isn't told that it lacks one.
 - A horizon such as `85+` has no thickness, so it's never reported as an overlap. If it starts too high, that's an open bottom with another horizon reaching deeper. If it starts too low, that's a gap.
 - Horizons may be typed in any order. They're sorted by their tops, and then checked.
 - Labels such as Bt are names and not abbreviations, and are kept as they're typed.
@@ -43,7 +45,7 @@ None.
 - A comment takes a whole line. A `#` later in a line is ordinary text.
 - Only spaces and tabs separate words, so a no-break space is part of a word, in a label or a glossary too.
 - Letters from different alphabets are different, so a Cyrillic `с` isn't a second meaning of a Latin `c`.
-- A card needs a name that isn't blank, a horizon and its `end`. Text outside any card, or under a `card` with no name, is rejected as a card is, with one problem on its first line. A file with no cards isn't an error.
+- A card needs a name that isn't blank, a horizon and its `end`. Text outside any card, or under a `card` with no name, is rejected as a card is, with one problem on its first line, and one more for each stray `units` line. A file with no cards isn't an error.
 - A top and a bottom that are equal are refused, even in litter or with a `+`, as in `85-85+`.
 - A horizon whose label is `card`, `end`, `shared` or `units`, or begins with `#`, needs it in quotes.
 - Profiles come out in the order of their cards, and two cards may have the same name.

@@ -21,6 +21,7 @@ Name any number of card files, or none to read standard input. Profiles go to st
 - A horizon is `LABEL | TOP-BOTTOM | COLOR | TEXTURE | NOTES`. The last three may be empty, but all four bars have to be there.
 - Depths are centimeters below the mineral surface, with up to two decimal places.
 - `units in` makes all of one card's depths inches: its horizons, open bottoms, litter and shared intervals. It has to be the first line after `card NAME`, not counting blank lines and comments. `units cm` is the same as no such line. Measurements in a color, texture or notes aren't converted. A horizon labeled `units` needs quotes.
+- A `units` line is stray if it's outside any card, and no `end` comes between it and the next `card` line or the file's end. It's an error, whatever follows that word. Every later card in that file is then rejected unless it has a `units` line of its own. Other files aren't affected. **Nor are the cards above it,** so a card with `units in` under its `end` is still read as centimeters.
 - `60-150+` is an open bottom: the horizon was seen down to 150, and goes on. No horizon may reach deeper. Horizons that interfinger down to the pit's floor may each be open or not. A `shared` line never takes a `+`.
 - `85+` says that only the top was struck, as with bedrock. It has to start exactly where the deepest of the others ends, or at 0 if it's alone. It has to be the card's only open horizon, and no shared interval can name it.
 - Depths that count down, such as `5-2` and `2-0`, are heights in litter, above the mineral surface. They're allowed only where the label begins with a capital O, L, F or H, and never with a `+`. Litter has to reach 0, and some horizon has to start at 0. A shared interval in litter counts down too, as in `shared 3-2 Oi Oe`. An O horizon that's typed as `0-3` is below the surface, like any other.
@@ -84,7 +85,8 @@ These rules are proved for every input, apart from the steps under "Only tested"
 
 ### Inches
 - A converted card was read as inches just when it has `units in` between its own `card` and `end` lines. No other card has a say.
-- A late or malformed `units` line in a card rejects it. One above `card NAME` or after `end` is in no card, so **the card beside it still converts, with its depths read as centimeters.**
+- A late or malformed `units` line in a card rejects it.
+- Below a stray `units` line, no card in that file converts without its own.
 - A depth in inches is worked out as exactly 2.54 times what you typed, to the last digit.
 
 ### Color, texture and notes
@@ -118,6 +120,6 @@ These are only tested too:
 - The messages, with the units and the side of 0 that they name, and printing them.
 - The command line, reading each file that it names, and the exit codes.
 
-Whole conversions, and runs of the command, are compared with a model (src/model.tests) on generated glossaries and cards, both right and spoiled. It says what each profile has to be, or the line and column of each problem. Its files mix centimeters and inches. Its cards have up to nine horizons, between thirteen depths on both sides of the surface, which may be as little as 0.01 apart.
+Whole conversions, and runs of the command, are compared with a model (src/model.tests) on generated glossaries and cards, both right and spoiled. It says what each profile has to be, or the line and column of each problem. Its files mix centimeters and inches, and have stray `units` lines and other text between cards. Its cards have up to nine horizons, between thirteen depths on both sides of the surface, which may be as little as 0.01 apart.
 
 Each file is read whole. A million three-horizon cards (120 MB) took about 5 seconds and 730 MB of memory. Time within a card grows with its horizons times its shared intervals, and 30,000 of each took 9 seconds.

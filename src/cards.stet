@@ -9,7 +9,12 @@ import ./profile { Horizon, Profile, SharedInterval, keeps_the_rules }
 import ./rows
 import ./shorthand
 
-pub type Card = List<Line> where it.size > 0
+pub data Card {
+  lines: List<Line>,
+  stray_units: Int?,  // the number of the first stray `units` line above it in its file
+} where lines.size > 0
+
+pub fn Card.last_line(self) -> read Line { @lines[@lines.size - 1] }
 
 // The profile's depths are as they were typed, in these units.
 pub data Converted { name: Text, units: Units, profile: Profile }
@@ -32,22 +37,36 @@ spec fn is_single(card: [Line]) -> Bool {
   }
 }
 
+// A `units` line is stray if it's outside any card. With an `end` after it, it's only part of a
+// card whose first line was mistyped.
+fn stray_units_in(text: [Line]) -> List<Line> {
+  require text.size > 0
+
+  if role(text[0]) is :opening or role(text[text.size - 1]) is :closing { return [] }
+  text.filter(line => role(line) is :units)
+}
+
 // Lines that are outside any card are grouped as one that lacks its opening, so they're reported.
 pub fn split(lines: [Line]) -> List<Card> {
   // Each line is in exactly one card, and no card runs on into another.
-  claim result.flat_map(card => card) == lines
-  claim every card in result { is_single(card) }
+  claim result.flat_map(card => card.lines) == lines
+  claim every card in result { is_single(card.lines) }
 
   // No card is cut in two.
   claim every at in 1..result.size {
-    role(result[at - 1][result[at - 1].size - 1]) is :closing or role(result[at][0]) is :opening
+    role(result[at - 1].last_line()) is :closing or role(result[at].lines[0]) is :opening
   }
 
-  var cards = List<Card>(), start = 0
+  // Just the cards below a stray `units` line are marked.
+  claim every at, card in result {
+    (card.stray_units is not none) == any above in result[..at] { has_stray_units(above.lines) }
+  }
+
+  var cards = List<Card>(), start = 0, stray_units: Int? = none
   for at, line in lines {
-    invariant cards.flat_map(card => card) == lines[..start]
+    invariant cards.flat_map(card => card.lines) == lines[..start]
     invariant if cards.last() is some(last) and start < lines.size {
-      role(last[last.size - 1]) is :closing or role(lines[start]) is :opening
+      role(last.last_line()) is :closing or role(lines[start]) is :opening
     }
 
     invariant every i in start..at {
@@ -56,7 +75,9 @@ pub fn split(lines: [Line]) -> List<Card> {
 
     is_last = role(line) is :closing or at + 1 == lines.size or role(lines[at + 1]) is :opening
     if is_last {
-      cards.push(copy lines[start..at + 1])
+      text = lines[start..at + 1]
+      cards.push(Card { lines: copy text, stray_units })
+      stray_units = stray_units else stray_units_in(text).first()?.number
       start = at + 1
     }
   }
@@ -66,8 +87,8 @@ pub fn split(lines: [Line]) -> List<Card> {
 
 // Returns what follows `card`, or none if the card doesn't open properly.
 pub fn name_of(card: Card) -> Str? {
-  if role(card[0]) is not :opening { return none }
-  name = card[0].text.trim().trim_prefix("card").trim()
+  if role(card.lines[0]) is not :opening { return none }
+  name = card.lines[0].text.trim().trim_prefix("card").trim()
   if name.is_blank() { none } else { name }
 }
 
@@ -87,11 +108,13 @@ spec fn is_readable(line: Line, at: Int) -> Bool {
 }
 
 // It has a name, a horizon and its end, each line keeps the grammar, and no word takes a guess.
+// Below a stray `units` line, it has one of its own.
 spec fn is_well_written(card: Card, glossary: Glossary) -> Bool {
   name_of(card) is not none
-    and role(card[card.size - 1]) is :closing
-    and lines_for(card, :horizon).size > 0
-    and every at, line in card {
+    and role(card.last_line()) is :closing
+    and lines_for(card.lines, :horizon).size > 0
+    and (card.stray_units is none or lines_for(card.lines, :units).size > 0)
+    and every at, line in card.lines {
       is_readable(line, at) and (role(line) is not :horizon or rows.needs_no_guess(line, glossary))
     }
 }
@@ -123,8 +146,8 @@ pub fn convert(card: Card, glossary: Glossary) -> Converted {
 
   // No line is passed over.
   claim if succeeds {
-    result.profile.horizons.size == card.count(line => role(line) is :horizon)
-      and result.profile.intervals.size == card.count(line => role(line) is :interval)
+    result.profile.horizons.size == card.lines.count(line => role(line) is :horizon)
+      and result.profile.intervals.size == card.lines.count(line => role(line) is :interval)
   }
 
   claim if succeeds {
@@ -132,14 +155,14 @@ pub fn convert(card: Card, glossary: Glossary) -> Converted {
   }
 
   // Only the card's own lines have a say in its units.
-  claim if succeeds { (result.units is :inches) == is_in_inches(card) }
+  claim if succeeds { (result.units is :inches) == is_in_inches(card.lines) }
 
   // A well-written card converts just when what's typed on it keeps the rules on depths. Its
   // profile is then what's typed, in another order at most.
   claim if is_well_written(card, glossary) {
     any written: List<Horizon>, declared: List<SharedInterval> {
-      are_horizons_on(written, card, glossary)
-        and are_intervals_on(declared, card)
+      are_horizons_on(written, card.lines, glossary)
+        and are_intervals_on(declared, card.lines)
         and succeeds == keeps_the_rules(written, declared)
         and if succeeds {
           is_permutation(result.profile.horizons, written)
@@ -148,24 +171,27 @@ pub fn convert(card: Card, glossary: Glossary) -> Converted {
     }
   }
 
-  name = name_of(card) else fail Rejected { problems: [bad_opening(card[0])] }
+  name = name_of(card) else fail Rejected {
+    problems: [bad_opening(card.lines[0])] + stray_units_in(card.lines).map(stray_problem),
+  }
+
   var units = Units.centimeters
   var horizons = List<Horizon>(), intervals = List<SharedInterval>()
   var syntax_problems = List<Problem>(), problems = List<Problem>()
-  for at, line in card {
+  for at, line in card.lines {
     invariant if syntax_problems.is_empty() {
-      horizons.size == card[..at].count(each => role(each) is :horizon)
-        and intervals.size == card[..at].count(each => role(each) is :interval)
+      horizons.size == card.lines[..at].count(each => role(each) is :horizon)
+        and intervals.size == card.lines[..at].count(each => role(each) is :interval)
     }
 
-    invariant syntax_problems.is_empty() == every i in 0..at { is_readable(card[i], i) }
-    invariant if syntax_problems.is_empty() { (units is :inches) == is_in_inches(card[..at]) }
+    invariant syntax_problems.is_empty() == every i in 0..at { is_readable(card.lines[i], i) }
+    invariant if syntax_problems.is_empty() { (units is :inches) == is_in_inches(card.lines[..at]) }
     invariant if syntax_problems.is_empty() {
-      are_intervals_on(intervals, card[..at])
-        and problems.is_empty() == (every each in card[..at] {
+      are_intervals_on(intervals, card.lines[..at])
+        and problems.is_empty() == (every each in card.lines[..at] {
           role(each) is not :horizon or rows.needs_no_guess(each, glossary)
         })
-        and if problems.is_empty() { are_horizons_on(horizons, card[..at], glossary) }
+        and if problems.is_empty() { are_horizons_on(horizons, card.lines[..at], glossary) }
     }
 
     {
@@ -181,7 +207,9 @@ pub fn convert(card: Card, glossary: Glossary) -> Converted {
     }
   }
 
-  last = card[card.size - 1]
+  if find_missing_units(card) is some(problem) { problems.push(problem) }
+
+  last = card.last_line()
   if role(last) is not :closing {
     message = "expected a line that says end after this one"
     syntax_problems.push(Problem { place: last.end(), message })
@@ -212,18 +240,22 @@ spec fn has_stray_units(text: [Line]) -> Bool {
 pub proof fn no_units_are_guessed_at(file: [Line], glossary: Glossary, above: Int, below: Int) {
   spec cards = split(file)
 
-  require 0 <= above < below < cards.size, has_stray_units(cards[above])
+  require 0 <= above < below < cards.size, has_stray_units(cards[above].lines)
 
-  claim if convert(cards[below], glossary) returns converted {
-    any line in cards[below] {
-      role(line) is :units and rows.units_on(line) == converted.units
-    }
+  claim if convert(cards[below], glossary) succeeds {
+    any line in cards[below].lines { role(line) is :units }
+  }
+
+  prove cards[below].stray_units is not none
+  prove if convert(cards[below], glossary) succeeds { is_well_written(cards[below], glossary) }
+  prove if is_well_written(cards[below], glossary) {
+    any line in cards[below].lines { role(line) is :units }
   }
 }
 
 // The harm, in the words of SPEC.md: a card with an unknown or ambiguous abbreviation is rejected.
 pub proof fn no_card_is_guessed_at(card: Card, glossary: Glossary, line: Line, field: Field) {
-  require card.has(line), role(line) is :horizon
+  require card.lines.has(line), role(line) is :horizon
 
   spec tokens = rows.shorthand_on(line, field)
   claim if convert(card, glossary) succeeds {
@@ -241,7 +273,7 @@ pub proof fn no_card_is_guessed_at(card: Card, glossary: Glossary, line: Line, f
 
 // A blank quotation stands for words that the card doesn't give, so a profile would lose them.
 pub proof fn no_ditto_mark_converts(card: Card, glossary: Glossary, line: Line, field: Field) {
-  require card.has(line), role(line) is :horizon
+  require card.lines.has(line), role(line) is :horizon
 
   spec tokens = rows.shorthand_on(line, field)
   claim if convert(card, glossary) succeeds {
@@ -255,7 +287,7 @@ pub proof fn no_ditto_mark_converts(card: Card, glossary: Glossary, line: Line, 
 
 // 2,5cm never comes out as the meaning of 2, a comma and 5cm.
 pub proof fn no_decimal_comma_converts(card: Card, glossary: Glossary, line: Line, field: Field) {
-  require card.has(line), role(line) is :horizon
+  require card.lines.has(line), role(line) is :horizon
   claim if convert(card, glossary) succeeds {
     not shorthand.has_a_decimal_comma(rows.shorthand_on(line, field), field)
   }
@@ -272,7 +304,7 @@ pub proof fn no_measurement_is_changed(
 ) {
   spec tokens = rows.shorthand_on(line, field)
 
-  require card.has(line), role(line) is :horizon
+  require card.lines.has(line), role(line) is :horizon
   require 0 <= at < tokens.size, shorthand.is_measurement(tokens[at])
 
   claim if convert(card, glossary) returns converted and line.tokens() returns _ {
@@ -288,7 +320,7 @@ pub proof fn no_measurement_is_changed(
 }
 
 proof fn each_line_has_its_horizon(card: Card, glossary: Glossary, line: Line) {
-  require card.has(line), role(line) is :horizon
+  require card.lines.has(line), role(line) is :horizon
   claim if convert(card, glossary) returns converted and line.tokens() returns _ {
     any horizon in converted.profile.horizons {
       rows.is_horizon_on(horizon, line)
@@ -296,13 +328,25 @@ proof fn each_line_has_its_horizon(card: Card, glossary: Glossary, line: Line) {
     }
   }
 
-  prove lines_for(card, :horizon).has(line)
+  prove lines_for(card.lines, :horizon).has(line)
 }
 
 // A bad character comes first, since it may be why a line that looks right isn't.
 fn bad_opening(line: Line) -> Problem {
   line.check_characters() catch problem { return problem }
   Problem { place: line.start(), message: "expected card NAME" }
+}
+
+fn stray_problem(line: Line) -> Problem {
+  message = "this units line is outside any card. Type one inside each card instead"
+  Problem { place: line.start(), message }
+}
+
+fn find_missing_units(card: Card) -> Problem? {
+  stray = try card.stray_units
+  if card.lines.any(line => role(line) is :units) { return none }
+  message = "this card needs its own units line, since the one on line {stray} is outside any card"
+  Problem { place: card.lines[0].start(), message }
 }
 
 fn read_units(line: Line, is_first: Bool) -> Units {

@@ -84,12 +84,18 @@ test "a units line has to be the first on its card, and to say just in or cm" {
   }
 }
 
-test "a units line never reaches another card" {
-  before = each("units in\n", "card 0\nunits in\n", "card 0\nunits in\nA|0-5|||\nend\n", "")
+test "a card's units line never reaches another card, and no units line reaches upward" {
+  before = each("card\nunits in\n", "card 0\nunits in\n", "card 0\nunits in\nA|0-5|||\nend\n", "")
   after = each("units in\n", "card 2\nunits in\nA|0-5|||\nend\n", "")
   all = split(lines.split("{before}{good}{after}"))
   card = all.first_where(card => name_of(card) == "Pit 1") else panic("it's in the file")
   expect convert(card, glossaries.parse("l = loam")).units == :centimeters
+}
+
+test "a stray units line is reported even beside a bad character, or at the file's end" {
+  stray = "this units line is outside any card. Type one inside each card instead"
+  expect outcomes("{good} units in\u{7}\nunits")
+    == ["Pit 1: A B", "8:10: unexpected control character U+0007\n8:2: {stray}\n9:1: {stray}"]
 }
 
 test "each message about a card in inches gives its depths in inches" {

@@ -56,10 +56,10 @@ fn rejection(card: Card) -> Problem {
   message = if cards.name_of(card) is some(name) {
     "card \"{name}\" is rejected"
   } else {
-    "the text from here through line {card[card.size - 1].number} is rejected"
+    "the text from here through line {card.last_line().number} is rejected"
   }
 
-  Problem { place: card[0].start(), message }
+  Problem { place: card.lines[0].start(), message }
 }
 
 // Fails only if the output can't be written.

@@ -185,7 +185,7 @@ fn convert_all(input: [u8], glossary_text: Str) -> List<(Record?, List<Problem>)
     converted = cards.convert(card, glossary) catch rejected {
       // Even a problem that the model can't foresee has to be on the card's own lines.
       for problem in rejected.problems {
-        expect card.any(
+        expect card.lines.any(
           line => line.number == problem.place.line
             and 1 <= problem.place.column <= line.text.char_count() + 1
         )

@@ -80,3 +80,13 @@ awk 'BEGIN {
   print "end"
 }' > cards
 check "one card with many decimal commas and late units" "1 0 100001"
+
+awk 'BEGIN {
+  for (i = 0; i < 50000; i++) print "units in"
+  for (i = 0; i < 50000; i++) {
+    print "card " i
+    if (i % 2) print "units in"
+    print "A | 0-10 | | |\nend"
+  }
+}' > cards
+check "many stray units lines, above many cards" "1 25000 100002"
