@@ -744,3 +744,23 @@ test "a stray units line leaves the cards above it, and other files, alone" with
     }
   })
 }
+
+test "units or a horizon on the card line reject the card" with scenarios {
+  body = "A | 0-10 | | |\nend\n"
+  input = "card Old 1 units in\n{body}card Forest Oi | 3-0 | | |\n{body}"
+    + "card Map units in dispute\n{body}card North | 3\n{body}"
+  with_tool(() => {
+    expect convert_cards(input) == CommandResult {
+      exit_code: 1,
+      stdout: one_horizon("Map units in dispute", "A", "10.00")
+        + one_horizon("North | 3", "A", "10.00"),
+      stderr: """
+        <stdin>:1:6: this is more than a name. Put units in on its own line
+        <stdin>:1:1: card "Old 1 units in" is rejected
+        <stdin>:4:6: this is more than a name. Put the horizon on its own line
+        <stdin>:4:1: card "Forest Oi | 3-0 | | |" is rejected
+
+        """,
+    }
+  })
+}
