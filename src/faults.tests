@@ -50,6 +50,10 @@ pub fn in_card(pit: Pit, typed: TypedCard, glossary: [Definition], stray: Place?
 
 fn unreadable_lines(pit: Pit, typed: TypedCard) -> List<Fault> {
   var found = List<Fault>()
+  if pit.ending.is_more_than_a_name() {
+    found.push(Fault { place: typed.name, phrase: "own line" })
+  }
+
   for line in typed.units {
     if not line.word.is_known() {
       found.push(Fault { place: line.word_place, phrase: "expected units" })

@@ -52,6 +52,7 @@ fn description(glossary: [Definition], layer: Layer, column: Column) -> Text? {
 }
 
 fn Pit.is_acceptable(self, glossary: [Definition]) -> Bool {
+  if @ending.is_more_than_a_name() { return false }
   if not @has_end or @late_units is not none or @units?.is_known() == false { return false }
   if @layers.is_empty() or Set.of(@layers.map(layer => layer.name)).size < @layers.size {
     return false
@@ -137,7 +138,7 @@ fn Survey.new(dug: [Pit], glossary: [Definition], seed: Int) -> Survey {
       }
     }
 
-    name = "card  é \"#{number} | end"
+    name = "card  é \"#{number} | end{pit.ending.typed}"
     typed = typist.card(name, pit)
     expected.push(Expected {
       name,
@@ -293,6 +294,11 @@ test "any three lines between cards leave them as the model says" {
   expect_agreement(Survey(dug, [], seed: 0))
 }
 
+test "a name with any ending converts as the model says" {
+  layers: List<Layer> = [Layer { name: :plain, top: each(0, 1), bottom: 2 }]
+  expect_agreement(Survey([Pit { layers, ending: each(pits.Ending.all) }], [], seed: 0))
+}
+
 test "any two words with a comma between them convert as the model says" {
   glossary = Word.all
     .filter(word => not word.is_measurement())
@@ -351,6 +357,16 @@ fn quiet_records(input: Str, glossary_text: Str) -> List<Record?>? {
   outcomes = convert_all(input, glossary_text) catch Rejected(_) { return none }
   if outcomes.any(((_, problems)) => not problems.is_empty()) { return none }
   outcomes.map(((record, _)) => record)
+}
+
+test "a line that's run into its card's name never quietly changes the horizons" (seed: Int) {
+  var rng = random.new(seed), typist = Typist(seed)
+  _ = typist.card("Pit", pits.draw_pit(edit rng, (piece, _) => piece is :comma))
+  (_, some(body)) = typist.text.cut_text("Pit") else panic("that's its name")
+  some([some(apart)]) = quiet_records(typist.text, "") else panic("the pit keeps the rules")
+  if quiet_records("card Pit {body.trim_start()}", "") is some(records) {
+    expect records.map(record => record?.horizons) == [apart.horizons]
+  }
 }
 
 // Unicode has these ways to end a line. Whichever is typed, and after whatever kind of line, it's

@@ -148,8 +148,26 @@ pub table Loose | typed: Str {
 
 pub fn Loose.is_units(self) -> Bool { self is :inches | :bare_units | :garbled_units }
 
+// How a card's name ends. The name has one bar before this.
+pub table Ending | typed: Str {
+  nothing        | ""
+  inches         | " units in"
+  spaced_inches  | "\tunits \t in"
+  metric         | " units cm"
+  dispute        | " units in dispute"
+  subunits       | " subunits in"
+  third_bar      | " | 3 |"
+  fourth_bar     | "|||"
+  litter         | " Oi | 3-0 | | |"
+}
+
+pub fn Ending.is_more_than_a_name(self) -> Bool {
+  self is :inches | :spaced_inches | :fourth_bar | :litter
+}
+
 pub data Pit {
   above: List<Loose> = [],
+  ending: Ending = :nothing,
   layers: List<Layer>,
   declarations: List<Declaration> = [],
   thicknesses: [Thickness; last_level] = [100; last_level],
@@ -221,6 +239,7 @@ pub fn pick<T: Copy>(edit rng: Rng, choices: [T]) -> T { choices[rng.below(choic
 // Where the typist put each part of a card. The layers and declarations are in the pit's order.
 pub data TypedCard {
   start: Place,
+  name: Place,
   units: List<TypedUnits> = [],
   layers: List<TypedLayer> = [],
   declarations: List<TypedDeclaration> = [],
@@ -424,8 +443,7 @@ pub fn Typist.loose(edit self, lines: [Loose]) -> List<List<TypedLoose>> {
 // The declarations may come anywhere among the layers.
 pub fn Typist.card(edit self, name: Str, pit: Pit) -> TypedCard {
   start = @put("card")
-  _ = @put_apart(name)
-  var typed = TypedCard { start, end: @end_line() }
+  var typed = TypedCard { start, name: @put_apart(name), end: @end_line() }
   if pit.units is some(word) { @units(word, is_late: false, edit typed) }
   for left in reverse 1..=pit.layers.size + pit.declarations.size {
     if @rng.below(left) < pit.layers.size - typed.layers.size {
@@ -527,7 +545,7 @@ pub fn Pit.spoil(edit self, edit rng: Rng) {
   name = pick(edit rng, Name.all)
   if @declarations.is_empty() or rng.below(3) > 0 {
     edit layer = @layers[rng.below(@layers.size)]
-    match rng.below(17) {
+    match rng.below(18) {
       0..=2 => layer.top = level
       3..=5 => layer.bottom = level
       6 => layer.name = name
@@ -537,6 +555,7 @@ pub fn Pit.spoil(edit self, edit rng: Rng) {
       11 => layer = Layer { ..layer, top: level, bottom: level, is_open: true }
       12 => @units = pick(edit rng, UnitsWord.all)
       13 => @late_units = pick(edit rng, UnitsWord.all)
+      14 => @ending = pick(edit rng, Ending.all)
       else => layer.fields[rng.below(3)].push(pick(edit rng, all_pieces()))
     }
 
