@@ -46,10 +46,11 @@ None.
 - Only spaces and tabs separate words, so a no-break space is part of a word, in a label or a glossary too.
 - Letters from different alphabets are different, so a Cyrillic `с` isn't a second meaning of a Latin `c`.
 - A card needs a name that isn't blank, a horizon and its `end`. Text outside any card, or under a `card` with no name, is rejected as a card is, with one problem on its first line, and one more for each stray `units` line. A file with no cards isn't an error.
+- A `card` line with more than a name counts as a line that can't be read. Bars count even inside quotes, and a name that ends in `units cm` is only a name.
 - A top and a bottom that are equal are refused, even in litter or with a `+`, as in `85-85+`.
 - A horizon whose label is `card`, `end`, `shared` or `units`, or begins with `#`, needs it in quotes.
 - Profiles come out in the order of their cards, and two cards may have the same name.
-- Control characters outside ASCII, and direction marks, reach the JSON unescaped. Error messages replace them.
+- Control characters outside ASCII, and direction marks, reach the JSON unescaped. Error messages replace them, and tabs too.
 - A card's gaps, overlaps, misplaced open bottoms and depths that are declared twice are reported only once all its lines can be read and its labels are distinct.
 - Depths that are declared twice are reported on the `shared` line that starts deeper, or on the later line if they start together. That's so even if either line is also untrue.
 - A line that can't be read reports only its first problem, and so does a shared interval that's untrue. A field's first ambiguous measurement or Munsell code is reported without the other words in its field, though its ditto marks and decimal commas are still reported.

@@ -17,6 +17,7 @@ Name any number of card files, or none to read standard input. Profiles go to st
     end
 
 - A card runs from `card NAME` to `end`. Blank lines, and lines that begin with `#`, are ignored, so put a label such as `"#2"` in quotes.
+- Only the name goes on the `card` line. A card is rejected if its name's last two words are `units in`, or its name has four or more bars. `Map units in dispute` is fine.
 - Take care not to type `end` too early. The horizons above it are then printed as a profile, with nothing to mark it as cut short, while the leftover lines are reported and the exit code is 1.
 - A horizon is `LABEL | TOP-BOTTOM | COLOR | TEXTURE | NOTES`. The last three may be empty, but all four bars have to be there.
 - Depths are centimeters below the mineral surface, with up to two decimal places.
@@ -108,7 +109,7 @@ These rules are proved for every input, apart from the steps under "Only tested"
 ### Only tested
 The proofs rely on these steps, so a mistake in one could break a rule above:
 - Decoding a file, and finding its line breaks.
-- Telling what kind a line is by its first word, and reading a card's name.
+- Telling what kind a line is by its first word, reading a card's name, and telling that it's more than a name.
 - Recognizing a Munsell code, and which fields keep one.
 - That no unquoted word escapes being looked up, unless it's a measurement or part of a code.
 

@@ -4,7 +4,7 @@
 import ./depths { Units }
 import ./glossary { Field, Glossary }
 import ./lines { Line }
-import ./problems { Problem, Rejected }
+import ./problems { Place, Problem, Rejected }
 import ./profile { Horizon, Profile, SharedInterval, keeps_the_rules }
 import ./rows
 import ./shorthand
@@ -85,10 +85,18 @@ pub fn split(lines: [Line]) -> List<Card> {
   cards
 }
 
+fn name_on(opening: Line) -> Str { opening.text.trim().trim_prefix("card").trim() }
+
+// Returns the kind of line that was run into the name, if one was.
+fn line_within(name: Str) -> Text? {
+  if name.words().list() is [.., "units", "in"] { return "units in" }
+  if name.count("|") >= 4 { "the horizon" } else { none }
+}
+
 // Returns what follows `card`, or none if the card doesn't open properly.
 pub fn name_of(card: Card) -> Str? {
   if role(card.lines[0]) is not :opening { return none }
-  name = card.lines[0].text.trim().trim_prefix("card").trim()
+  name = name_on(card.lines[0])
   if name.is_blank() { none } else { name }
 }
 
@@ -99,7 +107,7 @@ spec fn lines_for(card: [Line], wanted: Role) -> [Line] {
 // The line is at this position in its card, where the opening is at 0.
 spec fn is_readable(line: Line, at: Int) -> Bool {
   match role(line) {
-    :opening => line.is_clean()
+    :opening => line.is_clean() and line_within(name_on(line)) is none
     :closing => line.tokens() returns tokens and tokens.size <= 1
     :units => at == 1 and rows.units_on(line) is not none
     :interval => rows.is_interval(line)
@@ -196,7 +204,7 @@ pub fn convert(card: Card, glossary: Glossary) -> Converted {
 
     {
       match role(line) {
-        :opening => line.check_characters()
+        :opening => check_opening(line)
         :closing => check_closing(line)
         :units => units = read_units(line, is_first: at == 1)
         :interval => intervals.push(rows.parse_interval(line, units))
@@ -347,6 +355,15 @@ fn find_missing_units(card: Card) -> Problem? {
   if card.lines.any(line => role(line) is :units) { return none }
   message = "this card needs its own units line, since the one on line {stray} is outside any card"
   Problem { place: card.lines[0].start(), message }
+}
+
+fn check_opening(line: Line) {
+  line.check_characters()
+  name = name_on(line)
+  if line_within(name) is some(rest) {
+    place = Place { line: line.number, column: line.end().column - name.char_count() }
+    fail Problem { place, message: "this is more than a name. Put {rest} on its own line" }
+  }
 }
 
 fn read_units(line: Line, is_first: Bool) -> Units {

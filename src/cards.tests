@@ -24,6 +24,11 @@ test "a slip in a card's first or last line spoils only that card" {
     ("crad 2\nA|0-5|||\nend\n", "8:1: expected card NAME"),
     ("card\nA|0-5|||\nend\n", "8:1: expected card NAME"),
     ("card \u{a0}\u{200b}\nA|0-5|||\nend\n", "8:1: expected card NAME"),
+    (
+      "card  units in \nA|0-5|||\nend\n",
+      "8:7: this is more than a name. Put units in on its own line",
+    ),
+    ("card é A|0-5|||\nend\n", "8:6: this is more than a name. Put the horizon on its own line"),
     ("C|9-20|||\n", "8:1: expected card NAME"),
     ("end\n", "8:1: expected card NAME"),
     ("card 2\nA|0-5|||\n", "9:9: expected a line that says end after this one"),

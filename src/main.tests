@@ -107,7 +107,9 @@ test "the command prints what the model says" (seed: Int, is_pretty: Bool) with 
     }
 
     verdict = if card.name is some(name) { "\"{name}\" is rejected" } else { "the text from here" }
-    messages.push(("cards:{card.start.line}:{card.start.column}: ", verdict))
+    messages.push(
+      ("cards:{card.start.line}:{card.start.column}: ", verdict.replace("\t", "\u{fffd}"))
+    )
   }
 
   with_tool(() => {
