@@ -766,3 +766,31 @@ test "units or a horizon on the card line reject the card" with scenarios {
     }
   })
 }
+
+test "a zero byte in a comment is an error, and a bell isn't" with scenarios {
+  row = "A | 0-10 | | |\n"
+  input = "card Before\n{row}end\n# pit{"\u{0}".repeat(8)} slope\ncard After\n{row}end\n"
+    + "card Inside\n{row}# wet\u{0}\u{0} here\nend\ncard Bell\n{row}# ring\u{7}\nend\n"
+  with_tool(() => {
+    expect convert_cards(input) == CommandResult {
+      exit_code: 1,
+      stdout: one_horizon("Before", "A", "10.00")
+        + one_horizon("After", "A", "10.00")
+        + one_horizon("Bell", "A", "10.00"),
+      stderr: """
+        <stdin>:4:6: unexpected control character U+0000
+        <stdin>:4:1: the text from here through line 4 is rejected
+        <stdin>:10:6: unexpected control character U+0000
+        <stdin>:8:1: card "Inside" is rejected
+
+        """,
+    }
+
+    expect convert_cards(good, "c = common\n# roots{"\u{0}".repeat(4)} and pores\n")
+      == CommandResult {
+        exit_code: 2,
+        stderr: "words:2:8: unexpected control character U+0000\n"
+          + "soilcard: the glossary has mistakes, so no card was converted\n",
+      }
+  })
+}
