@@ -12,9 +12,18 @@ pub fn strays(run: [TypedLoose]) -> List<Place> {
   run.filter(typed => typed.line.is_units()).map(typed => typed.start)
 }
 
+fn zero_in(comment: Place) -> Fault {
+  Fault { place: Place { ..comment, column: comment.column + 2 }, phrase: "U+0000" }
+}
+
 pub fn outside_cards(run: [TypedLoose]) -> List<Fault> {
-  [Fault { place: run[0].start, phrase: "expected card NAME" }]
-    + strays(run).map(place => Fault { place, phrase: "units line is outside any card" })
+  first = if run[0].line is :zeroed {
+    zero_in(run[0].start)
+  } else {
+    Fault { place: run[0].start, phrase: "expected card NAME" }
+  }
+
+  [first] + strays(run).map(place => Fault { place, phrase: "units line is outside any card" })
 }
 
 // In the order of the text. The stray is the first above the card.
@@ -84,6 +93,7 @@ fn unreadable_lines(pit: Pit, typed: TypedCard) -> List<Fault> {
     }
   }
 
+  if typed.zeroed_comment is some(comment) { found.push(zero_in(comment)) }
   if not pit.has_end {
     found.push(Fault { place: typed.end, phrase: "a line that says end" })
   } else if found.is_empty() and pit.layers.is_empty() {

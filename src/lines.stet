@@ -46,6 +46,11 @@ pub fn split(input: [u8]) -> List<Line> {
     all.get(line.number - 1) is some(typed) and line.text == without_mark(typed)
   }
 
+  // Zero bytes may stand where whole cards once were, so no line that has one is left out.
+  claim every index, typed in all {
+    if chars_of(without_mark(typed)).has('\u{0}') { result.map(line => line.number - 1).has(index) }
+  }
+
   text = with_line_feeds(input)
   var lines = List<Line>()
   for index, typed in text.lines() {

@@ -794,3 +794,24 @@ test "a zero byte in a comment is an error, and a bell isn't" with scenarios {
       }
   })
 }
+
+// The text with a block of zeros over some of its bytes, or on its end.
+fn zeroed(text: Str, start: u16, size: u8) -> List<u8> {
+  from = Int(start) % (text.size + 1)
+  to = min(from + Int(size) + 1, text.size)
+  concat([text.bytes[..from], List.filled(Int(size) + 1, u8(0)), text.bytes[to..]])
+}
+
+test "a file with zero bytes anywhere in it never gives exit code 0" (start: u16, size: u8)
+    with scenarios {
+  comment = "  # Café, on the north slope of the hill\n"
+  glossary = "{comment}l = loam\n\n{comment}[color]\ngr = gray\n{comment}"
+  cards = "{comment}card 1\n{comment}A | 0-5 | gr | l |\nend\n\n".repeat(3) + comment
+  with_tool(() => {
+    expect convert_cards(cards, glossary).exit_code == 0
+    scenarios.write_file("cards", zeroed(cards, start, size))
+    expect run_command("-g words cards").exit_code == 1
+    scenarios.write_file("words", zeroed(glossary, start, size))
+    expect run_command("-g words good").exit_code == 2
+  })
+}

@@ -52,7 +52,7 @@ fn description(glossary: [Definition], layer: Layer, column: Column) -> Text? {
 }
 
 fn Pit.is_acceptable(self, glossary: [Definition]) -> Bool {
-  if @ending.is_more_than_a_name() { return false }
+  if @ending.is_more_than_a_name() or @is_zeroed { return false }
   if not @has_end or @late_units is not none or @units?.is_known() == false { return false }
   if @layers.is_empty() or Set.of(@layers.map(layer => layer.name)).size < @layers.size {
     return false

@@ -143,6 +143,7 @@ pub table Loose | typed: Str {
   inches        | "units in"
   bare_units    | "units"
   garbled_units | `units | 0-5 "`
+  zeroed        | "# \u{0}\u{0} x"
   end           | "end"
 }
 
@@ -173,7 +174,8 @@ pub data Pit {
   thicknesses: [Thickness; last_level] = [100; last_level],
   has_end: Bool = true,
   units: UnitsWord? = none,       // on the first line
-  late_units: UnitsWord? = none,  // on the last line
+  late_units: UnitsWord? = none,  // under the layers and declarations
+  is_zeroed: Bool = false,        // The last line is a comment with zero bytes in it.
 }
 
 pub fn Pit.is_in_inches(self) -> Bool { @units == :inches }
@@ -243,6 +245,7 @@ pub data TypedCard {
   units: List<TypedUnits> = [],
   layers: List<TypedLayer> = [],
   declarations: List<TypedDeclaration> = [],
+  zeroed_comment: Place? = none,
   end: Place,  // If there's no `end`, this is just after all that's typed.
 }
 
@@ -456,6 +459,11 @@ pub fn Typist.card(edit self, name: Str, pit: Pit) -> TypedCard {
   }
 
   if pit.late_units is some(word) { @units(word, is_late: true, edit typed) }
+  if pit.is_zeroed {
+    typed.zeroed_comment = @put(Loose.zeroed.typed)
+    typed.end = @end_line()
+  }
+
   if pit.has_end {
     typed.end = @put("end")
     _ = @end_line()
@@ -545,7 +553,7 @@ pub fn Pit.spoil(edit self, edit rng: Rng) {
   name = pick(edit rng, Name.all)
   if @declarations.is_empty() or rng.below(3) > 0 {
     edit layer = @layers[rng.below(@layers.size)]
-    match rng.below(18) {
+    match rng.below(19) {
       0..=2 => layer.top = level
       3..=5 => layer.bottom = level
       6 => layer.name = name
@@ -556,6 +564,7 @@ pub fn Pit.spoil(edit self, edit rng: Rng) {
       12 => @units = pick(edit rng, UnitsWord.all)
       13 => @late_units = pick(edit rng, UnitsWord.all)
       14 => @ending = pick(edit rng, Ending.all)
+      15 => @is_zeroed = true
       else => layer.fields[rng.below(3)].push(pick(edit rng, all_pieces()))
     }
 
