@@ -20,6 +20,7 @@ None.
 14. A card with a decimal comma after an abbreviation, as in `2,5cm`, never converts.
 15. A depth from inches gets a third or a fourth decimal place if it needs one, so 7.25 inches is 18.415 cm, and 0.01 is 0.0254.
 16. Below a stray `units` line, no card in that file converts without its own.
+17. A file with a zero byte in it never gives exit code 0.
 
 ## Other rules
 - A shared interval can't be wider than the overlap. Every horizon that it names has to run through all of it, and every horizon that reaches into it has to be named. So where three horizons overlap by stages, the card declares each stage.
@@ -54,4 +55,4 @@ None.
 - A card's gaps, overlaps, misplaced open bottoms and depths that are declared twice are reported only once all its lines can be read and its labels are distinct.
 - Depths that are declared twice are reported on the `shared` line that starts deeper, or on the later line if they start together. That's so even if either line is also untrue.
 - A line that can't be read reports only its first problem, and so does a shared interval that's untrue. A field's first ambiguous measurement or Munsell code is reported without the other words in its field, though its ditto marks and decimal commas are still reported.
-- Files are UTF-8, and lines may end in LF, CR LF or CR. A line with only white space, such as a form feed, is blank. Any other kind of line break (a vertical tab, a form feed, U+0085, U+2028 or U+2029) is an error, even inside a comment. Outside blank lines and comments, a bad byte, U+FFFD or an ASCII control character other than a tab is an error. Columns count characters from 1, and a tab is one.
+- Files are UTF-8, and lines may end in LF, CR LF or CR. A line with only white space, such as a form feed, is blank. Any other kind of line break (a vertical tab, a form feed, U+0085, U+2028 or U+2029) is an error, even inside a comment, unless it's a form feed at the comment's very start or end. A comment with such a break, or with a zero byte, counts as a line that can't be read, and is reported at its first bad character. Outside blank lines and comments, a bad byte, U+FFFD or an ASCII control character other than a tab is an error. Columns count characters from 1, and a tab is one.

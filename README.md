@@ -17,6 +17,7 @@ Name any number of card files, or none to read standard input. Profiles go to st
     end
 
 - A card runs from `card NAME` to `end`. Blank lines, and lines that begin with `#`, are ignored, so put a label such as `"#2"` in quotes.
+- A zero byte is a sign of a damaged file, so it's an error even in a comment. Inside a card, it rejects that card. Between cards, it's reported as text outside any, and the cards beside it convert. In the glossary, it stops the run.
 - Only the name goes on the `card` line. A card is rejected if its name's last two words are `units in`, or its name has four or more bars. `Map units in dispute` is fine.
 - Take care not to type `end` too early. The horizons above it are then printed as a profile, with nothing to mark it as cut short, while the leftover lines are reported and the exit code is 1.
 - A horizon is `LABEL | TOP-BOTTOM | COLOR | TEXTURE | NOTES`. The last three may be empty, but all four bars have to be there.
@@ -101,6 +102,7 @@ These rules are proved for every input, apart from the steps under "Only tested"
 ### Cards and files
 - A card converts just when it keeps the grammar and the rules above, and repeats no label.
 - Only blank lines and comments are skipped. Every other line is in one card, or is rejected as text outside any. No card is cut in two, or runs past an `end` or into the next `card`.
+- A line with a zero byte in it is never skipped, even if it's a comment, and a card that has one never converts.
 - Every card in a file that has been read is tried, unless the output can't be written. It's printed once if it converts. Otherwise, the problems that were found are all passed on to be printed.
 - For a card in centimeters, the JSON reads back as the whole profile, with its name, with or without `--pretty`.
 - The checks on a card's layers point only to labels and depths that are really at fault. The checks for ditto marks, decimal commas, and unknown or ambiguous abbreviations point only to those.

@@ -261,6 +261,20 @@ pub proof fn no_units_are_guessed_at(file: [Line], glossary: Glossary, above: In
   }
 }
 
+// A line with a zero byte can't be read, and whatever card it falls in is rejected.
+pub proof fn no_zero_byte_converts(card: Card, glossary: Glossary, line: Line) {
+  require card.lines.has(line), line.text.has(0)
+  claim not line.tokens() returns _
+  claim if line.tokens() fails { convert(card, glossary) fails }
+
+  zero_byte_is_a_char(line.text)
+}
+
+proof fn zero_byte_is_a_char(text: Str) {
+  require text.has(0)
+  claim lines.chars_of(text).has('\u{0}')
+}
+
 // The harm, in the words of SPEC.md: a card with an unknown or ambiguous abbreviation is rejected.
 pub proof fn no_card_is_guessed_at(card: Card, glossary: Glossary, line: Line, field: Field) {
   require card.lines.has(line), role(line) is :horizon

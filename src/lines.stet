@@ -26,14 +26,18 @@ fn is_other_break(char: Char) -> Bool {
 }
 
 // A comment with another kind of break in it isn't ignored, since a horizon may follow the break.
+// Nor is one with a zero byte, which is a sign of damage.
 spec fn is_ignored(text: Str) -> Bool {
   text.is_blank()
     or text.trim_start().starts_with("#")
+      and not text.has(0)
       and every char in chars_of(text.trim()) { not is_other_break(char) }
 }
 
 fn is_comment(text: Str) -> Bool {
-  text.trim_start().starts_with("#") and not text.trim().char_list().any(is_other_break)
+  text.trim_start().starts_with("#")
+    and not text.has(0)
+    and not text.trim().char_list().any(is_other_break)
 }
 
 pub fn split(input: [u8]) -> List<Line> {
@@ -44,11 +48,6 @@ pub fn split(input: [u8]) -> List<Line> {
     == range_list(0, all.size).filter(index => not is_ignored(without_mark(all[index])))
   claim every line in result {
     all.get(line.number - 1) is some(typed) and line.text == without_mark(typed)
-  }
-
-  // Zero bytes may stand where whole cards once were, so no line that has one is left out.
-  claim every index, typed in all {
-    if chars_of(without_mark(typed)).has('\u{0}') { result.map(line => line.number - 1).has(index) }
   }
 
   text = with_line_feeds(input)
@@ -66,6 +65,22 @@ pub fn split(input: [u8]) -> List<Line> {
   }
 
   lines
+}
+
+// Zero bytes may stand where whole cards once were, so no line that has one is left out.
+pub proof fn no_zero_byte_is_skipped(input: [u8], index: Int) {
+  spec all = with_line_feeds(input).lines()
+
+  require 0 <= index < all.size, all[index].has(0)
+
+  claim any line in split(input) { line.number == index + 1 and line.text.has(0) }
+
+  prove without_mark(all[index]).has(0)
+  prove not is_ignored(without_mark(all[index]))
+  prove range_list(0, all.size)[index] == index
+  prove range_list(0, all.size).has(index)
+  prove range_list(0, all.size).filter(each => not is_ignored(without_mark(all[each]))).has(index)
+  prove split(input).map(line => line.number - 1).has(index)
 }
 
 // The place of the character at this byte offset.
