@@ -815,3 +815,37 @@ test "a file with zero bytes anywhere in it never gives exit code 0" (start: u16
     expect run_command("-g words good").exit_code == 2
   })
 }
+
+test "inch marks after a space, and ditto marks around a bar, reject their card" with scenarios {
+  input = """
+    card Inches
+    A | 0-10 | | | 2 sbk, 2 " gr, 3 " cb
+    end
+    card Dittos
+    A | 0-20 | br | sil |
+    B | 20-40 | " | " | |
+    end
+    card Fine
+    " A" | 0-10 | | | 15% p200, "wet "
+    end
+    """
+  message = "this quotation begins with white space, so its quote may be an inch mark "
+    + "or a ditto mark. Write that out, or else remove the space"
+  with_tool(() => {
+    expect convert_cards(input, "{old_words}\ncb = cobbles\np200 = passes #200 sieve")
+      == CommandResult {
+        exit_code: 1,
+        stdout: `{"card":"Fine","horizons":[{"label":" A","top_cm":0.00,"bottom_cm":10.00,`
+          + `"color":null,"texture":null,"notes":"15% passes #200 sieve, wet "}],`
+          + `"shared_intervals":[]}`
+          + "\n",
+        stderr: """
+          <stdin>:2:25: {message}
+          <stdin>:1:1: card "Inches" is rejected
+          <stdin>:6:13: {message}
+          <stdin>:4:1: card "Dittos" is rejected
+
+          """,
+      }
+  })
+}
