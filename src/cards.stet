@@ -307,6 +307,24 @@ pub proof fn no_ditto_mark_converts(card: Card, glossary: Glossary, line: Line, 
   }
 }
 
+// Two inch marks or ditto marks that stand apart, as in 2 " gr, 3 " cb, never turn what's between
+// them into plain text.
+pub proof fn no_spaced_quotation_converts(
+  card: Card,
+  glossary: Glossary,
+  line: Line,
+  field: Field,
+) {
+  require card.lines.has(line), role(line) is :horizon
+  claim if convert(card, glossary) succeeds {
+    every token in rows.shorthand_on(line, field) {
+      token.kind is not :quoted or not token.text.first_chars(1).is_blank()
+    }
+  }
+
+  no_ditto_mark_converts(card, glossary, line, field)
+}
+
 // 2,5cm never comes out as the meaning of 2, a comma and 5cm.
 pub proof fn no_decimal_comma_converts(card: Card, glossary: Glossary, line: Line, field: Field) {
   require card.lines.has(line), role(line) is :horizon

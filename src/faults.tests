@@ -50,7 +50,10 @@ pub fn in_card(pit: Pit, typed: TypedCard, glossary: [Definition], stray: Place?
       found += guesses(typed.layers[at].words.filter(word => word.column == column), glossary)
     }
 
-    found += typed.layers[at].dittos.map(place => Fault { place, phrase: "ditto mark" })
+    for (quote, place) in typed.layers[at].quotes {
+      if quote.complaint() is some(phrase) { found.push(Fault { place, phrase }) }
+    }
+
     found += typed.layers[at].decimal_commas.map(place => Fault { place, phrase: "decimal comma" })
   }
 

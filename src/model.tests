@@ -30,7 +30,7 @@ fn plain_words(glossary: [Definition], piece: Piece, column: Column) -> Text? {
         and code.text.words().all(word => meanings(glossary, word, column).is_empty())
       if is_kept { copy code.text } else { none }
     }
-    :quote(quote) => if quote.is_ditto() { none } else { copy quote.text }
+    :quote(quote) => if quote.complaint() is none { copy quote.text } else { none }
     :comma => ","
     :semicolon => ";"
     :pair(first, second) => {
@@ -297,6 +297,13 @@ test "any three lines between cards leave them as the model says" {
 test "a name with any ending converts as the model says" {
   layers: List<Layer> = [Layer { name: :plain, top: each(0, 1), bottom: 2 }]
   expect_agreement(Survey([Pit { layers, ending: each(pits.Ending.all) }], [], seed: 0))
+}
+
+test "any quotation converts as the model says, even beside an ambiguous code" {
+  var layer = Layer { name: :plain, top: 0, bottom: 1 }
+  quote = Piece.quote(each(pits.Quote.all))
+  layer.fields[Int(each(Column.all))] = [each(Piece.word(:l), :code(:neutral)), quote, quote]
+  expect_agreement(Survey([Pit { layers: [layer] }], small_glossary, seed: 0))
 }
 
 test "any two words with a comma between them convert as the model says" {

@@ -52,15 +52,25 @@ pub table Meaning | text: Str {
   marked          | `pH 7, "ácid" | #2`
 }
 
-pub table Quote | typed: Str   | text: Str {
-  phrase        | `"c | x; é"` | "c | x; é"
-  inches        | `"2"" gr"`   | `2" gr`
-  mark          | `""""`       | `"`
-  empty         | `""`         | ""
-  blank         | "\" \t\""    | " \t"
+pub table Quote | typed: Str      | text: Str {
+  phrase        | `"c | x; é"`    | "c | x; é"
+  inches        | `"2"" gr"`      | `2" gr`
+  mark          | `""""`          | `"`
+  two_inches    | `" gr, 3 "`     | " gr, 3 "
+  two_dittos    | "\"\t| \""      | "\t| "
+  no_break      | "\"\u{a0}x\""   | "\u{a0}x"
+  zero_width    | "\"\u{200b}x\"" | "\u{200b}x"
+  space_at_end  | `"wet "`        | "wet "
+  empty         | `""`            | ""
+  blank         | "\" \t\""       | " \t"
 }
 
-pub fn Quote.is_ditto(self) -> Bool { self is :empty | :blank }
+// Some words of the message, if the quotation is refused.
+pub table Quote.complaint(self) -> Str? {
+  :empty or :blank => "is blank. A ditto mark"
+  :two_inches or :two_dittos or :no_break or :zero_width => "an inch mark or a ditto mark"
+  else             => none
+}
 
 pub table Code | text: Str {
   spaced       | "10YR 3/2"
@@ -253,7 +263,7 @@ pub data TypedLayer {
   label: Place,
   span: TypedSpan,
   words: List<TypedWord>,
-  dittos: List<Place>,
+  quotes: List<(Quote, Place)>,
   decimal_commas: List<Place>,
   slip: Place?,
 }
@@ -362,7 +372,7 @@ fn Typist.piece(
   edit self,
   piece: Piece,
   column: Column,
-  edit dittos: List<Place>,
+  edit quotes: List<(Quote, Place)>,
   edit decimal_commas: List<Place>,
 ) -> List<TypedWord> {
   match piece {
@@ -381,10 +391,7 @@ fn Typist.piece(
         place: @put_apart(text),
       })
     }
-    :quote(quote) => {
-      place = @put_apart(quote.typed)
-      if quote.is_ditto() { dittos.push(place) }
-    }
+    :quote(quote) => quotes.push((quote, @put_apart(quote.typed)))
     :comma => _ = @put(",")
     :semicolon => _ = @put(";")
   }
@@ -397,11 +404,11 @@ fn Typist.layer(edit self, pit: Pit, layer: Layer) -> TypedLayer {
   after_label: Place? = if layer.slip == :second_label { @put_apart("x") } else { none }
   _ = @put("|")
   span = @span(pit, layer.top, layer.bottom, layer.is_open, layer.slip)
-  var words = List<TypedWord>(), dittos = List<Place>(), decimal_commas = List<Place>()
+  var words = List<TypedWord>(), quotes = List<(Quote, Place)>(), decimal_commas = List<Place>()
   for column in Column.all {
     if column is not :notes or layer.slip != :missing_bar { _ = @put("|") }
     for piece in layer.fields[Int(column)] {
-      words += @piece(piece, column, edit dittos, edit decimal_commas)
+      words += @piece(piece, column, edit quotes, edit decimal_commas)
     }
   }
 
@@ -416,7 +423,7 @@ fn Typist.layer(edit self, pit: Pit, layer: Layer) -> TypedLayer {
     some(:bell) => @put("\u{7}")
   }
 
-  TypedLayer { label, span, words, dittos, decimal_commas, slip }
+  TypedLayer { label, span, words, quotes, decimal_commas, slip }
 }
 
 fn Typist.declaration(edit self, pit: Pit, declaration: Declaration) -> TypedDeclaration {
