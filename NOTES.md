@@ -21,6 +21,7 @@ None.
 15. A depth from inches gets a third or a fourth decimal place if it needs one, so 7.25 inches is 18.415 cm, and 0.01 is 0.0254.
 16. Below a stray `units` line, no card in that file converts without its own.
 17. A file with a zero byte in it never gives exit code 0.
+18. A card never converts if a quotation in a color, texture or notes begins with white space.
 
 ## Other rules
 - A shared interval can't be wider than the overlap. Every horizon that it names has to run through all of it, and every horizon that reaches into it has to be named. So where three horizons overlap by stages, the card declares each stage.
@@ -42,7 +43,7 @@ None.
 - A measurement or a Munsell code is ambiguous if the glossary also gives one of its words a meaning in that field, as `N = north` would for `N 4/`. Quoting it settles that. A bracket is part of the word that's looked up, so `N = north` leaves `(N 4/)` alone.
 - A code with a chroma above 8, or a value above 10, isn't a Munsell code, so its words are looked up as abbreviations.
 - A decimal comma is reported whether or not the glossary has the word before it, and beside any other problem in its field. The digits are 0 to 9. A comma in depths or a label is refused as that line's mistake, and isn't called a decimal comma.
-- A quotation is blank if it holds only white space of any kind, such as tabs, no-break spaces or zero-width spaces.
+- A quotation is blank if it holds only white space of any kind, such as tabs, no-break spaces or zero-width spaces. One that begins with any of those begins with white space.
 - A comment takes a whole line. A `#` later in a line is ordinary text.
 - Only spaces and tabs separate words, so a no-break space is part of a word, in a label or a glossary too.
 - Letters from different alphabets are different, so a Cyrillic `с` isn't a second meaning of a Latin `c`.
@@ -54,5 +55,5 @@ None.
 - Control characters outside ASCII, and direction marks, reach the JSON unescaped. Error messages replace them, and tabs too.
 - A card's gaps, overlaps, misplaced open bottoms and depths that are declared twice are reported only once all its lines can be read and its labels are distinct.
 - Depths that are declared twice are reported on the `shared` line that starts deeper, or on the later line if they start together. That's so even if either line is also untrue.
-- A line that can't be read reports only its first problem, and so does a shared interval that's untrue. A field's first ambiguous measurement or Munsell code is reported without the other words in its field, though its ditto marks and decimal commas are still reported.
+- A line that can't be read reports only its first problem, and so does a shared interval that's untrue. A field's first ambiguous measurement or Munsell code is reported without the other words in its field, though its ditto marks, decimal commas and quotations that begin with white space are still reported.
 - Files are UTF-8, and lines may end in LF, CR LF or CR. A line with only white space, such as a form feed, is blank. Any other kind of line break (a vertical tab, a form feed, U+0085, U+2028 or U+2029) is an error, even inside a comment, unless it's a form feed at the comment's very start or end. A comment with such a break, or with a zero byte, counts as a line that can't be read, and is reported at its first bad character. Outside blank lines and comments, a bad byte, U+FFFD or an ASCII control character other than a tab is an error. Columns count characters from 1, and a tab is one.

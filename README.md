@@ -33,7 +33,8 @@ Name any number of card files, or none to read standard input. Profiles go to st
 - A decimal comma rejects the card. That's a comma right after an abbreviation that ends in a digit, and right before another digit, as in `2,5cm`. Type `2.5cm`, or `2, 5cm` if you mean two things. `"2,5cm"`, `6.5,15%` and `10YR 3/3,10YR 4/4` have none.
 - One measurement or one code may stand in round brackets, with no space just inside them, as `(60%)` or `(10YR 3/3)`, and they're kept. Other brackets are part of their words.
 - A measurement or a code is ambiguous if the glossary gives any of its words, as typed, a meaning in that field. Quoting it settles that.
-- Write ditto marks out, since nothing is copied from the line above. An empty or blank quotation in a color, texture or notes, such as `""` or `" "`, is taken for one and rejects the card. But two ditto marks with other text between them, as in `" br "`, read as a quotation, and that text is kept as it's typed.
+- Write ditto marks out, since nothing is copied from the line above. An empty or blank quotation in a color, texture or notes, such as `""` or `" "`, is taken for one and rejects the card.
+- A quotation in those fields can't begin with white space of any kind, since it may be two inch marks, as in `2 " gr, 3 " cb`, or two ditto marks, as in `| " | " |`. That rejects the card. **But two marks with no space after the first still read as a quotation,** as in `2 "gr, 3 " cb` or `|"|"|`, and the text between them is kept as it's typed. A quoted label may begin with a space.
 - `shared TOP-BOTTOM LABEL LABEL ...` declares that those horizons interfinger. Each has to run through the whole interval, and no other may reach into it. So for A at 0-30, B at 20-50 and C at 25-60, write `shared 20-25 A B`, `shared 25-30 A B C` and `shared 30-50 B C`, each on a line. No depth may be declared twice, though intervals may touch, as these do.
 
 ## The glossary
@@ -95,7 +96,7 @@ These rules are proved for every input, apart from the steps under "Only tested"
 - Each abbreviation is replaced by its one meaning in that field. A card with an unknown or ambiguous one is rejected. Quoted text, punctuation and Munsell codes are kept.
 - A word has just the meanings that the glossary's lines give it in that field, where it's typed with exactly the same characters. No meaning has `=` in it.
 - A measurement, bare or in round brackets, comes out exactly as you typed it and in its place, or its card is rejected. A measurement is one word, such as `2cm`, so this doesn't cover `2 cm` or `2 in`.
-- A card with an empty or blank quotation in one of these fields is rejected.
+- A card is rejected if a quotation in one of these fields is empty, is blank or begins with white space.
 - A card with a decimal comma after an abbreviation, as in `2,5cm`, is rejected. One after a measurement or a code isn't caught, so `1.5-2,5cm` comes out as `1.5-2, 5cm`.
 - An inch mark right on the end of a word, as in `2"`, never opens a quotation.
 
@@ -105,7 +106,7 @@ These rules are proved for every input, apart from the steps under "Only tested"
 - A line with a zero byte in it is never skipped, even if it's a comment, and a card that has one never converts.
 - Every card in a file that has been read is tried, unless the output can't be written. It's printed once if it converts. Otherwise, the problems that were found are all passed on to be printed.
 - For a card in centimeters, the JSON reads back as the whole profile, with its name, with or without `--pretty`.
-- The checks on a card's layers point only to labels and depths that are really at fault. The checks for ditto marks, decimal commas, and unknown or ambiguous abbreviations point only to those.
+- The checks on a card's layers point only to labels and depths that are really at fault. The checks for blank quotations, decimal commas, and unknown or ambiguous abbreviations point only to those.
 - No file of cards can crash the program, short of using up the memory, and converting a card always ends.
 
 ### Only tested

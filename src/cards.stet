@@ -323,6 +323,10 @@ pub proof fn no_spaced_quotation_converts(
   }
 
   no_ditto_mark_converts(card, glossary, line, field)
+  prove if convert(card, glossary) succeeds { rows.needs_no_guess(line, glossary) }
+  prove if rows.needs_no_guess(line, glossary) {
+    every token in rows.shorthand_on(line, field) { not shorthand.is_spaced_quotation(token) }
+  }
 }
 
 // 2,5cm never comes out as the meaning of 2, a comma and 5cm.

@@ -207,6 +207,20 @@ fn ditto_problem(token: Token) -> Problem {
   Problem { place: token.place, message }
 }
 
+// A blank one is left out, since it's reported as a ditto mark.
+pub fn is_spaced_quotation(token: Token) -> Bool {
+  token.kind is :quoted and token.text.first_chars(1).is_blank() and not token.text.is_blank()
+}
+
+// Two marks that stand apart, as in 2 " gr, 3 " cb, would otherwise quote the words between them.
+pub fn find_spaced_quotations(tokens: [Token]) -> List<Problem> {
+  tokens.filter(is_spaced_quotation).map(token => Problem {
+    place: token.place,
+    message: "this quotation begins with white space, so its quote may be an inch mark "
+      + "or a ditto mark. Write that out, or else remove the space",
+  })
+}
+
 // The token is an abbreviation that ends in a digit, and then come a comma and another digit, with
 // no space.
 pub spec fn is_before_a_decimal_comma(tokens: [Token], at: Int, field: Field) -> Bool {

@@ -16,7 +16,7 @@ fn outcome(text: Str, field: Field = :notes) -> Text? {
 test "words are expanded once, and quoted text and punctuation are kept" {
   expect outcome(`m  f rts ,"c x";f`) == "many fine f roots, c x; fine"
   expect outcome(`""""`) == `"`
-  expect outcome(`" c "`) == " c "
+  expect outcome(`"c "`) == "c "
 }
 
 test "a blank quotation is reported as a ditto mark, whatever else is in its field" {

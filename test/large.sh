@@ -90,3 +90,14 @@ awk 'BEGIN {
   }
 }' > cards
 check "many stray units lines, above many cards" "1 25000 100002"
+
+awk 'BEGIN {
+  printf "card"
+  for (i = 0; i < 50000; i++) printf " units in"
+  printf "\nA | 0-1 | | |"
+  for (i = 0; i < 50000; i++) printf " w1 \" w2, w3 \""
+  print ""
+  for (i = 0; i < 50000; i++) print "# ~"
+  print "end"
+}' | tr '~' '\000' > cards
+check "one card with a long name, many inch marks and many zero bytes" "1 0 100002"
