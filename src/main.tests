@@ -849,3 +849,18 @@ test "inch marks after a space, and ditto marks around a bar, reject their card"
       }
   })
 }
+
+test "a comment or a heading on an entry's line stops the run" with scenarios {
+  with_tool(() => {
+    for (glossary, fields, place, kind) in [
+      ("# Sizes # and more\nf = fine # roots only\n", "| | f", "2:10", "comment"),
+      ("[color]\nbr = brown[texture]\nsil = silt loam\n", "br | |", "2:11", "heading"),
+    ] {
+      expect convert_cards("card Pit 1\nA | 0-10 | {fields}\nend\n", glossary) == CommandResult {
+        exit_code: 2,
+        stderr: "words:{place}: this looks like a {kind}, which goes on its own line\n"
+          + "soilcard: the glossary has mistakes, so no card was converted\n",
+      }
+    }
+  })
+}
