@@ -11,10 +11,19 @@ pub data Entry { field: Field?, meaning: Text, line: Int }
 
 pub fn Entry.applies_in(self, field: Field) -> Bool { @field is none or @field == field }
 
+// The meaning has no other entry, comment or heading run into it.
+spec fn is_only_a_meaning(meaning: Str) -> Bool {
+  not meaning.has('=')
+    and not meaning.contains("# ")
+    and not meaning.ends_with("[color]")
+    and not meaning.ends_with("[texture]")
+    and not meaning.ends_with("[notes]")
+    and not meaning.ends_with("[any]")
+}
+
 pub type Glossary { entries: Map<Text, List<Entry>> = Map() }
-  // No meaning has another entry hidden in it.
   claim every _, given in @entries {
-    every entry in given { not entry.meaning.has('=') }
+    every entry in given { is_only_a_meaning(entry.meaning) }
   }
 
 // Some entry gives the abbreviation this meaning, in this field or in all.
@@ -67,7 +76,7 @@ pub fn Glossary.look_up(self, field: Field, abbreviation: Str) -> Lookup {
 }
 
 fn Glossary.add(edit self, abbreviation: Str, take entry: Entry) {
-  proved require not entry.meaning.has('=')
+  proved require is_only_a_meaning(entry.meaning)
 
   // A later entry never replaces an earlier one.
   claim every field: Field {

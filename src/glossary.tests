@@ -108,3 +108,37 @@ test "a line gives its meaning to the whole word that's typed, or is refused" {
   expect glossary.entries.keys() == [word]
   expect glossary.look_up(:notes, word) == :found(meaning)
 }
+
+test "any line that's run onto an entry's is pointed to" {
+  entry = each("f=fine", " é/# = gris é", "p = passes #200", "x = [any] y") + each("", " ", "\t")
+  heading = each("[color]", "[texture]", "[notes]", "[any]")
+  next = each(heading, "# roots", "# a # b", "# see {heading}") + each("", " ")
+  kind = if next.starts_with("#") { "comment" } else { "heading" }
+  expect parse("{entry}\n{next}").entries.size == 1
+  expect parse("{entry}{next}") fails Rejected {
+    problems: [
+      Problem {
+        place: Place { line: 1, column: entry.char_count() + 1 },
+        message: "this looks like a {kind}, which goes on its own line",
+      },
+    ],
+  }
+}
+
+test "any other # or bracket is part of its meaning" {
+  meaning =
+    each("passes #200 sieve", "#", "no.#", "#\tx", "[any] one", "x [Color]", "[sic]", "any]")
+  expect parse("# = {meaning}\nx# = {meaning}{each("", " ")}").look_up(:notes, "x#")
+    == :found(meaning)
+}
+
+test "a second = is reported instead of a comment or a heading" {
+  expect parse(each("f = fine # a = b", "f = fine, cl = [any]")) fails Rejected {
+    problems: [
+      Problem {
+        place: Place { line: 1, column: 14 },
+        message: "an entry can have only one =. Put one entry on each line",
+      },
+    ],
+  }
+}
