@@ -39,12 +39,13 @@ None.
 - One malformed line in the glossary stops the whole run, since it may have been a word's second meaning. An ambiguous entry only rejects the cards that use it.
 - A glossary line is malformed if its abbreviation differs from an earlier one only by no-break spaces, invisible characters or how an accent is typed.
 - A glossary entry with more than one `=` is reported at the second, even if its abbreviation or its meaning is malformed too.
+- Only an ordinary space after a `#` makes a meaning malformed. A tab doesn't, and nor does a space at the line's end. A malformed abbreviation is reported instead of a comment or a heading in its meaning.
 - A meaning is used as it's written, and isn't expanded again. The same meaning given twice isn't ambiguous.
 - A measurement or a Munsell code is ambiguous if the glossary also gives one of its words a meaning in that field, as `N = north` would for `N 4/`. Quoting it settles that. A bracket is part of the word that's looked up, so `N = north` leaves `(N 4/)` alone.
 - A code with a chroma above 8, or a value above 10, isn't a Munsell code, so its words are looked up as abbreviations.
 - A decimal comma is reported whether or not the glossary has the word before it, and beside any other problem in its field. The digits are 0 to 9. A comma in depths or a label is refused as that line's mistake, and isn't called a decimal comma.
 - A quotation is blank if it holds only white space of any kind, such as tabs, no-break spaces or zero-width spaces. One that begins with any of those begins with white space.
-- A comment takes a whole line. A `#` later in a line is ordinary text.
+- A comment takes a whole line. A `#` later in a line is ordinary text, unless it's in a meaning and has a space after it.
 - Only spaces and tabs separate words, so a no-break space is part of a word, in a label or a glossary too.
 - Letters from different alphabets are different, so a Cyrillic `с` isn't a second meaning of a Latin `c`.
 - A card needs a name that isn't blank, a horizon and its `end`. Text outside any card, or under a `card` with no name, is rejected as a card is, with one problem on its first line, and one more for each stray `units` line. A file with no cards isn't an error.

@@ -49,6 +49,8 @@ An entry under `[color]`, `[texture]` or `[notes]` applies in that field. One un
 
 Put one entry on each line. Neither an abbreviation nor a meaning can have `=` in it, so an entry with a second `=` stops the run. A comment may have any number.
 
+A comment or a heading goes on its own line too. So an entry stops the run if its meaning has a `#` with a space after it, as in `f = fine # roots only`, or ends in one of the four headings, as in `br = brown[texture]`. `p200 = passes #200 sieve` is fine.
+
 ## Output
 
 Each profile is one line of JSON, or several with `--pretty`. The card above gives this, with line breaks added. An empty field is `null`.
@@ -94,7 +96,7 @@ These rules are proved for every input, apart from the steps under "Only tested"
 
 ### Color, texture and notes
 - Each abbreviation is replaced by its one meaning in that field. A card with an unknown or ambiguous one is rejected. Quoted text, punctuation and Munsell codes are kept.
-- A word has just the meanings that the glossary's lines give it in that field, where it's typed with exactly the same characters. No meaning has `=` in it.
+- A word has just the meanings that the glossary's lines give it in that field, where it's typed with exactly the same characters. No meaning has `=` in it, or a `#` with a space after it, and none ends in a heading.
 - A measurement, bare or in round brackets, comes out exactly as you typed it and in its place, or its card is rejected. A measurement is one word, such as `2cm`, so this doesn't cover `2 cm` or `2 in`.
 - A card is rejected if a quotation in one of these fields is empty, is blank or begins with white space.
 - A card with a decimal comma after an abbreviation, as in `2,5cm`, is rejected. One after a measurement or a code isn't caught, so `1.5-2,5cm` comes out as `1.5-2, 5cm`.

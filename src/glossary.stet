@@ -6,6 +6,8 @@ import ./problems { Problem, Rejected }
 
 pub type Field = color | texture | notes
 
+const headings: List<Text> = Field.all.map(field => "[{field.name}]") + ["[any]"]
+
 // An entry with no field applies in all of them.
 pub data Entry { field: Field?, meaning: Text, line: Int }
 
@@ -180,7 +182,20 @@ fn parse_entry(line: Line) -> (Str, Str) {
     fail Problem { place: line.end(), message: "expected a meaning after =" }
   }
 
-  (abbreviation, right.trim())
+  meaning = right.trim()
+  if find_other_line(meaning) is some((kind, at)) {
+    place = line.place_at(line.text.trim_end().size - meaning.size + at)
+    fail Problem { place, message: "this looks like a {kind}, which goes on its own line" }
+  }
+
+  (abbreviation, meaning)
+}
+
+// Returns the kind of line that was run into the meaning, if one was, and its byte offset.
+fn find_other_line(meaning: Str) -> (Text, Int)? {
+  if meaning.find_bytes("# ") is some(at) { return ("comment", at) }
+  heading = try headings.first_where(heading => meaning.ends_with(heading))
+  ("heading", meaning.size - heading.size)
 }
 
 // How each abbreviation was first typed, and on which line, by its appearance.
