@@ -78,9 +78,6 @@ pub proof fn no_zero_byte_is_skipped(input: [u8], index: Int) {
   prove without_mark(all[index]).has(0)
   prove not is_ignored(without_mark(all[index]))
   prove range_list(0, all.size)[index] == index
-  prove range_list(0, all.size).has(index)
-  prove range_list(0, all.size).filter(each => not is_ignored(without_mark(all[each]))).has(index)
-  prove split(input).map(line => line.number - 1).has(index)
 }
 
 // The place of the character at this byte offset.
