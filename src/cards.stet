@@ -37,6 +37,13 @@ spec fn is_single(card: [Line]) -> Bool {
   }
 }
 
+// These lines are outside any card, with no `end` before the next card or the file's end, and one
+// of them is for units.
+spec fn has_stray_units(text: [Line]) -> Bool {
+  (every line in text { role(line) is not :opening | :closing })
+    and any line in text { role(line) is :units }
+}
+
 // A `units` line is stray if it's outside any card. With an `end` after it, it's only part of a
 // card whose first line was mistyped.
 fn stray_units_in(text: [Line]) -> List<Line> {
@@ -234,13 +241,6 @@ pub fn convert(card: Card, glossary: Glossary) -> Converted {
 
   if not problems.is_empty() { fail in_order(problems) }
   Converted { name, units, profile }
-}
-
-// These lines are outside any card, with no `end` before the next card or the file's end, and one
-// of them is for units.
-spec fn has_stray_units(text: [Line]) -> Bool {
-  (every line in text { role(line) is not :opening | :closing })
-    and any line in text { role(line) is :units }
 }
 
 // A stray `units` line may have been meant for any card below it, so none is taken to be in
