@@ -124,7 +124,7 @@ These are only tested too:
 - Which glossaries are refused, such as one with two spellings that look the same.
 - That each of a card's faults is reported, in order and at its place, and where the other kinds of problem point.
 - The messages, with the units and the side of 0 that they name, and printing them.
-- The command line, reading each file that it names, and the exit codes.
+- The command line, reading each file that it names, and the exit codes, such as that a file with a zero byte never gives 0.
 
 Whole conversions, and runs of the command, are compared with a model (src/model.tests) on generated glossaries and cards, both right and spoiled. It says what each profile has to be, or the line and column of each problem. Its files mix centimeters and inches, and have stray `units` lines and other text between cards. Its cards have up to nine horizons, between thirteen depths on both sides of the surface, which may be as little as 0.01 apart.
 

@@ -39,6 +39,8 @@ The owner has since settled them all. Two entries on one glossary line, ditto ma
 ### Choices for the owner
 Each was tried, and keeps the rules as they're written. The first four can give a wrong profile. The examples have `2 = moderate` in the glossary. Choices that you've already settled aren't repeated.
 
+The owner has since settled them all. The slips in 1 and 4 are now refused, apart from a `units` line under the `end` of the card that it was meant for. The rest stay as they are.
+
 1. **A `units in` line just outside its card leaves that card's inches unconverted.** With `units in` above `card X`, or under its `end`, `A | 0-10 | | |` is printed with `"bottom_cm":10.00`, where 25.40 was meant. The exit code is 1, but the error is "expected card NAME", which mentions neither units nor card X. So one `units in` at the top of a file of old cards gives one error, and every profile too shallow. `card X units in` does the same with no message and exit code 0, since it's all taken as the name. Should these stop the card, or at least say "units"?
 2. **A decimal comma gets through after a measurement or a code.** `gr 1.5-2,5cm` comes out as "gravel 1.5-2, 5cm", and `pH 5.5-6,2` as "pH 5.5-6, moderate", with exit code 0. The ticket asks for `6.5,15%` to convert, and these look much the same. Should a comma be refused after a range whose last number has no point or unit?
 3. **The notes have no way to give inches without quotes.** `gr 2in` is rejected, which is safe. But with `in = inches` in the glossary, `gr 2 in` comes out as "gravel moderate inches", with exit code 0. It's the trap that README.md gives for `2 cm`, but the cure there, closing up the space, doesn't work here. Should `2in` be a measurement?
@@ -58,7 +60,9 @@ Each was tried, and keeps the rules as they're written. The first four can give 
 - A million rejected cards, which took 5 seconds, and a 4.4 GB file of mostly comments, which took 25 seconds and 12.6 GB. A card with 500 horizons that overlap by stages took under a second.
 
 ### Choices for the owner
-Each was tried, and keeps the rules as they're written, but loses or changes data with no message and exit code 0. The second review's six are still open, and aren't repeated.
+Each was tried, and keeps the rules as they're written, but loses or changes data with no message and exit code 0. The second review's six aren't repeated.
+
+The owner has since settled them all. The slips in 1, 2 and 6 are now refused, and so is a meaning that ends in a heading. The rest stay as they are.
 
 1. **Damage that starts in a comment can hide whole cards.** A crash or a bad disk can leave a block of zero bytes in a file. A comment may hold any control character, so it swallows the block. In a file of 3,000 cards with a comment above each, 512 bytes were zeroed at each of 481 places in turn. At 46 of them, six cards vanished unreported. Should a zero byte be an error in a comment too?
 2. **Ditto marks in two neighboring fields quote the bar between them.** `B | 20-40 | " | " |` is rejected with "found 4 fields", which invites adding a bar. `B | 20-40 | " | " | |` then converts, with the color `" | "` and no texture. In `B | 20-40 | " | " | "stony" |`, the notes become the texture. Should a quotation of only bars and spaces count as ditto marks?
@@ -69,4 +73,4 @@ Each was tried, and keeps the rules as they're written, but loses or changes dat
 5. **A glossary that's cut short gives a shorter meaning.** `sil = silt loam`, cut after `silt`, makes the texture "silt". Requiring a final line break would catch that, but some editors don't write one.
 6. **A horizon on the `card` line becomes part of the name.** `card X Oi | 3-0 | | |`, above `A | 0-5 | | |`, converts without its litter, since that leaves no gap. Should a name with four bars be refused?
 
-NOTES.md says that a form feed is an error "even inside a comment", but one at a comment's very start or end is accepted. It can hide nothing there, so only the wording is off.
+NOTES.md said that a form feed is an error "even inside a comment", but one at a comment's very start or end is accepted. It can hide nothing there, so only the wording was off, and that's been mended.
