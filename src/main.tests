@@ -1,49 +1,31 @@
-// These tests run the real main on a simulated machine.
 import json
 import server/scenarios { CommandResult, run_command }
-import ./model
-
-const good =
-  "card P1\nBt | 35-80.5 | | l | \"2\"\" roots\"\nE | 0-45 | gr | |\nshared 35-45 E Bt\nend\n"
-
-const good_profile = `{"card":"P1","horizons":[`
-  + `{"label":"E","top_cm":0.00,"bottom_cm":45.00,"color":"gray","texture":null,"notes":null},`
-  + `{"label":"Bt","top_cm":35.00,"bottom_cm":80.50,"color":null,"texture":"loam",`
-  + `"notes":"2\" roots"}],`
-  + `"shared_intervals":[{"top_cm":35.00,"bottom_cm":45.00,"horizons":["E","Bt"]}]}`
-  + "\n"
-
-const gapped = "card P2\nA | 5-10 | | |\nend\n"
-
-fn with_tool(scene: fn()) {
-  scenarios.run(
-    main,
-    autostart: false,
-    files: [("g", "l = loam\ngr = gray\n"), ("good", good), ("gapped", gapped)],
-    scene,
-  )
+import ./command/helpers {
+  convert_cards, gapped, glossary_refused, good, good_profile, one_horizon,
 }
+import ./command/helpers { profile, undescribed, with_tool }
+import ./model
 
 test "cards come from files or from standard input" with scenarios {
   with_tool(() => {
-    expect run_command("-g g good") == CommandResult { stdout: good_profile }
-    expect run_command("--glossary g", input: good) == CommandResult { stdout: good_profile }
-    expect run_command("-g g good -", input: good)
+    expect run_command("-g words good") == CommandResult { stdout: good_profile }
+    expect run_command("--glossary words", input: good) == CommandResult { stdout: good_profile }
+    expect run_command("-g words good -", input: good)
       == CommandResult { stdout: good_profile.repeat(2) }
-    expect run_command("-g g", input: "") == CommandResult {}
+    expect convert_cards("") == CommandResult {}
   })
 }
 
 test "--pretty indents the same profile" with scenarios {
   with_tool(() => {
-    pretty = run_command("-g g --pretty good").stdout
+    pretty = run_command("-g words --pretty good").stdout
     expect pretty.starts_with("\{\n  \"card\": \"P1\",\n") and json.equals(pretty, good_profile)
   })
 }
 
 test "a rejected card is reported, and the rest convert" with scenarios {
   with_tool(() => {
-    expect run_command("-g g", input: "{gapped}{good}crad P3\nend\n{good}") == CommandResult {
+    expect convert_cards("{gapped}{good}crad P3\nend\n{good}") == CommandResult {
       exit_code: 1,
       stdout: good_profile.repeat(2),
       stderr: "<stdin>:2:5: gap: no horizon covers 0-5 cm, above A\n"
@@ -56,7 +38,7 @@ test "a rejected card is reported, and the rest convert" with scenarios {
 
 test "a file that can't be read doesn't stop the others" with scenarios {
   with_tool(() => {
-    expect run_command("-g g x gapped good") == CommandResult {
+    expect run_command("-g words x gapped good") == CommandResult {
       exit_code: 2,
       stdout: good_profile,
       stderr: "soilcard: \"x\": no such file or folder\n"
@@ -70,14 +52,10 @@ test "nothing converts without one sound glossary" with scenarios {
   with_tool(() => {
     expect run_command("-g x good")
       == CommandResult { exit_code: 2, stderr: "soilcard: \"x\": no such file or folder\n" }
-    scenarios.write_file("bad", "l = loam\ngr = gray\ngr green\n")
-    expect run_command("-g bad good") == CommandResult {
-      exit_code: 2,
-      stderr: "bad:3:1: expected ABBREVIATION = MEANING\n"
-        + "soilcard: the glossary has mistakes, so no card was converted\n",
-    }
+    expect convert_cards(good, "l = loam\ngr = gray\ngr green\n")
+      == glossary_refused("3:1: expected ABBREVIATION = MEANING")
 
-    for arguments in ["good", "-g g -g g good"] {
+    for arguments in ["good", "-g words -g words good"] {
       result = run_command(arguments)
       expect result.exit_code == 2 and result.stdout == ""
     }
@@ -86,7 +64,7 @@ test "nothing converts without one sound glossary" with scenarios {
 
 test "a card can't send control codes to the terminal" with scenarios {
   with_tool(() => {
-    expect run_command("-g g", input: "card \u{1b}[31m\nA|0-1|||\nend").stderr
+    expect convert_cards("card \u{1b}[31m\nA|0-1|||\nend").stderr
       == "<stdin>:1:6: unexpected control character U+001b\n"
         + "<stdin>:1:1: card \"\u{fffd}[31m\" is rejected\n"
   })
@@ -113,9 +91,9 @@ test "the command prints what the model says" (seed: Int, is_pretty: Bool) with 
   }
 
   with_tool(() => {
-    scenarios.write_file("words", survey.glossary)
+    scenarios.write_file("glossary", survey.glossary)
     scenarios.write_file("cards", survey.cards)
-    result = run_command(if is_pretty { "-g words --pretty cards" } else { "-g words cards" })
+    result = run_command(if is_pretty { "-g glossary --pretty cards" } else { "-g glossary cards" })
     expect result.stdout == stdout
     expect result.exit_code == if messages.is_empty() { 0 } else { 1 }
     expect result.stderr.lines().size == messages.size
@@ -128,45 +106,36 @@ test "the command prints what the model says" (seed: Int, is_pretty: Bool) with 
 test "a line separator can't hide a horizon or a meaning" with scenarios {
   with_tool(() => {
     card = "card P2\nA | 0-20 | | |\n# wet\u{2028}C | 20-90 | | |\nend\n"
-    expect run_command("-g g", input: card + good) == CommandResult {
+    expect convert_cards(card + good) == CommandResult {
       exit_code: 1,
       stdout: good_profile,
       stderr: "<stdin>:3:6: unexpected kind of line break, U+2028\n"
         + "<stdin>:1:1: card \"P2\" is rejected\n",
     }
 
-    expect run_command("-g g", input: "# pits\n{good}".replace("\n", "\u{2028}")) == CommandResult {
+    expect convert_cards("# pits\n{good}".replace("\n", "\u{2028}")) == CommandResult {
       exit_code: 1,
       stderr: "<stdin>:1:7: unexpected kind of line break, U+2028\n"
         + "<stdin>:1:1: the text from here through line 1 is rejected\n",
     }
 
-    scenarios.write_file("joined", "gr = gray\nl = loam\u{2028}gr = green\n")
-    expect run_command("-g joined good") == CommandResult {
-      exit_code: 2,
-      stderr: "joined:2:9: unexpected kind of line break, U+2028\n"
-        + "soilcard: the glossary has mistakes, so no card was converted\n",
-    }
+    expect convert_cards(good, "gr = gray\nl = loam\u{2028}gr = green\n")
+      == glossary_refused("2:9: unexpected kind of line break, U+2028")
   })
 }
 
 test "a no-break space can't hide a word's second meaning" with scenarios {
   with_tool(() => {
-    scenarios.write_file("pasted", "gr = gray\nl = loam\nl\u{a0}= light\n")
-    expect run_command("-g pasted good") == CommandResult {
-      exit_code: 2,
-      stderr: "pasted:3:1: this abbreviation looks like the one on line 2, "
-        + "but is typed with other characters\n"
-        + "soilcard: the glossary has mistakes, so no card was converted\n",
-    }
+    expect convert_cards(good, "gr = gray\nl = loam\nl\u{a0}= light\n") == glossary_refused(
+      "3:1: this abbreviation looks like the one on line 2, but is typed with other characters"
+    )
   })
 }
 
 test "two inch marks aren't taken for a quotation" with scenarios {
   with_tool(() => {
-    scenarios.write_file("grades", "2 = moderate\ngr = gravel\ncb = cobbles\n")
     card = "card P2\nA | 0-20 | | | 2\" gr, 5\" cb\nend\n"
-    expect run_command("-g grades", input: card) == CommandResult {
+    expect convert_cards(card) == CommandResult {
       exit_code: 1,
       stderr: `<stdin>:2:17: a quote can't open right after a word. Type inches as "2"""`
         + "\n<stdin>:1:1: card \"P2\" is rejected\n",
@@ -176,12 +145,8 @@ test "two inch marks aren't taken for a quotation" with scenarios {
 
 test "a glossary line for <= doesn't give < a meaning" with scenarios {
   with_tool(() => {
-    scenarios.write_file("signs", "<= = at most\n")
-    expect run_command("-g signs", input: "card P2\nA|0-20|||< \"2 mm\"\nend\n") == CommandResult {
-      exit_code: 2,
-      stderr: "signs:1:4: an entry can have only one =. Put one entry on each line\n"
-        + "soilcard: the glossary has mistakes, so no card was converted\n",
-    }
+    expect convert_cards("card P2\nA|0-20|||< \"2 mm\"\nend\n", "<= = at most\n")
+      == glossary_refused("1:4: an entry can have only one =. Put one entry on each line")
   })
 }
 
@@ -191,28 +156,21 @@ test "two entries on one glossary line stop the run" with scenarios {
       ("f = fine, m = medium\nm = many\nrts = roots\n", "1:13"),
       ("# f = fine, m = medium\nrts = roots\nf=fine m=medium\n", "3:9"),
     ] {
-      scenarios.write_file("crowded", glossary)
       card = "card Pit 1\nA | 0-20 | | | {each("m f rts", "rts")}\nend\n"
-      expect run_command("-g crowded", input: card) == CommandResult {
-        exit_code: 2,
-        stderr: "crowded:{place}: an entry can have only one =. Put one entry on each line\n"
-          + "soilcard: the glossary has mistakes, so no card was converted\n",
-      }
+      expect convert_cards(card, glossary)
+        == glossary_refused("{place}: an entry can have only one =. Put one entry on each line")
     }
   })
 }
 
-const field_words = "dk = dark\nbr = brown\nsil = silt loam\n"
-
 test "ditto marks reject their card" with scenarios {
   with_tool(() => {
-    scenarios.write_file("words", field_words)
     above = "A | 0-20 | dk br | sil |"
     ditto = "this quotation is blank. A ditto mark has to be written out"
     rejected = "<stdin>:1:1: card \"Pit 1\" is rejected\n"
 
     input = "card Pit 1\n{above}\nB | 20-40 | \" \" | \"\" |\nend\ncard Pit 2\n{above}\nend\n"
-    expect run_command("-g words", input: input) == CommandResult {
+    expect convert_cards(input) == CommandResult {
       exit_code: 1,
       stdout: `{"card":"Pit 2","horizons":[{"label":"A","top_cm":0.00,"bottom_cm":20.00,`
         + `"color":"dark brown","texture":"silt loam","notes":null}],"shared_intervals":[]}`
@@ -222,7 +180,7 @@ test "ditto marks reject their card" with scenarios {
 
     beside_a_word = "card Pit 1\n{above}\nB | 20-40 | \"\" br | sil |\nend\n"
     one_quote_mark = "card Pit 2\nA | 0-20 | | | \"stones to 2\" \"\"\"\"\nend\n"
-    expect run_command("-g words", input: beside_a_word + one_quote_mark) == CommandResult {
+    expect convert_cards(beside_a_word + one_quote_mark) == CommandResult {
       exit_code: 1,
       stdout: `{"card":"Pit 2","horizons":[{"label":"A","top_cm":0.00,"bottom_cm":20.00,`
         + `"color":null,"texture":null,"notes":"stones to 2 \""}],"shared_intervals":[]}`
@@ -237,21 +195,23 @@ test "depths that are declared as shared twice reject their card" with scenarios
     horizons = "A | 0-30 | | |\nB | 20-50 | | |\n"
     twice = "card Twice\n{horizons}shared 20-30 A B\nshared 20-30 B A\nend\n"
     touching = "card Touching\n{horizons}shared 25-30 B A\nshared 20-25 A B\nend\n"
-    expect run_command("-g g", input: twice + touching) == CommandResult {
+    expect convert_cards(twice + touching) == CommandResult {
       exit_code: 1,
-      stdout: `{"card":"Touching","horizons":[`
-        + `{"label":"A","top_cm":0.00,"bottom_cm":30.00,"color":null,"texture":null,"notes":null},`
-        + `{"label":"B","top_cm":20.00,"bottom_cm":50.00,"color":null,"texture":null,"notes":null}`
-        + `],"shared_intervals":[{"top_cm":20.00,"bottom_cm":25.00,"horizons":["A","B"]},`
-        + `{"top_cm":25.00,"bottom_cm":30.00,"horizons":["B","A"]}]}`
-        + "\n",
+      stdout: profile(
+        "Touching",
+        [undescribed("A", "0.00", "30.00"), undescribed("B", "20.00", "50.00")],
+        [
+          `{"top_cm":20.00,"bottom_cm":25.00,"horizons":["A","B"]}`,
+          `{"top_cm":25.00,"bottom_cm":30.00,"horizons":["B","A"]}`,
+        ],
+      ),
       stderr: "<stdin>:5:8: 20-30 cm is declared twice as shared, here and on line 4\n"
         + "<stdin>:1:1: card \"Twice\" is rejected\n",
     }
 
     nested = "card Nested\nshared 22-25 A B\n{horizons}shared 20-30 A B\nend\n"
     partly = "card Partly\n{horizons}shared 20-25.01 A B\nshared 25-30 A B\nend\n"
-    expect run_command("-g g", input: nested + partly) == CommandResult {
+    expect convert_cards(nested + partly) == CommandResult {
       exit_code: 1,
       stderr: "<stdin>:2:8: 22-25 cm is declared twice as shared, here and on line 5\n"
         + "<stdin>:1:1: card \"Nested\" is rejected\n"
@@ -266,7 +226,7 @@ test "a chroma above 8 isn't kept as a color, unless it's quoted" with scenarios
     input = "card Slip\nA | 0-20 | 10YR 3/44 | |\nend\n"
       + "card Just over\nA | 0-20 | 5YR5/8.1 | |\nend\n"
       + "card Bright\nA | 0-20 | 7.5YR 5/8 | |\nB | 20-40 | \"2.5YR 5/10\" | |\nend\n"
-    expect run_command("-g g", input: input) == CommandResult {
+    expect convert_cards(input) == CommandResult {
       exit_code: 1,
       stdout: `{"card":"Bright","horizons":[{"label":"A","top_cm":0.00,"bottom_cm":20.00,`
         + `"color":"7.5YR 5/8","texture":null,"notes":null},`
@@ -280,32 +240,6 @@ test "a chroma above 8 isn't kept as a color, unless it's quoted" with scenarios
         + "<stdin>:4:1: card \"Just over\" is rejected\n",
     }
   })
-}
-
-const pit_words = """
-  dk = dark
-  [color]
-  br = brown
-  yl = yellowish
-  [texture]
-  sil = silt loam
-  l = loam
-  cl = clay loam
-  gr = gravelly
-  [notes]
-  2 = moderate
-  sbk = subangular blocky
-  f = fine
-  m = many
-  rts = roots
-  gr = gravel
-  pH = pH
-  mot = mottles
-  """
-
-fn convert_cards(input: Str, glossary: Str = pit_words) -> CommandResult {
-  scenarios.write_file("words", glossary)
-  run_command("-g words", input: input)
 }
 
 test "measurements and codes are kept, and what only looks like one is looked up" with scenarios {
@@ -376,27 +310,24 @@ test "a pit may end in rock that was only struck, or in a horizon that goes on" 
     """
   with_tool(() => {
     expect convert_cards(input) == CommandResult {
-      stdout: `{"card":"Rock","horizons":[`
-        + `{"label":"A","top_cm":0.00,"bottom_cm":40.00,`
-        + `"color":null,"texture":null,"notes":null},`
-        + `{"label":"C","top_cm":30.00,"bottom_cm":85.00,`
-        + `"color":null,"texture":null,"notes":null},`
-        + `{"label":"R","top_cm":85.00,"bottom_cm":null,"continues":true,`
-        + `"color":null,"texture":null,"notes":null}],`
-        + `"shared_intervals":[{"top_cm":30.00,"bottom_cm":40.00,"horizons":["A","C"]}]}`
-        + "\n"
-        + `{"card":"Outcrop","horizons":[`
-        + `{"label":"R","top_cm":0.00,"bottom_cm":null,"continues":true,`
-        + `"color":null,"texture":null,"notes":null}],`
-        + `"shared_intervals":[]}`
-        + "\n"
-        + `{"card":"Floor","horizons":[`
-        + `{"label":"B","top_cm":0.00,"bottom_cm":100.00,`
-        + `"color":null,"texture":null,"notes":null},`
-        + `{"label":"C","top_cm":80.00,"bottom_cm":100.00,"continues":true,`
-        + `"color":null,"texture":null,"notes":null}],`
-        + `"shared_intervals":[{"top_cm":80.00,"bottom_cm":100.00,"horizons":["B","C"]}]}`
-        + "\n",
+      stdout: profile(
+        "Rock",
+        [
+          undescribed("A", "0.00", "40.00"),
+          undescribed("C", "30.00", "85.00"),
+          undescribed("R", "85.00", "null", continues: true),
+        ],
+        [`{"top_cm":30.00,"bottom_cm":40.00,"horizons":["A","C"]}`],
+      )
+        + profile("Outcrop", [undescribed("R", "0.00", "null", continues: true)])
+        + profile(
+          "Floor",
+          [
+            undescribed("B", "0.00", "100.00"),
+            undescribed("C", "80.00", "100.00", continues: true),
+          ],
+          [`{"top_cm":80.00,"bottom_cm":100.00,"horizons":["B","C"]}`],
+        ),
     }
   })
 }
@@ -409,9 +340,7 @@ test "an open bottom with anything below it rejects its card" with scenarios {
   with_tool(() => {
     expect convert_cards(input) == CommandResult {
       exit_code: 1,
-      stdout: `{"card":"Good","horizons":[{"label":"A","top_cm":0.00,"bottom_cm":20.00,`
-        + `"continues":true,"color":null,"texture":null,"notes":null}],"shared_intervals":[]}`
-        + "\n",
+      stdout: profile("Good", [undescribed("A", "0.00", "20.00", continues: true)]),
       stderr: """
         <stdin>:2:5: open bottom: A is at 0-20+ cm, so B, at 20-50 cm, can't lie below it
         <stdin>:1:1: card "Middle" is rejected
@@ -434,7 +363,7 @@ test "a card converts as it was written in the pit, with or without --pretty" wi
     C | 60-150+ | 2.5Y 5/3 | l |
     end
     """
-  profile = `{"card":"Real 1","horizons":[`
+  printed = `{"card":"Real 1","horizons":[`
     + `{"label":"Oi","top_cm":-3.00,"bottom_cm":0.00,"color":null,"texture":null,`
     + `"notes":"leaf litter"},`
     + `{"label":"A","top_cm":0.00,"bottom_cm":18.00,"color":"dark brown (10YR 3/3)",`
@@ -445,9 +374,9 @@ test "a card converts as it was written in the pit, with or without --pretty" wi
     + `{"label":"C","top_cm":60.00,"bottom_cm":150.00,"continues":true,"color":"2.5Y 5/3",`
     + `"texture":"loam","notes":null}],"shared_intervals":[]}`
   with_tool(() => {
-    expect convert_cards(input) == CommandResult { stdout: "{profile}\n" }
+    expect convert_cards(input) == CommandResult { stdout: "{printed}\n" }
     expect run_command("-g words --pretty", input: input)
-      == CommandResult { stdout: "{json.pretty(profile)}\n" }
+      == CommandResult { stdout: "{json.pretty(printed)}\n" }
   })
 }
 
@@ -456,19 +385,19 @@ test "litter is sorted and shared like other horizons, and may lie on rock" with
     + "card On rock\nLFH | 12-0 | | |\nR | 0+ | | |\nend\n"
   with_tool(() => {
     expect convert_cards(input) == CommandResult {
-      stdout: `{"card":"Forest","horizons":[`
-        + `{"label":"Oi","top_cm":-5.00,"bottom_cm":-0.50,`
-        + `"color":null,"texture":null,"notes":null},`
-        + `{"label":"Oe","top_cm":-3.00,"bottom_cm":0.00,"color":null,"texture":null,"notes":null},`
-        + `{"label":"A","top_cm":0.00,"bottom_cm":10.00,"color":null,"texture":null,"notes":null}],`
-        + `"shared_intervals":[{"top_cm":-3.00,"bottom_cm":-0.50,"horizons":["Oi","Oe"]}]}`
-        + "\n"
-        + `{"card":"On rock","horizons":[`
-        + `{"label":"LFH","top_cm":-12.00,"bottom_cm":0.00,`
-        + `"color":null,"texture":null,"notes":null},`
-        + `{"label":"R","top_cm":0.00,"bottom_cm":null,"continues":true,`
-        + `"color":null,"texture":null,"notes":null}],"shared_intervals":[]}`
-        + "\n",
+      stdout: profile(
+        "Forest",
+        [
+          undescribed("Oi", "-5.00", "-0.50"),
+          undescribed("Oe", "-3.00", "0.00"),
+          undescribed("A", "0.00", "10.00"),
+        ],
+        [`{"top_cm":-3.00,"bottom_cm":-0.50,"horizons":["Oi","Oe"]}`],
+      )
+        + profile("On rock", [
+          undescribed("LFH", "-12.00", "0.00"),
+          undescribed("R", "0.00", "null", continues: true),
+        ]),
     }
   })
 }
@@ -517,18 +446,6 @@ test "reversed depths, a misplaced + and an overlap in litter are refused" with 
   })
 }
 
-const old_words = """
-  dk = dark
-  [color]
-  br = brown
-  [texture]
-  sil = silt loam
-  [notes]
-  2 = moderate
-  sbk = subangular blocky
-  gr = gravel
-  """
-
 test "a decimal comma rejects its card" with scenarios {
   input = """
     card Comma
@@ -539,7 +456,7 @@ test "a decimal comma rejects its card" with scenarios {
     end
     """
   with_tool(() => {
-    expect convert_cards(input, old_words) == CommandResult {
+    expect convert_cards(input) == CommandResult {
       exit_code: 1,
       stdout: `{"card":"Plain","horizons":[{"label":"A","top_cm":0.00,"bottom_cm":10.00,`
         + `"color":"10YR 3/3, 10YR 4/4","texture":null,`
@@ -552,19 +469,6 @@ test "a decimal comma rejects its card" with scenarios {
   })
 }
 
-// The end of a horizon's JSON, if it has no color, texture or notes.
-const undescribed = `"color":null,"texture":null,"notes":null}`
-
-// The JSON for a card with one such horizon, which starts at 0.
-fn one_horizon(name: Str, label: Str, bottom_cm: Str) -> Text {
-  `{"card":"`
-    + name
-    + `","horizons":[{"label":"`
-    + label
-    + `","top_cm":0.00,"bottom_cm":`
-    + "{bottom_cm},{undescribed}],\"shared_intervals\":[]}\n"
-}
-
 test "a card's inches come out as centimeters, but its measurements as typed" with scenarios {
   input = """
     card Old 1
@@ -574,18 +478,17 @@ test "a card's inches come out as centimeters, but its measurements as typed" wi
     C | 24-60+ | | |
     end
     """
-  profile = `{"card":"Old 1","horizons":[`
+  printed = `{"card":"Old 1","horizons":[`
     + `{"label":"Ap","top_cm":0.00,"bottom_cm":19.05,"color":"dark brown",`
     + `"texture":"silt loam","notes":"moderate subangular blocky"},`
     + `{"label":"Bt","top_cm":19.05,"bottom_cm":60.96,"color":"brown",`
     + `"texture":"silt loam","notes":"15% gravel 2-5cm"},`
-    + `{"label":"C","top_cm":60.96,"bottom_cm":152.40,"continues":true,`
-    + undescribed
+    + undescribed("C", "60.96", "152.40", continues: true)
     + `],"shared_intervals":[]}`
   with_tool(() => {
-    expect convert_cards(input, old_words) == CommandResult { stdout: "{profile}\n" }
+    expect convert_cards(input) == CommandResult { stdout: "{printed}\n" }
     expect run_command("-g words --pretty", input: input)
-      == CommandResult { stdout: "{json.pretty(profile)}\n" }
+      == CommandResult { stdout: "{json.pretty(printed)}\n" }
   })
 }
 
@@ -605,21 +508,21 @@ test "litter, rock and shared intervals are in their card's inches too" with sce
     end
     """
   with_tool(() => {
-    expect convert_cards(input, old_words) == CommandResult {
-      stdout: `{"card":"Old forest","horizons":[`
-        + `{"label":"Oi","top_cm":-5.08,"bottom_cm":-1.27,`
-        + undescribed
-        + `,{"label":"Oe","top_cm":-2.54,"bottom_cm":0.00,`
-        + undescribed
-        + `,{"label":"E","top_cm":0.00,"bottom_cm":22.86,`
-        + undescribed
-        + `,{"label":"Bs","top_cm":15.24,"bottom_cm":30.48,`
-        + undescribed
-        + `,{"label":"R","top_cm":30.48,"bottom_cm":null,"continues":true,`
-        + undescribed
-        + `],"shared_intervals":[{"top_cm":-2.54,"bottom_cm":-1.27,"horizons":["Oi","Oe"]},`
-        + `{"top_cm":15.24,"bottom_cm":22.86,"horizons":["E","Bs"]}]}`
-        + "\n",
+    expect convert_cards(input) == CommandResult {
+      stdout: profile(
+        "Old forest",
+        [
+          undescribed("Oi", "-5.08", "-1.27"),
+          undescribed("Oe", "-2.54", "0.00"),
+          undescribed("E", "0.00", "22.86"),
+          undescribed("Bs", "15.24", "30.48"),
+          undescribed("R", "30.48", "null", continues: true),
+        ],
+        [
+          `{"top_cm":-2.54,"bottom_cm":-1.27,"horizons":["Oi","Oe"]}`,
+          `{"top_cm":15.24,"bottom_cm":22.86,"horizons":["E","Bs"]}`,
+        ],
+      ),
     }
   })
 }
@@ -629,7 +532,7 @@ test "each card has its own units" with scenarios {
     + "card Unmarked\nA | 0-10 | | |\nend\n"
     + "card Marked\nunits cm\nA | 0-10 | | |\nend\n"
   with_tool(() => {
-    expect convert_cards(input, old_words) == CommandResult {
+    expect convert_cards(input) == CommandResult {
       stdout: one_horizon("Inches", "A", "25.40")
         + one_horizon("Unmarked", "A", "10.00")
         + one_horizon("Marked", "A", "10.00"),
@@ -653,7 +556,7 @@ test "inches aren't rounded, however fine or deep" with scenarios {
 test "a gap on a card in inches is reported in inches" with scenarios {
   input = "card Gap\nunits in\nA | 0-7 | | |\nBw | 8-20 | | |\nend\ncard Next\nA | 0-7 | | |\nend\n"
   with_tool(() => {
-    expect convert_cards(input, old_words) == CommandResult {
+    expect convert_cards(input) == CommandResult {
       exit_code: 1,
       stdout: one_horizon("Next", "A", "7.00"),
       stderr: "<stdin>:4:6: gap: no horizon covers 7-8 in, above Bw\n"
@@ -669,7 +572,7 @@ test "a units line that's late or malformed rejects its card" with scenarios {
     + "card Bare\nunits\nA | 0-10 | | |\nend\n"
     + "card Label\n\"units\" | 0-10 | | |\nend\n"
   with_tool(() => {
-    expect convert_cards(input, old_words) == CommandResult {
+    expect convert_cards(input) == CommandResult {
       exit_code: 1,
       stdout: one_horizon("Label", "units", "10.00"),
       stderr: """
@@ -728,7 +631,7 @@ test "a stray units line leaves the cards above it, and other files, alone" with
       "b.txt",
       "card Other file\n{body}crad Slip\nunits in\n{body}card After a slip\n{body}",
     )
-    expect run_command("-g g a.txt b.txt") == CommandResult {
+    expect run_command("-g words a.txt b.txt") == CommandResult {
       exit_code: 1,
       stdout: one_horizon("Above", "A", "10.00")
         + one_horizon("Other file", "A", "10.00")
@@ -787,11 +690,7 @@ test "a zero byte in a comment is an error, and a bell isn't" with scenarios {
     }
 
     expect convert_cards(good, "c = common\n# roots{"\u{0}".repeat(4)} and pores\n")
-      == CommandResult {
-        exit_code: 2,
-        stderr: "words:2:8: unexpected control character U+0000\n"
-          + "soilcard: the glossary has mistakes, so no card was converted\n",
-      }
+      == glossary_refused("2:8: unexpected control character U+0000")
   })
 }
 
@@ -810,9 +709,9 @@ test "a file with zero bytes anywhere in it never gives exit code 0" (start: u16
   with_tool(() => {
     expect convert_cards(cards, glossary).exit_code == 0
     scenarios.write_file("cards", zeroed(cards, start, size))
-    expect run_command("-g words cards").exit_code == 1
-    scenarios.write_file("words", zeroed(glossary, start, size))
-    expect run_command("-g words good").exit_code == 2
+    expect run_command("-g glossary cards").exit_code == 1
+    scenarios.write_file("glossary", zeroed(glossary, start, size))
+    expect run_command("-g glossary good").exit_code == 2
   })
 }
 
@@ -832,21 +731,20 @@ test "inch marks after a space, and ditto marks around a bar, reject their card"
   message = "this quotation begins with white space, so its quote may be an inch mark "
     + "or a ditto mark. Write that out, or else remove the space"
   with_tool(() => {
-    expect convert_cards(input, "{old_words}\ncb = cobbles\np200 = passes #200 sieve")
-      == CommandResult {
-        exit_code: 1,
-        stdout: `{"card":"Fine","horizons":[{"label":" A","top_cm":0.00,"bottom_cm":10.00,`
-          + `"color":null,"texture":null,"notes":"15% passes #200 sieve, wet "}],`
-          + `"shared_intervals":[]}`
-          + "\n",
-        stderr: """
-          <stdin>:2:25: {message}
-          <stdin>:1:1: card "Inches" is rejected
-          <stdin>:6:13: {message}
-          <stdin>:4:1: card "Dittos" is rejected
+    expect convert_cards(input) == CommandResult {
+      exit_code: 1,
+      stdout: `{"card":"Fine","horizons":[{"label":" A","top_cm":0.00,"bottom_cm":10.00,`
+        + `"color":null,"texture":null,"notes":"15% passes #200 sieve, wet "}],`
+        + `"shared_intervals":[]}`
+        + "\n",
+      stderr: """
+        <stdin>:2:25: {message}
+        <stdin>:1:1: card "Inches" is rejected
+        <stdin>:6:13: {message}
+        <stdin>:4:1: card "Dittos" is rejected
 
-          """,
-      }
+        """,
+    }
   })
 }
 
@@ -856,11 +754,8 @@ test "a comment or a heading on an entry's line stops the run" with scenarios {
       ("# Sizes # and more\nf = fine # roots only\n", "| | f", "2:10", "comment"),
       ("[color]\nbr = brown[texture]\nsil = silt loam\n", "br | |", "2:11", "heading"),
     ] {
-      expect convert_cards("card Pit 1\nA | 0-10 | {fields}\nend\n", glossary) == CommandResult {
-        exit_code: 2,
-        stderr: "words:{place}: this looks like a {kind}, which goes on its own line\n"
-          + "soilcard: the glossary has mistakes, so no card was converted\n",
-      }
+      expect convert_cards("card Pit 1\nA | 0-10 | {fields}\nend\n", glossary)
+        == glossary_refused("{place}: this looks like a {kind}, which goes on its own line")
     }
   })
 }
