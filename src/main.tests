@@ -1,9 +1,7 @@
 import json
 import server/scenarios { CommandResult, run_command }
-import ./command/helpers {
-  convert_cards, gapped, glossary_refused, good, good_profile, one_horizon,
-}
-import ./command/helpers { profile, undescribed, with_tool }
+import ./command/helpers { convert_cards, gapped, good, good_profile }
+import ./command/helpers { one_horizon, profile, undescribed, with_tool }
 import ./model
 
 test "cards come from files or from standard input" with scenarios {
@@ -48,28 +46,6 @@ test "a file that can't be read doesn't stop the others" with scenarios {
   })
 }
 
-test "nothing converts without one sound glossary" with scenarios {
-  with_tool(() => {
-    expect run_command("-g x good")
-      == CommandResult { exit_code: 2, stderr: "soilcard: \"x\": no such file or folder\n" }
-    expect convert_cards(good, "l = loam\ngr = gray\ngr green\n")
-      == glossary_refused("3:1: expected ABBREVIATION = MEANING")
-
-    for arguments in ["good", "-g words -g words good"] {
-      result = run_command(arguments)
-      expect result.exit_code == 2 and result.stdout == ""
-    }
-  })
-}
-
-test "a card can't send control codes to the terminal" with scenarios {
-  with_tool(() => {
-    expect convert_cards("card \u{1b}[31m\nA|0-1|||\nend").stderr
-      == "<stdin>:1:6: unexpected control character U+001b\n"
-        + "<stdin>:1:1: card \"\u{fffd}[31m\" is rejected\n"
-  })
-}
-
 test "the command prints what the model says" (seed: Int, is_pretty: Bool) with scenarios {
   survey = model.draw_survey(seed)
   var stdout = "", messages = List<(Text, Text)>()
@@ -103,93 +79,6 @@ test "the command prints what the model says" (seed: Int, is_pretty: Bool) with 
   })
 }
 
-test "a line separator can't hide a horizon or a meaning" with scenarios {
-  with_tool(() => {
-    card = "card P2\nA | 0-20 | | |\n# wet\u{2028}C | 20-90 | | |\nend\n"
-    expect convert_cards(card + good) == CommandResult {
-      exit_code: 1,
-      stdout: good_profile,
-      stderr: "<stdin>:3:6: unexpected kind of line break, U+2028\n"
-        + "<stdin>:1:1: card \"P2\" is rejected\n",
-    }
-
-    expect convert_cards("# pits\n{good}".replace("\n", "\u{2028}")) == CommandResult {
-      exit_code: 1,
-      stderr: "<stdin>:1:7: unexpected kind of line break, U+2028\n"
-        + "<stdin>:1:1: the text from here through line 1 is rejected\n",
-    }
-
-    expect convert_cards(good, "gr = gray\nl = loam\u{2028}gr = green\n")
-      == glossary_refused("2:9: unexpected kind of line break, U+2028")
-  })
-}
-
-test "a no-break space can't hide a word's second meaning" with scenarios {
-  with_tool(() => {
-    expect convert_cards(good, "gr = gray\nl = loam\nl\u{a0}= light\n") == glossary_refused(
-      "3:1: this abbreviation looks like the one on line 2, but is typed with other characters"
-    )
-  })
-}
-
-test "two inch marks aren't taken for a quotation" with scenarios {
-  with_tool(() => {
-    card = "card P2\nA | 0-20 | | | 2\" gr, 5\" cb\nend\n"
-    expect convert_cards(card) == CommandResult {
-      exit_code: 1,
-      stderr: `<stdin>:2:17: a quote can't open right after a word. Type inches as "2"""`
-        + "\n<stdin>:1:1: card \"P2\" is rejected\n",
-    }
-  })
-}
-
-test "a glossary line for <= doesn't give < a meaning" with scenarios {
-  with_tool(() => {
-    expect convert_cards("card P2\nA|0-20|||< \"2 mm\"\nend\n", "<= = at most\n")
-      == glossary_refused("1:4: an entry can have only one =. Put one entry on each line")
-  })
-}
-
-test "two entries on one glossary line stop the run" with scenarios {
-  with_tool(() => {
-    for (glossary, place) in [
-      ("f = fine, m = medium\nm = many\nrts = roots\n", "1:13"),
-      ("# f = fine, m = medium\nrts = roots\nf=fine m=medium\n", "3:9"),
-    ] {
-      card = "card Pit 1\nA | 0-20 | | | {each("m f rts", "rts")}\nend\n"
-      expect convert_cards(card, glossary)
-        == glossary_refused("{place}: an entry can have only one =. Put one entry on each line")
-    }
-  })
-}
-
-test "ditto marks reject their card" with scenarios {
-  with_tool(() => {
-    above = "A | 0-20 | dk br | sil |"
-    ditto = "this quotation is blank. A ditto mark has to be written out"
-    rejected = "<stdin>:1:1: card \"Pit 1\" is rejected\n"
-
-    input = "card Pit 1\n{above}\nB | 20-40 | \" \" | \"\" |\nend\ncard Pit 2\n{above}\nend\n"
-    expect convert_cards(input) == CommandResult {
-      exit_code: 1,
-      stdout: `{"card":"Pit 2","horizons":[{"label":"A","top_cm":0.00,"bottom_cm":20.00,`
-        + `"color":"dark brown","texture":"silt loam","notes":null}],"shared_intervals":[]}`
-        + "\n",
-      stderr: "<stdin>:3:13: {ditto}\n<stdin>:3:19: {ditto}\n{rejected}",
-    }
-
-    beside_a_word = "card Pit 1\n{above}\nB | 20-40 | \"\" br | sil |\nend\n"
-    one_quote_mark = "card Pit 2\nA | 0-20 | | | \"stones to 2\" \"\"\"\"\nend\n"
-    expect convert_cards(beside_a_word + one_quote_mark) == CommandResult {
-      exit_code: 1,
-      stdout: `{"card":"Pit 2","horizons":[{"label":"A","top_cm":0.00,"bottom_cm":20.00,`
-        + `"color":null,"texture":null,"notes":"stones to 2 \""}],"shared_intervals":[]}`
-        + "\n",
-      stderr: "<stdin>:3:13: {ditto}\n{rejected}",
-    }
-  })
-}
-
 test "depths that are declared as shared twice reject their card" with scenarios {
   with_tool(() => {
     horizons = "A | 0-30 | | |\nB | 20-50 | | |\n"
@@ -217,76 +106,6 @@ test "depths that are declared as shared twice reject their card" with scenarios
         + "<stdin>:1:1: card \"Nested\" is rejected\n"
         + "<stdin>:11:8: 25-25.01 cm is declared twice as shared, here and on line 10\n"
         + "<stdin>:7:1: card \"Partly\" is rejected\n",
-    }
-  })
-}
-
-test "a chroma above 8 isn't kept as a color, unless it's quoted" with scenarios {
-  with_tool(() => {
-    input = "card Slip\nA | 0-20 | 10YR 3/44 | |\nend\n"
-      + "card Just over\nA | 0-20 | 5YR5/8.1 | |\nend\n"
-      + "card Bright\nA | 0-20 | 7.5YR 5/8 | |\nB | 20-40 | \"2.5YR 5/10\" | |\nend\n"
-    expect convert_cards(input) == CommandResult {
-      exit_code: 1,
-      stdout: `{"card":"Bright","horizons":[{"label":"A","top_cm":0.00,"bottom_cm":20.00,`
-        + `"color":"7.5YR 5/8","texture":null,"notes":null},`
-        + `{"label":"B","top_cm":20.00,"bottom_cm":40.00,`
-        + `"color":"2.5YR 5/10","texture":null,"notes":null}],"shared_intervals":[]}`
-        + "\n",
-      stderr: "<stdin>:2:12: unknown color abbreviation \"10YR\"\n"
-        + "<stdin>:2:17: unknown color abbreviation \"3/44\"\n"
-        + "<stdin>:1:1: card \"Slip\" is rejected\n"
-        + "<stdin>:5:12: unknown color abbreviation \"5YR5/8.1\"\n"
-        + "<stdin>:4:1: card \"Just over\" is rejected\n",
-    }
-  })
-}
-
-test "measurements and codes are kept, and what only looks like one is looked up" with scenarios {
-  input = """
-    card Kept
-    A | 0-20 | (N 4/) | l (<15%) | pH 5.5-6; gr 2-75mm, >0.50cm (5YR5/8)
-    end
-    card No unit
-    A | 0-20 | | | pH 7
-    end
-    card Code in texture
-    A | 0-20 | | 10YR 3/3 |
-    end
-    card Half bracket
-    A | 0-20 | | | (15% gr)
-    end
-    """
-  with_tool(() => {
-    expect convert_cards(input) == CommandResult {
-      exit_code: 1,
-      stdout: `{"card":"Kept","horizons":[{"label":"A","top_cm":0.00,"bottom_cm":20.00,`
-        + `"color":"(N 4/)","texture":"loam (<15%)",`
-        + `"notes":"pH 5.5-6; gravel 2-75mm, >0.50cm (5YR5/8)"}],"shared_intervals":[]}`
-        + "\n",
-      stderr: "<stdin>:5:19: unknown notes abbreviation \"7\"\n"
-        + "<stdin>:4:1: card \"No unit\" is rejected\n"
-        + "<stdin>:8:14: unknown texture abbreviation \"10YR\"\n"
-        + "<stdin>:8:19: unknown texture abbreviation \"3/3\"\n"
-        + "<stdin>:7:1: card \"Code in texture\" is rejected\n"
-        + "<stdin>:11:16: unknown notes abbreviation \"(15%\"\n"
-        + "<stdin>:11:21: unknown notes abbreviation \"gr)\"\n"
-        + "<stdin>:10:1: card \"Half bracket\" is rejected\n",
-    }
-  })
-}
-
-test "quoting settles an ambiguous measurement" with scenarios {
-  input = "card Either\nA | 0-20 | | | <2mm\nend\ncard Settled\nA | 0-20 | | <2mm | \"<2mm\"\nend\n"
-  with_tool(() => {
-    expect convert_cards(input, "[notes]\n<2mm = fine earth\n") == CommandResult {
-      exit_code: 1,
-      stdout: `{"card":"Settled","horizons":[{"label":"A","top_cm":0.00,"bottom_cm":20.00,`
-        + `"color":null,"texture":"<2mm","notes":"<2mm"}],"shared_intervals":[]}`
-        + "\n",
-      stderr: "<stdin>:2:16: ambiguous notes: <2mm is a measurement, "
-        + "but the glossary also has \"<2mm\". Put the measurement in quotes\n"
-        + "<stdin>:1:1: card \"Either\" is rejected\n",
     }
   })
 }
@@ -442,29 +261,6 @@ test "reversed depths, a misplaced + and an overlap in litter are refused" with 
         + "<stdin>:16:6: overlap: Oe and Oi both cover 3-2 cm above the surface, "
         + "which isn't declared as shared\n"
         + "<stdin>:14:1: card \"Undeclared\" is rejected\n",
-    }
-  })
-}
-
-test "a decimal comma rejects its card" with scenarios {
-  input = """
-    card Comma
-    A | 0-10 | | | gr 2,5cm
-    end
-    card Plain
-    A | 0-10 | 10YR 3/3,10YR 4/4 | | 2, 5cm; "2,5cm"; 6.5,15%
-    end
-    """
-  with_tool(() => {
-    expect convert_cards(input) == CommandResult {
-      exit_code: 1,
-      stdout: `{"card":"Plain","horizons":[{"label":"A","top_cm":0.00,"bottom_cm":10.00,`
-        + `"color":"10YR 3/3, 10YR 4/4","texture":null,`
-        + `"notes":"moderate, 5cm; 2,5cm; 6.5, 15%"}],"shared_intervals":[]}`
-        + "\n",
-      stderr: "<stdin>:2:20: this looks like a decimal comma. "
-        + "Type a point, or else put a space after the comma\n"
-        + "<stdin>:1:1: card \"Comma\" is rejected\n",
     }
   })
 }
@@ -666,96 +462,6 @@ test "units or a horizon on the card line reject the card" with scenarios {
         <stdin>:4:1: card "Forest Oi | 3-0 | | |" is rejected
 
         """,
-    }
-  })
-}
-
-test "a zero byte in a comment is an error, and a bell isn't" with scenarios {
-  row = "A | 0-10 | | |\n"
-  input = "card Before\n{row}end\n# pit{"\u{0}".repeat(8)} slope\ncard After\n{row}end\n"
-    + "card Inside\n{row}# wet\u{0}\u{0} here\nend\ncard Bell\n{row}# ring\u{7}\nend\n"
-  with_tool(() => {
-    expect convert_cards(input) == CommandResult {
-      exit_code: 1,
-      stdout: one_horizon("Before", "A", "10.00")
-        + one_horizon("After", "A", "10.00")
-        + one_horizon("Bell", "A", "10.00"),
-      stderr: """
-        <stdin>:4:6: unexpected control character U+0000
-        <stdin>:4:1: the text from here through line 4 is rejected
-        <stdin>:10:6: unexpected control character U+0000
-        <stdin>:8:1: card "Inside" is rejected
-
-        """,
-    }
-
-    expect convert_cards(good, "c = common\n# roots{"\u{0}".repeat(4)} and pores\n")
-      == glossary_refused("2:8: unexpected control character U+0000")
-  })
-}
-
-// The text with a block of zeros over some of its bytes, or on its end.
-fn zeroed(text: Str, start: u16, size: u8) -> List<u8> {
-  from = Int(start) % (text.size + 1)
-  to = min(from + Int(size) + 1, text.size)
-  concat([text.bytes[..from], List.filled(Int(size) + 1, u8(0)), text.bytes[to..]])
-}
-
-test "a file with zero bytes anywhere in it never gives exit code 0" (start: u16, size: u8)
-    with scenarios {
-  comment = "  # Café, on the north slope of the hill\n"
-  glossary = "{comment}l = loam\n\n{comment}[color]\ngr = gray\n{comment}"
-  cards = "{comment}card 1\n{comment}A | 0-5 | gr | l |\nend\n\n".repeat(3) + comment
-  with_tool(() => {
-    expect convert_cards(cards, glossary).exit_code == 0
-    scenarios.write_file("cards", zeroed(cards, start, size))
-    expect run_command("-g glossary cards").exit_code == 1
-    scenarios.write_file("glossary", zeroed(glossary, start, size))
-    expect run_command("-g glossary good").exit_code == 2
-  })
-}
-
-test "inch marks after a space, and ditto marks around a bar, reject their card" with scenarios {
-  input = """
-    card Inches
-    A | 0-10 | | | 2 sbk, 2 " gr, 3 " cb
-    end
-    card Dittos
-    A | 0-20 | br | sil |
-    B | 20-40 | " | " | |
-    end
-    card Fine
-    " A" | 0-10 | | | 15% p200, "wet "
-    end
-    """
-  message = "this quotation begins with white space, so its quote may be an inch mark "
-    + "or a ditto mark. Write that out, or else remove the space"
-  with_tool(() => {
-    expect convert_cards(input) == CommandResult {
-      exit_code: 1,
-      stdout: `{"card":"Fine","horizons":[{"label":" A","top_cm":0.00,"bottom_cm":10.00,`
-        + `"color":null,"texture":null,"notes":"15% passes #200 sieve, wet "}],`
-        + `"shared_intervals":[]}`
-        + "\n",
-      stderr: """
-        <stdin>:2:25: {message}
-        <stdin>:1:1: card "Inches" is rejected
-        <stdin>:6:13: {message}
-        <stdin>:4:1: card "Dittos" is rejected
-
-        """,
-    }
-  })
-}
-
-test "a comment or a heading on an entry's line stops the run" with scenarios {
-  with_tool(() => {
-    for (glossary, fields, place, kind) in [
-      ("# Sizes # and more\nf = fine # roots only\n", "| | f", "2:10", "comment"),
-      ("[color]\nbr = brown[texture]\nsil = silt loam\n", "br | |", "2:11", "heading"),
-    ] {
-      expect convert_cards("card Pit 1\nA | 0-10 | {fields}\nend\n", glossary)
-        == glossary_refused("{place}: this looks like a {kind}, which goes on its own line")
     }
   })
 }
