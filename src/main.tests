@@ -2,7 +2,8 @@
 // command/, by subject.
 import json
 import server/scenarios { CommandResult, run_command }
-import ./command/helpers { convert_cards, gapped, good, good_profile, with_tool }
+import ./command/helpers { convert_cards, gapped, good, good_profile, one_horizon }
+import ./command/helpers { profile, undescribed, with_tool }
 import ./model
 
 test "cards come from files or from standard input" with scenarios {
@@ -19,6 +20,40 @@ test "--pretty indents the same profile" with scenarios {
   with_tool(() => {
     pretty = run_command("-g words --pretty good").stdout
     expect pretty.starts_with("\{\n  \"card\": \"P1\",\n") and json.equals(pretty, good_profile)
+  })
+}
+
+test "--pretty puts each key on its own line, and keeps every digit" with scenarios {
+  input = "card Old 1\nunits in\nA | 0-7.25 | dk br | sil |\nR | 7.25+ | | |\nend\n"
+  with_tool(() => {
+    expect run_command("-g words --pretty", input: input) == CommandResult {
+      stdout: """
+        \{
+          "card": "Old 1",
+          "horizons": [
+            \{
+              "label": "A",
+              "top_cm": 0.00,
+              "bottom_cm": 18.415,
+              "color": "dark brown",
+              "texture": "silt loam",
+              "notes": null
+            },
+            \{
+              "label": "R",
+              "top_cm": 18.415,
+              "bottom_cm": null,
+              "continues": true,
+              "color": null,
+              "texture": null,
+              "notes": null
+            }
+          ],
+          "shared_intervals": []
+        }
+
+        """,
+    }
   })
 }
 
@@ -48,6 +83,23 @@ test "a card converts as it was written in the pit, with or without --pretty" wi
   })
 }
 
+test "# strikes out a horizon, and a keyword right before a bar is a label" with scenarios {
+  input = "\u{feff}card Pasted\r\nA | 0-20 | | |\r\n#2 | 20-90 | | |\r\nend\r\n"
+    + "\u{feff}card Tight\runits| 0-5 | | |\rend| 5-9 | | |\rend"
+  with_tool(() => {
+    expect convert_cards(input) == CommandResult {
+      stdout: one_horizon("Pasted", "A", "20.00") + profile("Tight", [
+        undescribed("units", "0.00", "5.00"),
+        undescribed("end", "5.00", "9.00"),
+      ]),
+    }
+
+    keyword = each("card", "end", "shared", "units")
+    expect convert_cards("card 1\n{keyword}| 0-5 | | |\nend\n")
+      == CommandResult { stdout: one_horizon("1", keyword, "5.00") }
+  })
+}
+
 test "a rejected card is reported, and the rest convert" with scenarios {
   with_tool(() => {
     expect convert_cards("{gapped}{good}crad P3\nend\n{good}") == CommandResult {
@@ -70,6 +122,28 @@ test "a file that can't be read doesn't stop the others" with scenarios {
         + "gapped:2:5: gap: no horizon covers 0-5 cm, above A\n"
         + "gapped:1:1: card \"P2\" is rejected\n",
     }
+  })
+}
+
+test "files are converted in the order that they're named, each on its own" with scenarios {
+  with_tool(() => {
+    scenarios.write_file("a.txt", "card First\nA | 0-10 | | |\nend\n")
+    scenarios.write_file("empty.txt", "")
+    scenarios.write_file("b.txt", "card No end\nA | 0-30 | | |\ncard Last\nA | 0-40 | | |\nend\n")
+    input = "card Typed\nA | 0-20 | | |\nend\n"
+    expect run_command("-g words a.txt missing.txt - empty.txt b.txt", input: input)
+      == CommandResult {
+        exit_code: 2,
+        stdout: one_horizon("First", "A", "10.00")
+          + one_horizon("Typed", "A", "20.00")
+          + one_horizon("Last", "A", "40.00"),
+        stderr: """
+          soilcard: "missing.txt": no such file or folder
+          b.txt:2:15: expected a line that says end after this one
+          b.txt:1:1: card "No end" is rejected
+
+          """,
+      }
   })
 }
 

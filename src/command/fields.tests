@@ -2,6 +2,14 @@
 import server/scenarios { CommandResult }
 import ./helpers { convert_cards, with_tool }
 
+const decimal_comma =
+  "this looks like a decimal comma. Type a point, or else put a space after the comma"
+
+const ditto = "this quotation is blank. A ditto mark has to be written out"
+
+const spaced_quotation = "this quotation begins with white space, so its quote may be an inch mark "
+  + "or a ditto mark. Write that out, or else remove the space"
+
 test "measurements and codes are kept, and what only looks like one is looked up" with scenarios {
   input = """
     card Kept
@@ -88,9 +96,7 @@ test "a decimal comma rejects its card" with scenarios {
         + `"color":"10YR 3/3, 10YR 4/4","texture":null,`
         + `"notes":"moderate, 5cm; 2,5cm; 6.5, 15%"}],"shared_intervals":[]}`
         + "\n",
-      stderr: "<stdin>:2:20: this looks like a decimal comma. "
-        + "Type a point, or else put a space after the comma\n"
-        + "<stdin>:1:1: card \"Comma\" is rejected\n",
+      stderr: "<stdin>:2:20: {decimal_comma}\n<stdin>:1:1: card \"Comma\" is rejected\n",
     }
   })
 }
@@ -98,7 +104,6 @@ test "a decimal comma rejects its card" with scenarios {
 test "ditto marks reject their card" with scenarios {
   with_tool(() => {
     above = "A | 0-20 | dk br | sil |"
-    ditto = "this quotation is blank. A ditto mark has to be written out"
     rejected = "<stdin>:1:1: card \"Pit 1\" is rejected\n"
 
     input = "card Pit 1\n{above}\nB | 20-40 | \" \" | \"\" |\nend\ncard Pit 2\n{above}\nend\n"
@@ -146,8 +151,6 @@ test "inch marks after a space, and ditto marks around a bar, reject their card"
     " A" | 0-10 | | | 15% p200, "wet "
     end
     """
-  message = "this quotation begins with white space, so its quote may be an inch mark "
-    + "or a ditto mark. Write that out, or else remove the space"
   with_tool(() => {
     expect convert_cards(input) == CommandResult {
       exit_code: 1,
@@ -156,10 +159,39 @@ test "inch marks after a space, and ditto marks around a bar, reject their card"
         + `"shared_intervals":[]}`
         + "\n",
       stderr: """
-        <stdin>:2:25: {message}
+        <stdin>:2:25: {spaced_quotation}
         <stdin>:1:1: card "Inches" is rejected
-        <stdin>:6:13: {message}
+        <stdin>:6:13: {spaced_quotation}
         <stdin>:4:1: card "Dittos" is rejected
+
+        """,
+    }
+  })
+}
+
+test "a field's problems of every kind are reported together, in order" with scenarios {
+  input = """
+    card Crowded
+    A | 0-10 | N 4/ 2,5cm " x" "" | |
+    end
+    card Quoted
+    A | 0-10 | "N 4/" N | |
+    end
+    """
+  ambiguous_code = `ambiguous color: N 4/ is a Munsell code, but the glossary also has "N". `
+    + "Put the code in quotes"
+  with_tool(() => {
+    expect convert_cards(input, "[color]\nN = north\n") == CommandResult {
+      exit_code: 1,
+      stdout: `{"card":"Quoted","horizons":[{"label":"A","top_cm":0.00,"bottom_cm":10.00,`
+        + `"color":"N 4/ north","texture":null,"notes":null}],"shared_intervals":[]}`
+        + "\n",
+      stderr: """
+        <stdin>:2:12: {ambiguous_code}
+        <stdin>:2:18: {decimal_comma}
+        <stdin>:2:23: {spaced_quotation}
+        <stdin>:2:28: {ditto}
+        <stdin>:1:1: card "Crowded" is rejected
 
         """,
     }

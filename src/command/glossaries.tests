@@ -2,6 +2,26 @@
 import server/scenarios { CommandResult, run_command }
 import ./helpers { convert_cards, glossary_refused, good, with_tool }
 
+test "a word may have a meaning in each field, but not two in one" with scenarios {
+  glossary = "v = very\nc = common\n[color]\ndk = dark\nbr = brown\ngr = gray\nN = north\n"
+    + "[texture]\nsil = silt loam\ngr = gravelly\nc = clay\n"
+    + "[notes]\n2 = moderate\ngr = granular\nrts = roots\n"
+  input = "card By field\nA | 0-10 | v dk gr | gr sil | 2 gr; c rts\nend\n"
+    + "card Either\nA | 0-10 | | c |\nend\n"
+  with_tool(() => {
+    expect convert_cards(input, glossary) == CommandResult {
+      exit_code: 1,
+      stdout: `{"card":"By field","horizons":[{"label":"A","top_cm":0.00,"bottom_cm":10.00,`
+        + `"color":"very dark gray","texture":"gravelly silt loam",`
+        + `"notes":"moderate granular; common roots"}],"shared_intervals":[]}`
+        + "\n",
+      stderr: `<stdin>:5:14: ambiguous texture abbreviation "c": `
+        + "\"common\" (glossary line 2) or \"clay\" (glossary line 11)\n"
+        + "<stdin>:4:1: card \"Either\" is rejected\n",
+    }
+  })
+}
+
 test "nothing converts without one sound glossary" with scenarios {
   with_tool(() => {
     expect run_command("-g x good")

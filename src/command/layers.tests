@@ -2,6 +2,54 @@
 import server/scenarios { CommandResult }
 import ./helpers { convert_cards, profile, undescribed, with_tool }
 
+test "horizons that overlap by stages declare each stage" with scenarios {
+  horizons = "A | 0-30 | | |\nB | 20-50 | | |\nC | 25-60 | | |\n"
+  input = "card Stages\n{horizons}shared 30-50 B C\nshared 20-25 A B\nshared 25-30 A B C\nend\n"
+    + "card Pairs\n{horizons}shared 20-30 A B\nshared 30-50 B C\nend\n"
+  with_tool(() => {
+    expect convert_cards(input) == CommandResult {
+      exit_code: 1,
+      stdout: profile(
+        "Stages",
+        [
+          undescribed("A", "0.00", "30.00"),
+          undescribed("B", "20.00", "50.00"),
+          undescribed("C", "25.00", "60.00"),
+        ],
+        [
+          `{"top_cm":20.00,"bottom_cm":25.00,"horizons":["A","B"]}`,
+          `{"top_cm":25.00,"bottom_cm":30.00,"horizons":["A","B","C"]}`,
+          `{"top_cm":30.00,"bottom_cm":50.00,"horizons":["B","C"]}`,
+        ],
+      ),
+      stderr: "<stdin>:13:8: C, at 25-60 cm, reaches into this interval but isn't named\n"
+        + "<stdin>:9:1: card \"Pairs\" is rejected\n",
+    }
+  })
+}
+
+test "after a lens, the next horizon starts where the deepest one ends" with scenarios {
+  lens = "A | 0-50 | | |\nB | 20-30 | | |\n"
+  input = "card Lens\n{lens}C | 50-80 | | |\nshared 20-30 A B\nend\n"
+    + "card Under the lens\n{lens}C | 30-80 | | |\nshared 20-30 A B\nend\n"
+  with_tool(() => {
+    expect convert_cards(input) == CommandResult {
+      exit_code: 1,
+      stdout: profile(
+        "Lens",
+        [
+          undescribed("A", "0.00", "50.00"),
+          undescribed("B", "20.00", "30.00"),
+          undescribed("C", "50.00", "80.00"),
+        ],
+        [`{"top_cm":20.00,"bottom_cm":30.00,"horizons":["A","B"]}`],
+      ),
+      stderr: "<stdin>:10:5: overlap: C and A both cover 30-50 cm, which isn't declared as shared\n"
+        + "<stdin>:7:1: card \"Under the lens\" is rejected\n",
+    }
+  })
+}
+
 test "depths that are declared as shared twice reject their card" with scenarios {
   with_tool(() => {
     horizons = "A | 0-30 | | |\nB | 20-50 | | |\n"

@@ -87,6 +87,22 @@ test "inches aren't rounded, however fine or deep" with scenarios {
   })
 }
 
+test "inches are typed to two decimal places, so eighths are refused" with scenarios {
+  input = "card Fine\nunits in\nA | 0-0.01 | | |\nB | 0.01-007.500 | | |\nend\n"
+    + "card Eighths\nunits in\nA | 0-7.125 | | |\nend\n"
+  with_tool(() => {
+    expect convert_cards(input) == CommandResult {
+      exit_code: 1,
+      stdout: profile("Fine", [
+        undescribed("A", "0.00", "0.0254"),
+        undescribed("B", "0.0254", "19.05"),
+      ]),
+      stderr: "<stdin>:8:7: 7.125 has more than 2 decimal places, and depths are never rounded\n"
+        + "<stdin>:6:1: card \"Eighths\" is rejected\n",
+    }
+  })
+}
+
 test "a gap on a card in inches is reported in inches" with scenarios {
   input = "card Gap\nunits in\nA | 0-7 | | |\nBw | 8-20 | | |\nend\ncard Next\nA | 0-7 | | |\nend\n"
   with_tool(() => {
