@@ -2,16 +2,18 @@
 // With both marks, a slip in either can't spoil a neighbor, and a file that was cut short can't
 // pass for a shallower pit.
 import ./depths { Units }
+import ./frame
 import ./glossary { Field, Glossary }
 import ./lines { Line }
-import ./problems { Place, Problem, Rejected }
+import ./problems { Problem, Rejected }
 import ./profile { Horizon, Profile, SharedInterval, keeps_the_rules }
 import ./rows
 import ./shorthand
+import ./strays { has_stray_units }
 
 pub data Card {
   lines: List<Line>,
-  stray_units: Int?,  // the number of the first stray `units` line above it in its file
+  stray_units: Int? = none,  // the number of the first stray `units` line above it in its file
 } where lines.size > 0
 
 pub fn Card.last_line(self) -> read Line { @lines[@lines.size - 1] }
@@ -19,9 +21,9 @@ pub fn Card.last_line(self) -> read Line { @lines[@lines.size - 1] }
 // The profile's depths are as they were typed, in these units.
 pub data Converted { name: Text, units: Units, profile: Profile }
 
-type Role = opening | closing | units | interval | horizon
+pub type Role = opening | closing | units | interval | horizon
 
-fn role(line: Line) -> Role {
+pub fn role(line: Line) -> Role {
   match line.text.words().first() {
     some("card") => :opening
     some("end") => :closing
@@ -31,26 +33,11 @@ fn role(line: Line) -> Role {
   }
 }
 
-spec fn is_single(card: [Line]) -> Bool {
-  every i in 1..card.size {
-    role(card[i - 1]) is not :closing and role(card[i]) is not :opening
+// No card ends or begins partway through these lines.
+pub spec fn is_single(lines: [Line]) -> Bool {
+  every i in 1..lines.size {
+    role(lines[i - 1]) is not :closing and role(lines[i]) is not :opening
   }
-}
-
-// These lines are outside any card, with no `end` before the next card or the file's end, and one
-// of them is for units.
-spec fn has_stray_units(text: [Line]) -> Bool {
-  (every line in text { role(line) is not :opening | :closing })
-    and any line in text { role(line) is :units }
-}
-
-// A `units` line is stray if it's outside any card. With an `end` after it, it's only part of a
-// card whose first line was mistyped.
-fn stray_units_in(text: [Line]) -> List<Line> {
-  require text.size > 0
-
-  if role(text[0]) is :opening or role(text[text.size - 1]) is :closing { return [] }
-  text.filter(line => role(line) is :units)
 }
 
 // Lines that are outside any card are grouped as one that lacks its opening, so they're reported.
@@ -64,12 +51,9 @@ pub fn split(lines: [Line]) -> List<Card> {
     role(result[at - 1].last_line()) is :closing or role(result[at].lines[0]) is :opening
   }
 
-  // Just the cards below a stray `units` line are marked.
-  claim every at, card in result {
-    (card.stray_units is not none) == any above in result[..at] { has_stray_units(above.lines) }
-  }
+  claim strays.are_marked(result)
 
-  var cards = List<Card>(), start = 0, stray_units: Int? = none
+  var cards = List<Card>(), start = 0
   for at, line in lines {
     invariant cards.flat_map(card => card.lines) == lines[..start]
     invariant if cards.last() is some(last) and start < lines.size {
@@ -82,29 +66,13 @@ pub fn split(lines: [Line]) -> List<Card> {
 
     is_last = role(line) is :closing or at + 1 == lines.size or role(lines[at + 1]) is :opening
     if is_last {
-      text = lines[start..at + 1]
-      cards.push(Card { lines: copy text, stray_units })
-      stray_units = stray_units else stray_units_in(text).first()?.number
+      cards.push(Card { lines: copy lines[start..at + 1] })
       start = at + 1
     }
   }
 
+  strays.mark(edit cards)
   cards
-}
-
-fn name_on(opening: Line) -> Str { opening.text.trim().trim_prefix("card").trim() }
-
-// Returns the kind of line that was run into the name, if one was.
-fn line_within(name: Str) -> Text? {
-  if name.words().list() is [.., "units", "in"] { return "units in" }
-  if name.count("|") >= 4 { "the horizon" } else { none }
-}
-
-// Returns what follows `card`, or none if the card doesn't open properly.
-pub fn name_of(card: Card) -> Str? {
-  if role(card.lines[0]) is not :opening { return none }
-  name = name_on(card.lines[0])
-  if name.is_blank() { none } else { name }
 }
 
 spec fn lines_for(card: [Line], wanted: Role) -> [Line] {
@@ -114,8 +82,8 @@ spec fn lines_for(card: [Line], wanted: Role) -> [Line] {
 // The line is at this position in its card, where the opening is at 0.
 spec fn is_readable(line: Line, at: Int) -> Bool {
   match role(line) {
-    :opening => line.is_clean() and line_within(name_on(line)) is none
-    :closing => line.tokens() returns tokens and tokens.size <= 1
+    :opening => frame.is_readable_opening(line)
+    :closing => frame.is_readable_closing(line)
     :units => at == 1 and rows.units_on(line) is not none
     :interval => rows.is_interval(line)
     :horizon => rows.is_horizon(line)
@@ -125,7 +93,7 @@ spec fn is_readable(line: Line, at: Int) -> Bool {
 // It has a name, a horizon and its end, each line keeps the grammar, and no word takes a guess.
 // Below a stray `units` line, it has one of its own.
 spec fn is_well_written(card: Card, glossary: Glossary) -> Bool {
-  name_of(card) is not none
+  frame.name_of(card) is not none
     and role(card.last_line()) is :closing
     and lines_for(card.lines, :horizon).size > 0
     and (card.stray_units is none or lines_for(card.lines, :units).size > 0)
@@ -166,7 +134,7 @@ pub fn convert(card: Card, glossary: Glossary) -> Converted {
   }
 
   claim if succeeds {
-    is_well_written(card, glossary) and name_of(card) == result.name
+    is_well_written(card, glossary) and frame.name_of(card) == result.name
   }
 
   // Only the card's own lines have a say in its units.
@@ -186,9 +154,8 @@ pub fn convert(card: Card, glossary: Glossary) -> Converted {
     }
   }
 
-  name = name_of(card) else fail Rejected {
-    problems: [bad_opening(card.lines[0])] + stray_units_in(card.lines).map(stray_problem),
-  }
+  name = frame.name_of(card)
+    else fail Rejected { problems: [frame.bad_opening(card.lines[0])] + strays.find_problems(card) }
 
   var units = Units.centimeters
   var horizons = List<Horizon>(), intervals = List<SharedInterval>()
@@ -211,8 +178,8 @@ pub fn convert(card: Card, glossary: Glossary) -> Converted {
 
     {
       match role(line) {
-        :opening => check_opening(line)
-        :closing => check_closing(line)
+        :opening => frame.check_opening(line)
+        :closing => frame.check_closing(line)
         :units => units = read_units(line, is_first: at == 1)
         :interval => intervals.push(rows.parse_interval(line, units))
         :horizon => horizons.push(rows.parse_horizon(line, units, glossary, edit problems))
@@ -222,14 +189,12 @@ pub fn convert(card: Card, glossary: Glossary) -> Converted {
     }
   }
 
-  if find_missing_units(card) is some(problem) { problems.push(problem) }
+  problems += strays.find_problems(card)
 
-  last = card.last_line()
-  if role(last) is not :closing {
-    message = "expected a line that says end after this one"
-    syntax_problems.push(Problem { place: last.end(), message })
-  } else if horizons.is_empty() and syntax_problems.is_empty() {
-    syntax_problems.push(Problem { place: last.start(), message: "expected a horizon before end" })
+  if frame.find_missing_end(card) is some(problem) { syntax_problems.push(problem) }
+  if horizons.is_empty() and syntax_problems.is_empty() {
+    place = card.last_line().start()
+    syntax_problems.push(Problem { place, message: "expected a horizon before end" })
   }
 
   // With a line unread, the depths would show gaps that aren't on the card.
@@ -375,33 +340,6 @@ proof fn each_line_has_its_horizon(card: Card, glossary: Glossary, line: Line) {
   prove lines_for(card.lines, :horizon).has(line)
 }
 
-// A bad character comes first, since it may be why a line that looks right isn't.
-fn bad_opening(line: Line) -> Problem {
-  line.check_characters() catch problem { return problem }
-  Problem { place: line.start(), message: "expected card NAME" }
-}
-
-fn stray_problem(line: Line) -> Problem {
-  message = "this units line is outside any card. Type one inside each card instead"
-  Problem { place: line.start(), message }
-}
-
-fn find_missing_units(card: Card) -> Problem? {
-  stray = try card.stray_units
-  if card.lines.any(line => role(line) is :units) { return none }
-  message = "this card needs its own units line, since the one on line {stray} is outside any card"
-  Problem { place: card.lines[0].start(), message }
-}
-
-fn check_opening(line: Line) {
-  line.check_characters()
-  name = name_on(line)
-  if line_within(name) is some(rest) {
-    place = Place { line: line.number, column: line.end().column - name.char_count() }
-    fail Problem { place, message: "this is more than a name. Put {rest} on its own line" }
-  }
-}
-
 fn read_units(line: Line, is_first: Bool) -> Units {
   units = rows.parse_units(line)
   if not is_first {
@@ -410,12 +348,6 @@ fn read_units(line: Line, is_first: Bool) -> Units {
   }
 
   units
-}
-
-fn check_closing(line: Line) {
-  if line.tokens().get(1) is some(extra) {
-    fail Problem { place: extra.place, message: "expected nothing after end" }
-  }
 }
 
 fn in_order(problems: [Problem]) -> Rejected {

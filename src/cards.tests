@@ -93,7 +93,7 @@ test "a card's units line never reaches another card, and no units line reaches 
   before = each("card\nunits in\n", "card 0\nunits in\n", "card 0\nunits in\nA|0-5|||\nend\n", "")
   after = each("units in\n", "card 2\nunits in\nA|0-5|||\nend\n", "")
   all = split(lines.split("{before}{good}{after}"))
-  card = all.first_where(card => name_of(card) == "Pit 1") else panic("it's in the file")
+  card = all.first_where(card => frame.name_of(card) == "Pit 1") else panic("it's in the file")
   expect convert(card, glossaries.parse("l = loam")).units == :centimeters
 }
 

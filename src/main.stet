@@ -6,6 +6,7 @@ import cli
 import io
 import printf
 import ./cards { Card }
+import ./frame
 import ./glossary as glossaries
 import ./glossary { Glossary }
 import ./lines
@@ -53,7 +54,7 @@ fn load_glossary(file: cli.File) -> Glossary? {
 }
 
 fn rejection(card: Card) -> Problem {
-  message = if cards.name_of(card) is some(name) {
+  message = if frame.name_of(card) is some(name) {
     "card \"{name}\" is rejected"
   } else {
     "the text from here through line {card.last_line().number} is rejected"
