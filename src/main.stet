@@ -6,6 +6,7 @@ import cli
 import io
 import printf
 import ./cards { Card }
+import ./conversion
 import ./frame
 import ./glossary as glossaries
 import ./glossary { Glossary }
@@ -76,35 +77,35 @@ fn convert_file(file: cli.FileOrDash?, glossary: Glossary, is_pretty: Bool) -> O
   claim if succeeds and result is not :file_unusable {
     any io.Reader.read_all returned input {
       typed = cards.split(lines.split(input))
-      cards.convert.calls.size == typed.size
-        and every card in typed { cards.convert(card, glossary) called }
+      conversion.convert.calls.size == typed.size
+        and every card in typed { conversion.convert(card, glossary) called }
     }
   }
 
   // Nothing is printed but the JSON of the card that has just converted.
   claim never uses Stdout except [io.write_stdout]
   claim before io.write_stdout(text) {
-    last cards.convert returned converted and text == output.to_json(converted, is_pretty)
+    last conversion.convert returned converted and text == output.to_json(converted, is_pretty)
   }
 
   // Each card that converts is printed.
   claim if succeeds {
-    after cards.convert returned converted {
+    after conversion.convert returned converted {
       any io.write_stdout(text) returned _ { text == output.to_json(converted, is_pretty) }
     }
   }
 
   // None is printed twice.
   claim if succeeds {
-    io.write_stdout.calls.size == cards.convert.calls.count(call => call.result is not none)
+    io.write_stdout.calls.size == conversion.convert.calls.count(call => call.result is not none)
   }
 
   // A rejected card's problems are all reported, and the outcome says so.
-  claim after cards.convert(card, _) failed rejected {
+  claim after conversion.convert(card, _) failed rejected {
     any report(_, problems) returned _ { problems == rejected.problems + [rejection(card)] }
   }
 
-  claim if succeeds { (result is :card_rejected) == cards.convert failed _ }
+  claim if succeeds { (result is :card_rejected) == conversion.convert failed _ }
 
   input = io.reader_or_stdin(file?.path()).read_all() catch error {
     report_unreadable(error)
@@ -115,10 +116,10 @@ fn convert_file(file: cli.FileOrDash?, glossary: Glossary, is_pretty: Bool) -> O
   var outcome = Outcome.converted
   all = cards.split(lines.split(input))
   for at, card in all {
-    invariant cards.convert.calls.size == at
-    invariant every earlier in all[..at] { cards.convert(earlier, glossary) called }
+    invariant conversion.convert.calls.size == at
+    invariant every earlier in all[..at] { conversion.convert(earlier, glossary) called }
 
-    converted = cards.convert(card, glossary) catch rejected {
+    converted = conversion.convert(card, glossary) catch rejected {
       report(file_name, rejected.problems + [rejection(card)])
       outcome = :card_rejected
       continue

@@ -3,6 +3,7 @@
 import json
 import random
 import ./cards
+import ./conversion
 import ./faults { Fault }
 import ./glossary as glossaries
 import ./lines
@@ -183,7 +184,7 @@ pub fn draw_survey(seed: Int) -> Survey {
 fn convert_all(input: [u8], glossary_text: Str) -> List<(Record?, List<Problem>)> {
   glossary = glossaries.parse(glossary_text)
   cards.split(lines.split(input)).map(card => {
-    converted = cards.convert(card, glossary) catch rejected {
+    converted = conversion.convert(card, glossary) catch rejected {
       // Even a problem that the model can't foresee has to be on the card's own lines.
       for problem in rejected.problems {
         expect card.lines.any(

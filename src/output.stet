@@ -1,8 +1,8 @@
 // A converted card as JSON. Its depths are in centimeters: each is a Depth if it was typed that
 // way, and Centimeters if it was typed in inches.
 import json { Json }
-import ./cards { Converted }
 import ./centimeters { Centimeters }
+import ./conversion { Converted }
 import ./depths { Depth }
 
 pub data Record<Cm> {

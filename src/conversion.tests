@@ -3,7 +3,7 @@ import ./glossary as glossaries
 // For each card, its name and labels, or else its problems.
 fn outcomes(input: [u8]) -> List<Text> {
   glossary = glossaries.parse("l = loam")
-  split(lines.split(input)).map(card => {
+  cards.split(lines.split(input)).map(card => {
     converted = convert(card, glossary) catch rejected {
       return rejected.problems.map(problem => "{problem}").join("\n")
     }
@@ -92,7 +92,7 @@ test "a units line has to be the first on its card, and to say just in or cm" {
 test "a card's units line never reaches another card, and no units line reaches upward" {
   before = each("card\nunits in\n", "card 0\nunits in\n", "card 0\nunits in\nA|0-5|||\nend\n", "")
   after = each("units in\n", "card 2\nunits in\nA|0-5|||\nend\n", "")
-  all = split(lines.split("{before}{good}{after}"))
+  all = cards.split(lines.split("{before}{good}{after}"))
   card = all.first_where(card => frame.name_of(card) == "Pit 1") else panic("it's in the file")
   expect convert(card, glossaries.parse("l = loam")).units == :centimeters
 }
