@@ -30,16 +30,25 @@ spec fn is_readable(line: Line, at: Int) -> Bool {
   }
 }
 
-// It has a name, a horizon and its end, each line keeps the grammar, and no word takes a guess.
-// Below a stray `units` line, it has one of its own.
+// It has a horizon and its end, and each line can be read.
+spec fn keeps_the_grammar(card: Card) -> Bool {
+  role(card.last_line()) is :closing
+    and lines_for(card.lines, :horizon).size > 0
+    and every at, line in card.lines { is_readable(line, at) }
+}
+
+spec fn needs_no_guess(lines: [Line], glossary: Glossary) -> Bool {
+  every line in lines {
+    role(line) is not :horizon or rows.needs_no_guess(line, glossary)
+  }
+}
+
+// Below a stray `units` line, a card also needs one of its own.
 spec fn is_well_written(card: Card, glossary: Glossary) -> Bool {
   frame.name_of(card) is not none
-    and role(card.last_line()) is :closing
-    and lines_for(card.lines, :horizon).size > 0
+    and keeps_the_grammar(card)
+    and needs_no_guess(card.lines, glossary)
     and (card.stray_units is none or lines_for(card.lines, :units).size > 0)
-    and every at, line in card.lines {
-      is_readable(line, at) and (role(line) is not :horizon or rows.needs_no_guess(line, glossary))
-    }
 }
 
 // Depths are inches just on a card that has a line to say so.
@@ -94,26 +103,55 @@ pub fn convert(card: Card, glossary: Glossary) -> Converted {
     }
   }
 
+  // These reject the card without stopping the checks on its depths: the rule on stray `units`
+  // lines, and whatever `read_lines` adds about its shorthand.
+  var problems = strays.find_problems(card)
   name = frame.name_of(card)
-    else fail Rejected { problems: [frame.bad_opening(card.lines[0])] + strays.find_problems(card) }
+    else fail Rejected { problems: [frame.bad_opening(card.lines[0])] + problems }
+
+  // A step that fails stops the next. With a line unread, the depths would show gaps that aren't on
+  // the card.
+  converted = {
+    draft = read_lines(card, glossary, edit problems)
+    profile = Profile(draft.horizons, draft.intervals, draft.units)
+    Converted { name, units: draft.units, profile }
+  } catch rejected {
+    fail in_order(rejected.problems + problems)
+  }
+
+  if not problems.is_empty() { fail in_order(problems) }
+  converted
+}
+
+// What a card's lines say, before their depths are checked against one another.
+data Draft { units: Units, horizons: List<Horizon>, intervals: List<SharedInterval> }
+
+// Fails with each line that's missing or can't be read. Problems with the shorthand only go into
+// `problems`.
+fn read_lines(card: Card, glossary: Glossary, edit problems: List<Problem>) -> Draft {
+  claim succeeds == keeps_the_grammar(card)
+  claim if succeeds {
+    result.horizons.size == card.lines.count(line => role(line) is :horizon)
+      and result.intervals.size == card.lines.count(line => role(line) is :interval)
+      and (result.units is :inches) == is_in_inches(card.lines)
+      and are_intervals_on(result.intervals, card.lines)
+      and problems.is_empty()
+        == ((old problems).is_empty() and needs_no_guess(card.lines, glossary))
+      and if problems.is_empty() { are_horizons_on(result.horizons, card.lines, glossary) }
+  }
 
   var units = Units.centimeters
-  var horizons = List<Horizon>(), intervals = List<SharedInterval>()
-  var syntax_problems = List<Problem>(), problems = List<Problem>()
+  var horizons = List<Horizon>(), intervals = List<SharedInterval>(), unreadable = List<Problem>()
   for at, line in card.lines {
-    invariant if syntax_problems.is_empty() {
-      horizons.size == card.lines[..at].count(each => role(each) is :horizon)
-        and intervals.size == card.lines[..at].count(each => role(each) is :interval)
-    }
-
-    invariant syntax_problems.is_empty() == every i in 0..at { is_readable(card.lines[i], i) }
-    invariant if syntax_problems.is_empty() { (units is :inches) == is_in_inches(card.lines[..at]) }
-    invariant if syntax_problems.is_empty() {
-      are_intervals_on(intervals, card.lines[..at])
-        and problems.is_empty() == (every each in card.lines[..at] {
-          role(each) is not :horizon or rows.needs_no_guess(each, glossary)
-        })
-        and if problems.is_empty() { are_horizons_on(horizons, card.lines[..at], glossary) }
+    invariant unreadable.is_empty() == every i in 0..at { is_readable(card.lines[i], i) }
+    invariant if unreadable.is_empty() {
+      done = card.lines[..at]
+      horizons.size == done.count(each => role(each) is :horizon)
+        and intervals.size == done.count(each => role(each) is :interval)
+        and (units is :inches) == is_in_inches(done)
+        and are_intervals_on(intervals, done)
+        and problems.is_empty() == ((old problems).is_empty() and needs_no_guess(done, glossary))
+        and if problems.is_empty() { are_horizons_on(horizons, done, glossary) }
     }
 
     {
@@ -125,27 +163,18 @@ pub fn convert(card: Card, glossary: Glossary) -> Converted {
         :horizon => horizons.push(rows.parse_horizon(line, units, glossary, edit problems))
       }
     } catch problem {
-      syntax_problems.push(problem)
+      unreadable.push(problem)
     }
   }
 
-  problems += strays.find_problems(card)
-
-  if frame.find_missing_end(card) is some(problem) { syntax_problems.push(problem) }
-  if horizons.is_empty() and syntax_problems.is_empty() {
+  if frame.find_missing_end(card) is some(problem) { unreadable.push(problem) }
+  if unreadable.is_empty() and horizons.is_empty() {
     place = card.last_line().start()
-    syntax_problems.push(Problem { place, message: "expected a horizon before end" })
+    unreadable.push(Problem { place, message: "expected a horizon before end" })
   }
 
-  // With a line unread, the depths would show gaps that aren't on the card.
-  if not syntax_problems.is_empty() { fail in_order(syntax_problems + problems) }
-
-  profile = Profile(horizons, intervals, units) catch rejected {
-    fail in_order(problems + rejected.problems)
-  }
-
-  if not problems.is_empty() { fail in_order(problems) }
-  Converted { name, units, profile }
+  if not unreadable.is_empty() { fail Rejected { problems: unreadable } }
+  Draft { units, horizons, intervals }
 }
 
 fn read_units(line: Line, is_first: Bool) -> Units {
