@@ -63,9 +63,7 @@ pub spec fn text_of(description: Description, field: Field) -> Text? {
 
 pub spec fn needs_no_guess(line: Line, glossary: Glossary) -> Bool {
   every field in Field.all {
-    shorthand.expansion("", shorthand_on(line, field), field, glossary) is not none
-      and not shorthand.has_a_decimal_comma(shorthand_on(line, field), field)
-      and not shorthand_on(line, field).any(shorthand.is_spaced_quotation)
+    shorthand.needs_no_guess(shorthand_on(line, field), field, glossary)
   }
 }
 
@@ -195,16 +193,12 @@ fn describe(
   edit problems: List<Problem>,
 ) -> Text? {
   claim (old problems).is_prefix_of(problems)
-  claim if shorthand.expansion("", tokens, field, glossary) is none
-      or shorthand.has_a_decimal_comma(tokens, field)
-      or tokens.any(shorthand.is_spaced_quotation) {
-    problems.size > old problems.size
-  } else {
+  claim if shorthand.needs_no_guess(tokens, field, glossary) {
     shorthand.expands_to(tokens, field, glossary, result) and problems == old problems
+  } else {
+    problems.size > old problems.size
   }
 
-  problems.append(shorthand.find_decimal_commas(tokens, field))
-  problems.append(shorthand.find_spaced_quotations(tokens))
   shorthand.expand(tokens, field, glossary) catch rejected {
     problems.extend(rejected.problems)
     none

@@ -13,16 +13,12 @@ spec fn followed_by(text: [u8], piece: [u8], kind: Kind) -> [u8] {
   if text.is_empty() or kind is :punctuation { text + piece } else { text + " " + piece }
 }
 
-// A quotation with nothing to read in it is a ditto mark, and what it stands for would be a guess.
-fn is_ditto(token: Token) -> Bool { token.kind is :quoted and token.text.is_blank() }
-
 spec fn meaning_of(token: Token, field: Field, glossary: Glossary) -> Text? {
-  if is_ditto(token) { return none }
   if token.kind is :word { glossary.only_meaning(field, token.text) } else { token.text }
 }
 
-// What a field's tokens say in plain words, after the text `before`. It's none if that takes a
-// guess.
+// What a field's tokens say in plain words, after the text `before`. It's none if a word's
+// meaning would be a guess.
 pub spec fn expansion(before: [u8], tokens: [Token], field: Field, glossary: Glossary) -> [u8]? {
   decreases tokens.size
 
@@ -50,16 +46,43 @@ pub spec fn is_abbreviation(tokens: [Token], at: Int, field: Field) -> Bool {
     and not (at > 0 and literal_size(tokens[at - 1..], field) == 2)
 }
 
-// The harm, in the words of SPEC.md: an unknown or ambiguous abbreviation is never guessed at. Nor
-// is a ditto mark.
+// The token is a quotation that's empty or begins with white space.
+pub spec fn is_bad_quotation(token: Token) -> Bool {
+  token.kind is :quoted and (token.text.is_blank() or token.text.first_chars(1).is_blank())
+}
+
+// The token is an abbreviation that ends in a digit, and then come a comma and another digit, with
+// no space.
+pub spec fn is_before_a_decimal_comma(tokens: [Token], at: Int, field: Field) -> Bool {
+  0 <= at < tokens.size - 2
+    and is_abbreviation(tokens, at, field)
+    and tokens[at].text.bytes.last() is some('0'..='9')
+    and tokens[at + 1].kind is :punctuation
+    and tokens[at + 1].text == ","
+    and tokens[at + 2].kind is :word
+    and tokens[at + 2].text.bytes.first() is some('0'..='9')
+    and tokens[at + 1].place.column == tokens[at].place.column + tokens[at].text.char_count()
+    and tokens[at + 2].place.column == tokens[at + 1].place.column + 1
+}
+
+pub spec fn has_a_decimal_comma(tokens: [Token], field: Field) -> Bool {
+  any at in 0..tokens.size { is_before_a_decimal_comma(tokens, at, field) }
+}
+
+// A field is refused unless all of this holds.
+pub spec fn needs_no_guess(tokens: [Token], field: Field, glossary: Glossary) -> Bool {
+  (every token in tokens { not is_bad_quotation(token) })
+    and not has_a_decimal_comma(tokens, field)
+    and expansion("", tokens, field, glossary) is not none
+}
+
+// The harm, in the words of SPEC.md: an unknown or ambiguous abbreviation is never guessed at.
 pub proof fn nothing_is_guessed(before: [u8], tokens: [Token], field: Field, glossary: Glossary) {
   require expansion(before, tokens, field, glossary) is not none
   decreases tokens.size
   claim every at, token in tokens {
     if is_abbreviation(tokens, at, field) { glossary.only_meaning(field, token.text) is not none }
   }
-
-  claim every token in tokens { not is_ditto(token) }
 
   if tokens.first() is some(first) {
     if literal_size(tokens, field) is some(size) {
@@ -105,8 +128,82 @@ pub proof fn measurement_is_kept(tokens: [Token], at: Int, field: Field, glossar
   splits_at_measurement("", tokens, at, field, glossary)
 }
 
-// Returns none if the field is empty.
-pub fn expand(typed: [Token], field: Field, glossary: Glossary) -> Text? {
+// Returns none if the field is empty. All that refuses a field is here: a bad quotation, a decimal
+// comma, or a word that's unknown or ambiguous.
+pub fn expand(tokens: [Token], field: Field, glossary: Glossary) -> Text? {
+  claim succeeds == needs_no_guess(tokens, field, glossary)
+  claim if succeeds { expands_to(tokens, field, glossary, result) }
+
+  problems = find_bad_quotations(tokens) + find_decimal_commas(tokens, field)
+  text = expand_words(tokens, field, glossary) catch rejected {
+    fail Rejected { problems: problems + rejected.problems }
+  }
+
+  if not problems.is_empty() { fail Rejected { problems } }
+  text
+}
+
+fn find_bad_quotations(tokens: [Token]) -> List<Problem> {
+  // Each is reported where it stands, and nothing else is.
+  claim result.map(problem => problem.place)
+    == tokens.filter(token => is_bad_quotation(token)).map(token => token.place)
+
+  var problems = List<Problem>()
+  for token in tokens {
+    if token.kind is not :quoted { continue }
+    if token.text.is_blank() {
+      // What a ditto mark stands for would be a guess.
+      message = "this quotation is blank. A ditto mark has to be written out"
+      problems.push(Problem { place: token.place, message })
+    } else if token.text.first_chars(1).is_blank() {
+      // Two marks that stand apart, as in 2 " gr, 3 " cb, would quote the words between them.
+      message = "this quotation begins with white space, so its quote may be an inch mark "
+        + "or a ditto mark. Write that out, or else remove the space"
+      problems.push(Problem { place: token.place, message })
+    }
+  }
+
+  problems
+}
+
+// A comma ends a word, so the 2 of 2,5cm would otherwise come out as a structure grade.
+fn find_decimal_commas(tokens: [Token], field: Field) -> List<Problem> {
+  claim result.is_empty() == not has_a_decimal_comma(tokens, field)
+  claim every problem in result {
+    any at in 0..tokens.size {
+      is_before_a_decimal_comma(tokens, at, field) and problem.place == tokens[at + 1].place
+    }
+  }
+
+  var problems = List<Problem>()
+  for at in 2..tokens.size {
+    if not is_comma_between_digits(tokens[at - 2], tokens[at - 1], tokens[at]) { continue }
+    if is_in_literal(tokens, at - 2, field) { continue }
+    message = "this looks like a decimal comma. Type a point, or else put a space after the comma"
+    problems.push(Problem { place: tokens[at - 1].place, message })
+  }
+
+  problems
+}
+
+fn is_comma_between_digits(before: Token, mark: Token, after: Token) -> Bool {
+  mark.kind is :punctuation
+    and mark.text == ","
+    and before.kind is :word
+    and after.kind is :word
+    and before.text.bytes.last()?.is_digit() == true
+    and after.text.bytes.first()?.is_digit() == true
+    and i128(mark.place.column) - before.place.column == before.text.char_count()
+    and i128(after.place.column) - mark.place.column == 1
+}
+
+fn is_in_literal(tokens: [Token], at: Int, field: Field) -> Bool {
+  literal_size(tokens[at..], field) is not none
+    or at > 0 and literal_size(tokens[at - 1..], field) == 2
+}
+
+// Fails with the first ambiguous literal, or else with each unknown or ambiguous abbreviation.
+fn expand_words(typed: [Token], field: Field, glossary: Glossary) -> Text? {
   claim succeeds == (expansion("", typed, field, glossary) is not none)
   claim if succeeds { expands_to(typed, field, glossary, result) }
 
@@ -147,8 +244,7 @@ fn quote_literals(typed: [Token], field: Field, glossary: Glossary) -> List<Toke
     words = typed[at..at + size]
     literal = joined(words)
     if words.first_where(word => glossary.look_up(field, word.text) is not :unknown) is some(word) {
-      dittos = typed.filter(is_ditto).map(ditto_problem)
-      fail Rejected { problems: [ambiguous_literal(literal, word, field)] + dittos }
+      fail Rejected { problems: [ambiguous_literal(literal, word, field)] }
     }
 
     tokens.push(Token { kind: :quoted, text: literal, place: words[0].place })
@@ -202,84 +298,10 @@ fn ambiguous_literal(literal: Str, word: Token, field: Field) -> Problem {
 
 fn joined(words: [Token]) -> Text { words.map(word => word.text).join(" ") }
 
-fn ditto_problem(token: Token) -> Problem {
-  message = "this quotation is blank. A ditto mark has to be written out"
-  Problem { place: token.place, message }
-}
-
-// A blank one is left out, since it's reported as a ditto mark.
-pub fn is_spaced_quotation(token: Token) -> Bool {
-  token.kind is :quoted and token.text.first_chars(1).is_blank() and not token.text.is_blank()
-}
-
-// Two marks that stand apart, as in 2 " gr, 3 " cb, would otherwise quote the words between them.
-pub fn find_spaced_quotations(tokens: [Token]) -> List<Problem> {
-  tokens.filter(is_spaced_quotation).map(token => Problem {
-    place: token.place,
-    message: "this quotation begins with white space, so its quote may be an inch mark "
-      + "or a ditto mark. Write that out, or else remove the space",
-  })
-}
-
-// The token is an abbreviation that ends in a digit, and then come a comma and another digit, with
-// no space.
-pub spec fn is_before_a_decimal_comma(tokens: [Token], at: Int, field: Field) -> Bool {
-  0 <= at < tokens.size - 2
-    and is_abbreviation(tokens, at, field)
-    and tokens[at].text.bytes.last() is some('0'..='9')
-    and tokens[at + 1].kind is :punctuation
-    and tokens[at + 1].text == ","
-    and tokens[at + 2].kind is :word
-    and tokens[at + 2].text.bytes.first() is some('0'..='9')
-    and tokens[at + 1].place.column == tokens[at].place.column + tokens[at].text.char_count()
-    and tokens[at + 2].place.column == tokens[at + 1].place.column + 1
-}
-
-pub spec fn has_a_decimal_comma(tokens: [Token], field: Field) -> Bool {
-  any at in 0..tokens.size { is_before_a_decimal_comma(tokens, at, field) }
-}
-
-// A comma ends a word, so the 2 of 2,5cm would otherwise come out as a structure grade.
-pub fn find_decimal_commas(tokens: [Token], field: Field) -> List<Problem> {
-  claim result.is_empty() == not has_a_decimal_comma(tokens, field)
-  claim every problem in result {
-    any at in 0..tokens.size {
-      is_before_a_decimal_comma(tokens, at, field) and problem.place == tokens[at + 1].place
-    }
-  }
-
-  var problems = List<Problem>()
-  for at in 2..tokens.size {
-    if not is_comma_between_digits(tokens[at - 2], tokens[at - 1], tokens[at]) { continue }
-    if is_in_literal(tokens, at - 2, field) { continue }
-    message = "this looks like a decimal comma. Type a point, or else put a space after the comma"
-    problems.push(Problem { place: tokens[at - 1].place, message })
-  }
-
-  problems
-}
-
-fn is_comma_between_digits(before: Token, mark: Token, after: Token) -> Bool {
-  mark.kind is :punctuation
-    and mark.text == ","
-    and before.kind is :word
-    and after.kind is :word
-    and before.text.bytes.last()?.is_digit() == true
-    and after.text.bytes.first()?.is_digit() == true
-    and i128(mark.place.column) - before.place.column == before.text.char_count()
-    and i128(after.place.column) - mark.place.column == 1
-}
-
-fn is_in_literal(tokens: [Token], at: Int, field: Field) -> Bool {
-  literal_size(tokens[at..], field) is not none
-    or at > 0 and literal_size(tokens[at - 1..], field) == 2
-}
-
 // Every bare word is an abbreviation. Were plain words let through, so would a mistyped one be.
 fn expand_each(tokens: [Token], field: Field, glossary: Glossary) -> List<Text> {
   claim succeeds == every token in tokens {
-    not is_ditto(token)
-      and (token.kind is not :word or glossary.look_up(field, token.text) is :found(_))
+    token.kind is not :word or glossary.look_up(field, token.text) is :found(_)
   }
 
   claim if succeeds {
@@ -292,8 +314,7 @@ fn expand_each(tokens: [Token], field: Field, glossary: Glossary) -> List<Text> 
     }
   }
 
-  // Each ditto mark, and each word that has no meaning or several, is reported where it stands.
-  // Nothing else is.
+  // Each word that has no meaning or several is reported where it stands, and nothing else is.
   claim if fails Rejected(rejected) {
     rejected.problems.map(problem => problem.place)
       == tokens
@@ -303,11 +324,6 @@ fn expand_each(tokens: [Token], field: Field, glossary: Glossary) -> List<Text> 
 
   var pieces = List<Text>(), problems = List<Problem>()
   for token in tokens {
-    if is_ditto(token) {
-      problems.push(ditto_problem(token))
-      continue
-    }
-
     if token.kind is not :word {
       pieces.push(token.text)
       continue

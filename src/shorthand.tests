@@ -28,6 +28,14 @@ test "a blank quotation is reported as a ditto mark, whatever else is in its fie
     .has("1:{before.char_count() + 1}: this quotation is blank. A ditto mark has to be written out")
 }
 
+test "a quotation that begins with white space, or a decimal comma, refuses its field" {
+  expect outcome(`m " f"`)
+    == "1:3: this quotation begins with white space, so its quote may be an inch mark "
+      + "or a ditto mark. Write that out, or else remove the space"
+  expect outcome("2,5cm")
+    == "1:2: this looks like a decimal comma. Type a point, or else put a space after the comma"
+}
+
 test "each unknown or ambiguous word is reported where it stands" {
   expect outcome("mf c roots") == """
     1:1: unknown notes abbreviation "mf"

@@ -51,28 +51,9 @@ pub proof fn no_card_is_guessed_at(card: Card, glossary: Glossary, line: Line, f
   }
 }
 
-// A blank quotation stands for words that the card doesn't give, so a profile would lose them.
-pub proof fn no_ditto_mark_converts(card: Card, glossary: Glossary, line: Line, field: Field) {
-  require card.lines.has(line), role(line) is :horizon
-
-  spec tokens = rows.shorthand_on(line, field)
-  claim if convert(card, glossary) succeeds {
-    every token in tokens { token.kind is not :quoted or not token.text.is_blank() }
-  }
-
-  if shorthand.expansion("", tokens, field, glossary) is not none {
-    shorthand.nothing_is_guessed("", tokens, field, glossary)
-  }
-}
-
-// Two inch marks or ditto marks that stand apart, as in 2 " gr, 3 " cb, never turn what's between
-// them into plain text.
-pub proof fn no_spaced_quotation_converts(
-  card: Card,
-  glossary: Glossary,
-  line: Line,
-  field: Field,
-) {
+// A ditto mark never loses the words that it stands for. And two inch marks or ditto marks that
+// stand apart, as in 2 " gr, 3 " cb, never turn what's between them into plain text.
+pub proof fn no_bad_quotation_converts(card: Card, glossary: Glossary, line: Line, field: Field) {
   require card.lines.has(line), role(line) is :horizon
   claim if convert(card, glossary) succeeds {
     every token in rows.shorthand_on(line, field) {
@@ -80,11 +61,7 @@ pub proof fn no_spaced_quotation_converts(
     }
   }
 
-  no_ditto_mark_converts(card, glossary, line, field)
-  prove if convert(card, glossary) succeeds { rows.needs_no_guess(line, glossary) }
-  prove if rows.needs_no_guess(line, glossary) {
-    every token in rows.shorthand_on(line, field) { not shorthand.is_spaced_quotation(token) }
-  }
+  each_field_needs_no_guess(card, glossary, line, field)
 }
 
 // 2,5cm never comes out as the meaning of 2, a comma and 5cm.
@@ -93,6 +70,8 @@ pub proof fn no_decimal_comma_converts(card: Card, glossary: Glossary, line: Lin
   claim if convert(card, glossary) succeeds {
     not shorthand.has_a_decimal_comma(rows.shorthand_on(line, field), field)
   }
+
+  each_field_needs_no_guess(card, glossary, line, field)
 }
 
 // A measurement comes out exactly as it was typed, in its own horizon and field, or its card is
@@ -119,6 +98,15 @@ pub proof fn no_measurement_is_changed(
 
   shorthand.measurement_is_kept(tokens, at, field, glossary)
   each_line_has_its_horizon(card, glossary, line)
+}
+
+proof fn each_field_needs_no_guess(card: Card, glossary: Glossary, line: Line, field: Field) {
+  require card.lines.has(line), role(line) is :horizon
+  claim if convert(card, glossary) succeeds {
+    shorthand.needs_no_guess(rows.shorthand_on(line, field), field, glossary)
+  }
+
+  prove if convert(card, glossary) succeeds { rows.needs_no_guess(line, glossary) }
 }
 
 proof fn each_line_has_its_horizon(card: Card, glossary: Glossary, line: Line) {
