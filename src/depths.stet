@@ -89,9 +89,9 @@ pub fn parse(text: Str) -> Depth? {
   (whole, after_point) = text.cut('.')
   fraction = after_point else "0"
   if not is_digits(fraction) or fraction.trim_end_chars("0").size > Depth.places { return none }
-  centimeters = try whole.parse_digits(10)
-  part = Int(fraction[0] - '0') * 10 + Int((fraction.get(1) else '0') - '0')
-  Depth.units(try Int.of(i128(centimeters) * 100 + part))
+  whole_part = try whole.parse_digits(10)
+  fraction_part = Int(fraction[0] - '0') * 10 + Int((fraction.get(1) else '0') - '0')
+  Depth.units(try Int.of(i128(whole_part) * 100 + fraction_part))
 }
 
 // How far the depth is from the surface, on either side.

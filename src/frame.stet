@@ -20,20 +20,20 @@ pub fn bad_opening(line: Line) -> Problem {
 }
 
 pub spec fn is_readable_opening(line: Line) -> Bool {
-  line.is_clean() and line_within(name_on(line)) is none
+  line.is_clean() and find_run_in_line(name_on(line)) is none
 }
 
 pub fn check_opening(line: Line) {
   line.check_characters()
   name = name_on(line)
-  if line_within(name) is some(rest) {
+  if find_run_in_line(name) is some(rest) {
     place = Place { line: line.number, column: line.end().column - name.char_count() }
     fail Problem { place, message: "this is more than a name. Put {rest} on its own line" }
   }
 }
 
 // Returns the kind of line that was run into the name, if one was.
-fn line_within(name: Str) -> Text? {
+fn find_run_in_line(name: Str) -> Text? {
   if name.words().list() is [.., "units", "in"] { return "units in" }
   if name.count("|") >= 4 { "the horizon" } else { none }
 }

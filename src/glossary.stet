@@ -6,7 +6,12 @@ import ./problems { Problem, Rejected }
 
 pub type Field = color | texture | notes
 
-const headings: List<Text> = Field.all.map(field => "[{field.name}]") + ["[any]"]
+table Heading | text: Str   | field: Field? {
+  color       | "[color]"   | :color
+  texture     | "[texture]" | :texture
+  notes       | "[notes]"   | :notes
+  any_field   | "[any]"     | none
+}
 
 // An entry with no field applies in all of them.
 pub data Entry { field: Field?, meaning: Text, line: Int }
@@ -154,14 +159,12 @@ pub fn parse(input: [u8]) -> Glossary {
 }
 
 fn parse_heading(line: Line) -> Field? {
-  heading = line.text.trim()
-  if heading == "[any]" { return none }
-  field = Field.all.first_where(field => heading == "[{field.name}]") else fail Problem {
+  heading = Heading.all.first_where(heading => heading.text == line.text.trim()) else fail Problem {
     place: line.start(),
     message: "expected [color], [texture], [notes] or [any]",
   }
 
-  field
+  heading.field
 }
 
 fn parse_entry(line: Line) -> (Str, Str) {
@@ -183,7 +186,7 @@ fn parse_entry(line: Line) -> (Str, Str) {
   }
 
   meaning = right.trim()
-  if find_other_line(meaning) is some((kind, at)) {
+  if find_run_in_line(meaning) is some((kind, at)) {
     place = line.place_at(line.text.trim_end().size - meaning.size + at)
     fail Problem { place, message: "this looks like a {kind}, which goes on its own line" }
   }
@@ -192,10 +195,10 @@ fn parse_entry(line: Line) -> (Str, Str) {
 }
 
 // Returns the kind of line that was run into the meaning, if one was, and its byte offset.
-fn find_other_line(meaning: Str) -> (Text, Int)? {
+fn find_run_in_line(meaning: Str) -> (Text, Int)? {
   if meaning.find_bytes("# ") is some(at) { return ("comment", at) }
-  heading = try headings.first_where(heading => meaning.ends_with(heading))
-  ("heading", meaning.size - heading.size)
+  heading = try Heading.all.first_where(heading => meaning.ends_with(heading.text))
+  ("heading", meaning.size - heading.text.size)
 }
 
 // How each abbreviation was first typed, and on which line, by its appearance.

@@ -34,7 +34,7 @@ spec fn is_ignored(text: Str) -> Bool {
       and every char in chars_of(text.trim()) { not is_other_break(char) }
 }
 
-fn is_comment(text: Str) -> Bool {
+fn is_harmless_comment(text: Str) -> Bool {
   text.trim_start().starts_with("#")
     and not text.has(0)
     and not text.trim().char_list().any(is_other_break)
@@ -60,7 +60,7 @@ pub fn split(input: [u8]) -> List<Line> {
     }
 
     line = without_mark(typed)
-    if line.is_blank() or is_comment(line) { continue }
+    if line.is_blank() or is_harmless_comment(line) { continue }
     lines.push(Line { number: index + 1, text: line })
   }
 

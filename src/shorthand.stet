@@ -95,7 +95,7 @@ pub proof fn nothing_is_guessed(before: [u8], tokens: [Token], field: Field, glo
 }
 
 // The token is a measurement, by itself or in round brackets.
-pub spec fn is_measurement(token: Token) -> Bool {
+pub spec fn is_bare_or_bracketed_measurement(token: Token) -> Bool {
   word = token.text.bytes
   token.kind is :word
     and (measurements.keeps_the_grammar(word)
@@ -120,7 +120,7 @@ pub spec fn keeps_token(
 
 // No meaning takes a measurement's place, and it's never taken for part of a code.
 pub proof fn measurement_is_kept(tokens: [Token], at: Int, field: Field, glossary: Glossary) {
-  require 0 <= at < tokens.size, is_measurement(tokens[at])
+  require 0 <= at < tokens.size, is_bare_or_bracketed_measurement(tokens[at])
   claim if expansion("", tokens, field, glossary) is some(text) {
     keeps_token(text, tokens, at, field, glossary)
   }

@@ -86,7 +86,7 @@ pub proof fn no_measurement_is_changed(
   spec tokens = rows.shorthand_on(line, field)
 
   require card.lines.has(line), role(line) is :horizon
-  require 0 <= at < tokens.size, shorthand.is_measurement(tokens[at])
+  require 0 <= at < tokens.size, shorthand.is_bare_or_bracketed_measurement(tokens[at])
 
   claim if convert(card, glossary) returns converted and line.tokens() returns _ {
     any horizon in converted.profile.horizons {

@@ -49,7 +49,7 @@ proof fn splits_at_measurement(
   field: Field,
   glossary: Glossary,
 ) {
-  require 0 <= at < tokens.size, is_measurement(tokens[at])
+  require 0 <= at < tokens.size, is_bare_or_bracketed_measurement(tokens[at])
   decreases at
   claim if expansion(before, tokens, field, glossary) is some(text) {
     expansion(before, tokens[..at], field, glossary) is some(head)
