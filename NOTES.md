@@ -66,6 +66,7 @@ None.
 - A `units` line that's late, or a second one, is reported at its start. One that's malformed is reported where it goes wrong, even if it's also late.
 - A first horizon that starts below 0 is reported as a gap. So is litter that doesn't reach 0, or that has no horizon under it. With none under it, the gap is at the depths of the litter that reaches lowest.
 - Depths that are declared twice are reported on the `shared` line that starts deeper, or on the later line if they start together. That's so even if either line is also untrue.
+- Where a message on an open bottom, on litter with nothing under it or on an untrue shared interval could name several horizons, it names the one that was typed first.
 - In a message, heights count down as they're typed, and say "above the surface". Depths that say nothing more are below it.
 
 ### Output

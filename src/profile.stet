@@ -311,6 +311,9 @@ pub fn Profile.new(written: [Horizon], declared: [SharedInterval], units: Units)
   proof gaps_ignore_order(horizons, written)
   proof rules_ignore_order(horizons, written, intervals, declared)
   proof overlaps_ignore_order(horizons, written, intervals, declared)
+
+  // The checks that walk down the pit need the sorted lists. The others get them as they were
+  // written, so that where several horizons would do, a message names the one that was typed first.
   problems = find_gaps(horizons, units)
     + find_missing_soil(written, units)
     + find_false_floors(written, units)

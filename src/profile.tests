@@ -182,3 +182,15 @@ test "a shared interval can't start above the litter" {
     "4:20: Oi is at 5-0 cm above the surface, so it can't share all of 6-2 cm above the surface",
   ]
 }
+
+test "where several horizons would do, a message names the one that was typed first" {
+  litter = [horizon(1, "Oe", -2, 0), horizon(2, "Oi", -3, 0)]
+  expect complaints(litter, [interval(3, -2, 0, ["Oi", "Oe"])])
+    == ["1:5: gap: no horizon starts at 0, under Oe, which is at 2-0 cm above the surface"]
+
+  soil = [horizon(1, "A", 0, 10).opened(), horizon(2, "C", 20, 50), horizon(3, "B", 10, 50)]
+  expect complaints(soil, [interval(4, 20, 60, ["B", "C"])]) == [
+    "1:5: open bottom: A is at 0-10+ cm, so C, at 20-50 cm, can't lie below it",
+    "4:21: C is at 20-50 cm, so it can't share all of 20-60 cm",
+  ]
+}

@@ -186,6 +186,8 @@ fn find_decimal_commas(tokens: [Token], field: Field) -> List<Problem> {
   problems
 }
 
+// Real columns are small, but a Place may hold any Int. In an i128 their differences can't
+// overflow, which the proof that `main.convert_file` never panics relies on.
 fn is_comma_between_digits(before: Token, mark: Token, after: Token) -> Bool {
   mark.kind is :punctuation
     and mark.text == ","
