@@ -4,12 +4,15 @@ import json
 import random
 import ./cards
 import ./conversion
-import ./faults { Fault }
 import ./glossary as glossaries
 import ./lines
 import ./output
-import ./pits { Column, Definition, Layer, Level, Loose, Name, Piece, Pit, Typist, Word }
-import ./pits { last_level, meanings }
+import ./model/drawing
+import ./model/faults { Fault }
+import ./model/pits { Layer, Level, Pit, last_level }
+import ./model/typist { Typist }
+import ./model/vocabulary { Column, Definition, Ending, Loose, Name, Piece, Quote, Word }
+import ./model/vocabulary { is_split_number, meanings }
 import ./problems { Place, Problem, Rejected }
 
 // Its depths are compared digit for digit.
@@ -35,7 +38,7 @@ fn plain_words(glossary: [Definition], piece: Piece, column: Column) -> Text? {
     :comma => ","
     :semicolon => ";"
     :pair(first, second) => {
-      if pits.is_split_number(first, second) { return none }
+      if is_split_number(first, second) { return none }
       before = try plain_words(glossary, :word(first), column)
       "{before}, {try plain_words(glossary, :word(second), column)}"
     }
@@ -160,12 +163,15 @@ fn Survey.new(dug: [Pit], glossary: [Definition], seed: Int) -> Survey {
 // they're then all typed again, with text between them.
 pub fn draw_survey(seed: Int) -> Survey {
   var rng = random.new(seed)
-  glossary = pits.draw_glossary(edit rng)
-  pit = pits.draw_pit(edit rng, (piece, column) => plain_words(glossary, piece, column) is not none)
+  glossary = drawing.draw_glossary(edit rng)
+  pit = drawing.draw_pit(
+    edit rng,
+    (piece, column) => plain_words(glossary, piece, column) is not none,
+  )
   var dug: List<Pit> = [pit]
   for _ in 0..rng.below(12) {
     var spoiled = pit
-    for _ in 0..=rng.below(3) { spoiled.spoil(edit rng) }
+    for _ in 0..=rng.below(3) { drawing.spoil(edit spoiled, edit rng) }
     dug.push(spoiled)
   }
 
@@ -173,7 +179,7 @@ pub fn draw_survey(seed: Int) -> Survey {
   if rng.below(2) == 0 {
     dug += dug.map(it => Pit {
       ..it,
-      above: List.filled_by(rng.below(4), _ => pits.pick(edit rng, Loose.all)),
+      above: List.filled_by(rng.below(4), _ => drawing.pick(edit rng, Loose.all)),
     })
   }
 
@@ -297,12 +303,12 @@ test "any three lines between cards leave them as the model says" {
 
 test "a name with any ending converts as the model says" {
   layers: List<Layer> = [Layer { name: :plain, top: each(0, 1), bottom: 2 }]
-  expect_agreement(Survey([Pit { layers, ending: each(pits.Ending.all) }], [], seed: 0))
+  expect_agreement(Survey([Pit { layers, ending: each(Ending.all) }], [], seed: 0))
 }
 
 test "any quotation converts as the model says, even beside an ambiguous code" {
   var layer = Layer { name: :plain, top: 0, bottom: 1 }
-  quote = Piece.quote(each(pits.Quote.all))
+  quote = Piece.quote(each(Quote.all))
   layer.fields[Int(each(Column.all))] = [each(Piece.word(:l), :code(:neutral)), quote, quote]
   expect_agreement(Survey([Pit { layers: [layer] }], small_glossary, seed: 0))
 }
@@ -369,7 +375,7 @@ fn quiet_records(input: Str, glossary_text: Str) -> List<Record?>? {
 
 test "a line that's run into its card's name never quietly changes the horizons" (seed: Int) {
   var rng = random.new(seed), typist = Typist(seed)
-  _ = typist.card("Pit", pits.draw_pit(edit rng, (piece, _) => piece is :comma))
+  _ = typist.card("Pit", drawing.draw_pit(edit rng, (piece, _) => piece is :comma))
   (_, some(body)) = typist.text.cut_text("Pit") else panic("that's its name")
   some([some(apart)]) = quiet_records(typist.text, "") else panic("the pit keeps the rules")
   if quiet_records("card Pit {body.trim_start()}", "") is some(records) {

@@ -1,7 +1,8 @@
 // The model's account of what's wrong with a card, and just where the typist put it.
-import ./pits { Declaration, Definition, Level, Pit, TypedCard, TypedDeclaration, TypedWord }
-import ./pits { TypedLoose, last_level, meanings }
-import ./problems { Place }
+import /src/problems { Place }
+import ./pits { Declaration, Level, Pit, last_level }
+import ./typist { TypedCard, TypedDeclaration, TypedLoose, TypedWord, shortest }
+import ./vocabulary { Column, Definition, meanings }
 
 // The message for a fault has to contain its phrase.
 pub data Fault { place: Place, phrase: Text }
@@ -46,7 +47,7 @@ pub fn in_card(pit: Pit, typed: TypedCard, glossary: [Definition], stray: Place?
 
   for at, layer in pit.layers {
     if layer.slip is not none or not layer.has_readable_depths() { continue }
-    for column in pits.Column.all {
+    for column in Column.all {
       found += guesses(typed.layers[at].words.filter(word => word.column == column), glossary)
     }
 
@@ -144,8 +145,8 @@ fn run_of(pit: Pit, from: Level, is_in_run: fn(Int) -> Bool) -> Text? {
   if top == last_level { return none }
   var bottom = top
   while bottom < last_level and is_in_run(bottom) { bottom += 1 }
-  upper = pits.shortest(pit.hundredths(top))
-  lower = pits.shortest(pit.hundredths(bottom))
+  upper = shortest(pit.hundredths(top))
+  lower = shortest(pit.hundredths(bottom))
   unit = if pit.is_in_inches() { "in" } else { "cm" }
   if top >= 0 { return "{upper}-{lower} {unit}" }
   if bottom <= 0 { return "{upper}-{lower} {unit} above the surface" }
