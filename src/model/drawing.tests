@@ -81,38 +81,56 @@ pub fn draw_pit(edit rng: Rng, is_allowed: fn(Piece, Column) -> Bool) -> Pit {
   pit
 }
 
+// A change to one layer, or to the card around it. Its weight is how often it's drawn.
+table CardChange | weight: Size {
+  top            | 3
+  bottom         | 3
+  label          | 1
+  slip           | 1
+  no_end         | 1
+  plus           | 2
+  only_a_top     | 1
+  units          | 1
+  late_units     | 1
+  name_ending    | 1
+  zero_bytes     | 1
+  extra_piece    | 3
+}
+
+type DeclarationChange = top | bottom | extra_name | missing_name | repeated | plus | removed
+
 // Changes one thing, which usually breaks a rule.
 pub fn spoil(edit pit: Pit, edit rng: Rng) {
   level = rng.below(last_level + 1)
   name = pick(edit rng, Name.all)
   if pit.declarations.is_empty() or rng.below(3) > 0 {
     edit layer = pit.layers[rng.below(pit.layers.size)]
-    match rng.below(19) {
-      0..=2 => layer.top = level
-      3..=5 => layer.bottom = level
-      6 => layer.name = name
-      7 => layer.slip = pick(edit rng, Slip.all)
-      8 => pit.has_end = false
-      9..=10 => layer.is_open = not layer.is_open
-      11 => layer = Layer { ..layer, top: level, bottom: level, is_open: true }
-      12 => pit.units = pick(edit rng, UnitsWord.all)
-      13 => pit.late_units = pick(edit rng, UnitsWord.all)
-      14 => pit.ending = pick(edit rng, Ending.all)
-      15 => pit.is_zeroed = true
-      else => layer.fields[rng.below(3)].push(pick(edit rng, all_pieces()))
+    match pick(edit rng, CardChange.all.flat_map(change => List.filled(change.weight, change))) {
+      :top => layer.top = level
+      :bottom => layer.bottom = level
+      :label => layer.name = name
+      :slip => layer.slip = pick(edit rng, Slip.all)
+      :no_end => pit.has_end = false
+      :plus => layer.is_open = not layer.is_open
+      :only_a_top => layer = Layer { ..layer, top: level, bottom: level, is_open: true }
+      :units => pit.units = pick(edit rng, UnitsWord.all)
+      :late_units => pit.late_units = pick(edit rng, UnitsWord.all)
+      :name_ending => pit.ending = pick(edit rng, Ending.all)
+      :zero_bytes => pit.is_zeroed = true
+      :extra_piece => layer.fields[rng.below(3)].push(pick(edit rng, all_pieces()))
     }
 
     return
   }
 
   at = rng.below(pit.declarations.size)
-  match rng.below(7) {
-    0 => pit.declarations[at].top = level
-    1 => pit.declarations[at].bottom = level
-    2 => pit.declarations[at].names.push(name)
-    3 => _ = pit.declarations[at].names.pop()
-    4 => pit.declarations.insert(rng.below(pit.declarations.size + 1), pit.declarations[at])
-    5 => pit.declarations[at].is_open = true
-    else => _ = pit.declarations.remove(at)
+  match pick(edit rng, DeclarationChange.all) {
+    :top => pit.declarations[at].top = level
+    :bottom => pit.declarations[at].bottom = level
+    :extra_name => pit.declarations[at].names.push(name)
+    :missing_name => _ = pit.declarations[at].names.pop()
+    :repeated => pit.declarations.insert(rng.below(pit.declarations.size + 1), pit.declarations[at])
+    :plus => pit.declarations[at].is_open = true
+    :removed => _ = pit.declarations.remove(at)
   }
 }
