@@ -1,4 +1,5 @@
 import ./glossary as glossaries
+import ./pipeline { quiet_records }
 
 // For each card, its name and labels, or else its problems.
 fn outcomes(input: [u8]) -> List<Text> {
@@ -42,6 +43,34 @@ test "a slip in a card's first or last line spoils only that card" {
 test "bytes that aren't UTF-8 spoil only their card" {
   expect outcomes(concat(["card Caf", [u8(0xe9)], "\nA|0-5|||\nend\n", good]))
     == ["1:9: this isn't valid UTF-8 text", "Pit 1: A B"]
+}
+
+// Unicode has these ways to end a line. Whichever is typed, and after whatever kind of line, it's
+// either read as one or reported.
+test "no kind of line break quietly changes a profile" {
+  line_break = each("\n", "\r", "\r\n", "\u{b}", "\u{c}", "\u{85}", "\u{2028}", "\u{2029}")
+  glossary = "# 1\nl = loam\n# 2\n[color]\n# 3\ngr = gray\nv = very\n"
+  input = "# 1\ncard 1\nA|0-6|v gr||\n# 2\nshared 5-6 A B\nB|5-9||l|\"x\"\n\n# 3\nC|9-12|||\nend\n"
+  expected = quiet_records(input, glossary)
+  expect expected?.size == 1
+
+  for retyped in with_other_breaks(input, line_break) {
+    if quiet_records(retyped, glossary) is some(records) { expect records == expected }
+  }
+
+  for retyped in with_other_breaks(glossary, line_break) {
+    if quiet_records(input, retyped) is some(records) { expect records == expected }
+  }
+}
+
+// The text with all its LFs replaced, and with each one replaced alone.
+fn with_other_breaks(text: Str, line_break: Str) -> List<Text> {
+  var texts: List<Text> = [text.replace("\n", line_break)]
+  for at, byte in text.bytes {
+    if byte == '\n' { texts.push("{text[..at]}{line_break}{text[at + 1..]}") }
+  }
+
+  texts
 }
 
 test "a card that's cut short is never accepted" {

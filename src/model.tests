@@ -2,10 +2,6 @@
 // pit.
 import json
 import random
-import ./cards
-import ./conversion
-import ./glossary as glossaries
-import ./lines
 import ./output
 import ./model/drawing
 import ./model/faults { Fault }
@@ -13,10 +9,8 @@ import ./model/pits { Layer, Level, Pit, last_level }
 import ./model/typist { Typist }
 import ./model/vocabulary { Column, Definition, Ending, Loose, Name, Piece, Quote, Word }
 import ./model/vocabulary { is_split_number, meanings }
-import ./problems { Place, Problem, Rejected }
-
-// Its depths are compared digit for digit.
-pub type Record = output.Record<json.Number>
+import ./pipeline { Record, convert_all, quiet_records }
+import ./problems { Place }
 
 // Returns none if the piece would have to be guessed at.
 fn plain_words(glossary: [Definition], piece: Piece, column: Column) -> Text? {
@@ -186,26 +180,6 @@ pub fn draw_survey(seed: Int) -> Survey {
   Survey(dug, glossary, seed)
 }
 
-// Returns the record of each card that's accepted, and the problems of each other.
-fn convert_all(input: [u8], glossary_text: Str) -> List<(Record?, List<Problem>)> {
-  glossary = glossaries.parse(glossary_text)
-  cards.split(lines.split(input)).map(card => {
-    converted = conversion.convert(card, glossary) catch rejected {
-      // Even a problem that the model can't foresee has to be on the card's own lines.
-      for problem in rejected.problems {
-        expect card.lines.any(
-          line => line.number == problem.place.line
-            and 1 <= problem.place.column <= line.text.char_count() + 1
-        )
-      }
-
-      return (none, rejected.problems)
-    }
-
-    (json.decode<Record>(output.to_json(converted, is_pretty: false)), [])
-  })
-}
-
 fn expect_agreement(survey: Survey) {
   expected = survey.expected
   outcomes = convert_all(survey.cards, survey.glossary)
@@ -243,6 +217,39 @@ const small_glossary: List<Definition> = [
   Definition { column: :texture, word: :gr, meaning: :marked },
   Definition { column: :texture, word: :capital, meaning: :gray },
 ]
+
+// Copies of the pit, each with one change to a texture, its floor or a declaration.
+fn variations(pit: Pit) -> List<Pit> {
+  var varied = List<Pit>()
+  for texture in [Piece.word(:l), :word(:gr), :quote(:phrase), :word(:capital), :word(:neutral)] {
+    var reworded = pit
+    reworded.layers[1].fields[1] = [texture]
+    varied.push(reworded)
+  }
+
+  for level in 0..=4 {
+    var on_rock = pit
+    on_rock.layers.push(Layer { name: :rock, top: level, bottom: level, is_open: true })
+    varied.push(on_rock)
+  }
+
+  for at in 0..pit.layers.size {
+    var opened = pit
+    opened.layers[at].is_open = true
+    varied.push(opened)
+  }
+
+  for at in 0..pit.declarations.size {
+    var dropped = pit, widened = pit, renamed = pit, repeated = pit
+    _ = dropped.declarations.remove(at)
+    widened.declarations[at].bottom = 4
+    renamed.declarations[at].names = [:plain, :numbered]
+    repeated.declarations.push(pit.declarations[at])
+    varied += [dropped, widened, renamed, repeated]
+  }
+
+  varied
+}
 
 test "every pit of three horizons converts as the model says, with any declaration spoiled" {
   var spans = List<(Level, Level)>(), accepted = 0
@@ -322,38 +329,6 @@ test "any two words with a comma between them convert as the model says" {
   expect_agreement(Survey([Pit { layers: [layer] }], glossary, seed: 0))
 }
 
-fn variations(pit: Pit) -> List<Pit> {
-  var varied = List<Pit>()
-  for texture in [Piece.word(:l), :word(:gr), :quote(:phrase), :word(:capital), :word(:neutral)] {
-    var reworded = pit
-    reworded.layers[1].fields[1] = [texture]
-    varied.push(reworded)
-  }
-
-  for level in 0..=4 {
-    var on_rock = pit
-    on_rock.layers.push(Layer { name: :rock, top: level, bottom: level, is_open: true })
-    varied.push(on_rock)
-  }
-
-  for at in 0..pit.layers.size {
-    var opened = pit
-    opened.layers[at].is_open = true
-    varied.push(opened)
-  }
-
-  for at in 0..pit.declarations.size {
-    var dropped = pit, widened = pit, renamed = pit, repeated = pit
-    _ = dropped.declarations.remove(at)
-    widened.declarations[at].bottom = 4
-    renamed.declarations[at].names = [:plain, :numbered]
-    repeated.declarations.push(pit.declarations[at])
-    varied += [dropped, widened, renamed, repeated]
-  }
-
-  varied
-}
-
 test "damage to one card never spoils its neighbors" (position: u16, new_byte: u8?) {
   neighbor = "card 0\nAp | 0-1 | | |\nend\n"
   expected = Pit { layers: [Layer { name: :plain, top: 0, bottom: 1 }] }.expected("0", [])
@@ -366,13 +341,6 @@ test "damage to one card never spoils its neighbors" (position: u16, new_byte: u
   expect expected is not none and records[0] == expected and records[records.size - 1] == expected
 }
 
-// Returns none if the surveyor is told of any problem.
-fn quiet_records(input: Str, glossary_text: Str) -> List<Record?>? {
-  outcomes = convert_all(input, glossary_text) catch Rejected(_) { return none }
-  if outcomes.any(((_, problems)) => not problems.is_empty()) { return none }
-  outcomes.map(((record, _)) => record)
-}
-
 test "a line that's run into its card's name never quietly changes the horizons" (seed: Int) {
   var rng = random.new(seed), typist = Typist(seed)
   _ = typist.card("Pit", drawing.draw_pit(edit rng, (piece, _) => piece is :comma))
@@ -381,32 +349,4 @@ test "a line that's run into its card's name never quietly changes the horizons"
   if quiet_records("card Pit {body.trim_start()}", "") is some(records) {
     expect records.map(record => record?.horizons) == [apart.horizons]
   }
-}
-
-// Unicode has these ways to end a line. Whichever is typed, and after whatever kind of line, it's
-// either read as one or reported.
-test "no kind of line break quietly changes a profile" {
-  line_break = each("\n", "\r", "\r\n", "\u{b}", "\u{c}", "\u{85}", "\u{2028}", "\u{2029}")
-  glossary = "# 1\nl = loam\n# 2\n[color]\n# 3\ngr = gray\nv = very\n"
-  input = "# 1\ncard 1\nA|0-6|v gr||\n# 2\nshared 5-6 A B\nB|5-9||l|\"x\"\n\n# 3\nC|9-12|||\nend\n"
-  expected = quiet_records(input, glossary)
-  expect expected?.size == 1
-
-  for retyped in with_other_breaks(input, line_break) {
-    if quiet_records(retyped, glossary) is some(records) { expect records == expected }
-  }
-
-  for retyped in with_other_breaks(glossary, line_break) {
-    if quiet_records(input, retyped) is some(records) { expect records == expected }
-  }
-}
-
-// The text with all its LFs replaced, and with each one replaced alone.
-fn with_other_breaks(text: Str, line_break: Str) -> List<Text> {
-  var texts: List<Text> = [text.replace("\n", line_break)]
-  for at, byte in text.bytes {
-    if byte == '\n' { texts.push("{text[..at]}{line_break}{text[at + 1..]}") }
-  }
-
-  texts
 }
