@@ -4,7 +4,7 @@ import json
 import server/scenarios { CommandResult, run_command }
 import ./command/helpers { convert_cards, gapped, good, good_profile, one_horizon }
 import ./command/helpers { profile, undescribed, with_tool }
-import ./model
+import ./model/surveys
 
 test "cards come from files or from standard input" with scenarios {
   with_tool(() => {
@@ -148,7 +148,7 @@ test "files are converted in the order that they're named, each on its own" with
 }
 
 test "the command prints what the model says" (seed: Int, is_pretty: Bool) with scenarios {
-  survey = model.draw_survey(seed)
+  survey = surveys.draw_survey(seed)
   var stdout = "", messages = List<(Text, Text)>()
   for card in survey.expected {
     if card.record is some(record) {
