@@ -29,8 +29,6 @@ None.
 ### Cards
 - A card needs a name that isn't blank, a horizon and its `end`. Two cards may have the same name. Bars in a name count even inside quotes.
 - Labels such as Bt are names and not abbreviations, and are kept as they're typed.
-- The label `card`, `end`, `shared` or `units` needs quotes, unless a bar comes right after it, as in `end| 5-9 | | |`.
-- A horizon can be struck out with `#`. If it was the deepest, the card converts without it, and nothing is reported.
 - `in` and `cm` are lowercase, with no quotes. `units: in` and `Units in` aren't `units` lines, so they're never stray.
 - A `units` line under a `card` with no name, or under a card that lacks its `end`, belongs to that card, and isn't stray.
 

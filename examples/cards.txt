@@ -4,9 +4,3 @@ E  | 20-45   | lt gr          | sil   |
 Bt | 35-82.5 | yl br          | gr cl | sbk, "tongues of E"
 shared 35-45 E Bt
 end
-
-card North field 2
-A  | 0-15  | dk br | sil | c rts
-Bw | 18-50 | br    | sl  |
-C  | 45-90 | lt br | c   |
-end

@@ -16,6 +16,23 @@ test "cards come from files or from standard input" with scenarios {
   })
 }
 
+const readme: Str = embed "../README.md"
+const examples = embed "../examples/"
+
+test "the examples print what README.md shows" with scenarios {
+  with_tool(() => {
+    for (name, bytes) in examples { scenarios.write_file("examples/{name}", bytes) }
+    converted = run_command("--glossary examples/glossary.txt examples/cards.txt")
+    expect converted.exit_code == 0 and converted.stderr == ""
+    expect readme.contains("exits with 0:\n\n    {converted.stdout}\n")
+
+    rejected = run_command("--glossary examples/glossary.txt examples/mistakes.txt")
+    expect rejected.exit_code == 1 and rejected.stdout == ""
+    shown = rejected.stderr.lines().map(line => "    {line}\n").join("")
+    expect readme.contains("exits with 1:\n\n{shown}\n")
+  })
+}
+
 test "--pretty indents the same profile" with scenarios {
   with_tool(() => {
     pretty = run_command("-g words --pretty good").stdout
