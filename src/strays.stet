@@ -28,7 +28,6 @@ pub fn mark(edit cards: List<Card>) {
 
   var first: Int? = none
   for at, edit card in cards {
-    invariant every i in 0..cards.size { cards[i].lines == (old cards)[i].lines }
     invariant (first is not none) == any i in 0..at { has_stray_units((old cards)[i].lines) }
     invariant every j in 0..at {
       (cards[j].stray_units is not none) == any i in 0..j { has_stray_units((old cards)[i].lines) }

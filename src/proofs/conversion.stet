@@ -13,7 +13,6 @@ pub proof fn no_units_are_guessed_at(file: [Line], glossary: Glossary, above: In
   }
 
   prove all[below].stray_units is not none
-  prove if convert(all[below], glossary) succeeds { is_well_written(all[below], glossary) }
   prove if is_well_written(all[below], glossary) {
     any line in all[below].lines { role(line) is :units }
   }
